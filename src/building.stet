@@ -1,0 +1,55 @@
+// The rooms and their heaters, as the operator describes them in a JSON file.
+import json { Json }
+
+// The range is wide enough for either Celsius or Fahrenheit.
+pub type Degrees = Decimal(1)
+pub type Temperature = Degrees where -100 <= it <= 200
+
+pub type FineDegrees = Decimal(2)
+pub type Rate = FineDegrees where 0 < it <= 1000
+
+const name_characters =
+  ascii_set_where(c => c is 'a'..='z' | 'A'..='Z' | '0'..='9' | '-' | '_' | '.')
+
+// A name has to be one word of a datagram.
+pub fn is_name(text: Str) -> Bool {
+  1 <= text.size <= 64 and text.bytes.all(byte => name_characters.has(byte))
+}
+
+pub type Capacity = Int where it >= 1
+pub data Heater { rooms_at_once: Capacity }
+
+pub data Room {
+  heater: Text,
+  minimum: Temperature,  // protects the pipes, the plaster or the organ
+  comfort: Temperature,  // what a meeting needs
+  degrees_per_hour: Rate,
+} where minimum <= comfort, "must have a comfort temperature that's at least its minimum"
+
+pub data Building { heaters: Map<Text, Heater>, rooms: Map<Text, Room> }
+
+pub Building is Json
+
+pub type BuildingError = bad_room_name(Text) | unknown_heater(room: Text, heater: Text)
+
+pub BuildingError is Shown {
+  fn text(self) -> LogLine {
+    match self {
+      :bad_room_name(room) =>
+        "the room name {room} must be 1 to 64 letters, digits, dots, hyphens or underscores"
+      :unknown_heater(room, heater) => "the room {room} has the unknown heater {heater}"
+    }
+  }
+}
+
+pub fn parse(source: [u8]) -> Building {
+  building = json.decode_strict<Building>(source)
+  for name, room in building.rooms {
+    if not is_name(name) { fail BuildingError.bad_room_name(name) }
+    if not building.heaters.has(room.heater) {
+      fail BuildingError.unknown_heater(name, room.heater)
+    }
+  }
+
+  building
+}

@@ -1,0 +1,40 @@
+// The datagrams that thermostats send and receive. README.md describes them.
+import ./building { Degrees, Temperature, is_name }
+
+pub const max_request_size = 512
+
+// `temperature` is none if it wasn't a plausible number. The reply repeats the `tag`, so that a
+// thermostat can tell it from a delayed reply to an earlier request.
+pub data Request { room: Text, temperature: Temperature?, tag: Text? }
+
+pub table Refusal | word: Str {
+  unknown_room    | "unknown-room"
+  bad_temperature | "bad-temperature"
+}
+
+fn parse_temperature(text: Str) -> Temperature? {
+  Temperature.of(try Degrees.from_float(try text.to_float(), :half_up))
+}
+
+// Returns none for a datagram that isn't a request.
+pub fn parse_request(datagram: [u8]) -> Request? {
+  match (try datagram.utf8()).words().list() {
+    ["ask", room, reading] => Request { room, temperature: parse_temperature(reading), tag: none }
+    ["ask", room, reading, tag] if is_name(tag) => Request {
+      room,
+      temperature: parse_temperature(reading),
+      tag,
+    }
+    else => none
+  }
+}
+
+fn Request.reply(self, line: Str) -> Text {
+  if @tag is some(tag) { "{line} tag={tag}\n" } else { "{line}\n" }
+}
+
+pub fn Request.answer_reply(self, target: Temperature, again: Duration) -> Text {
+  @reply("aim {@room} {target} again={again.seconds()}")
+}
+
+pub fn Request.refusal_reply(self, refusal: Refusal) -> Text { @reply("error {refusal.word}") }

@@ -1,0 +1,21 @@
+expect parse_request("ask hall 14.5\r\n") == Request { room: "hall", temperature: 14.5, tag: none }
+expect parse_request("ask hall -3 a7") == Request { room: "hall", temperature: -3, tag: "a7" }
+
+test "a reading is rounded to a tenth of a degree" {
+  expect parse_temperature("14.5625") == 14.6
+  expect parse_temperature("14.299999999999999") == 14.3
+}
+
+test "every temperature reads back as it was written" (temperature: Temperature) {
+  expect parse_temperature("{temperature}") == temperature
+}
+
+test "a broken sensor's reading isn't a temperature" {
+  expect parse_temperature(each("-127", "200.1", "NaN", "inf", "1e300", "warm", "14,5")) is none
+}
+
+test "other datagrams aren't requests" {
+  expect parse_request(each("", "ask hall", "ask hall 1 a b", "ask hall 1 a=b", "aim hall 9.5 x"))
+    is none
+  expect parse_request([0xff, 0]) is none
+}
