@@ -1,3 +1,5 @@
+import ./calendar { Booking, Spell }
+
 // The hall and the library share a boiler that warms one of them at a time, and each takes two
 // hours to go from its minimum to within half a degree of comfort. The organ is in the sanctuary.
 pub const church_json: Text = [
@@ -8,3 +10,11 @@ pub const church_json: Text = [
   `"sanctuary": {"heater": "furnace", "minimum": 13, "comfort": 19, "degrees_per_hour": 0.5}`,
   `}}`,
 ].join("\n")
+
+pub fn minute(count: Int) -> Moment { Moment.epoch() + count * 1m }
+
+pub fn spell(start: Int, end: Int) -> Spell { Spell { start: minute(start), end: minute(end) } }
+
+pub fn booked(room: Str, start: Int, end: Int) -> Booking {
+  Booking { room, spell: spell(start, end), is_canceled: false }
+}

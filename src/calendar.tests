@@ -1,0 +1,48 @@
+import ./fixtures { booked, minute, spell }
+
+fn hall_spells(bookings: [Booking]) -> List<Spell> {
+  copy Calendar(bookings, 45m).upcoming("hall", minute(0), minute(1000))
+}
+
+test "a gap is bridged if it's no longer than the limit" {
+  expect hall_spells([booked("hall", 105, 200), booked("hall", 0, 60)]) == [spell(0, 200)]
+  expect hall_spells([booked("hall", 106, 200), booked("hall", 0, 60)])
+    == [spell(0, 60), spell(106, 200)]
+}
+
+test "a canceled meeting no longer links its neighbors" {
+  canceled = Booking { ..booked("hall", 70, 130), is_canceled: true }
+  expect hall_spells([booked("hall", 0, 60), canceled, booked("hall", 140, 200)])
+    == [spell(0, 60), spell(140, 200)]
+}
+
+test "a spell is upcoming from when the horizon reaches it until it ends" {
+  calendar = Calendar([booked("hall", 60, 120)], 0m)
+  expect calendar.upcoming("hall", minute(0), minute(59)).is_empty()
+  expect calendar.upcoming("hall", minute(0), minute(60)) == [spell(60, 120)]
+  expect calendar.upcoming("hall", minute(119), minute(200)) == [spell(60, 120)]
+  expect calendar.upcoming("hall", minute(120), minute(200)).is_empty()
+  expect calendar.upcoming("library", minute(0), minute(200)).is_empty()
+}
+
+data Row { start: u8, length: u8, is_hall: Bool, is_canceled: Bool }
+
+test "a room is in use just during its meetings and the short gaps between them" (rows: List<Row>) {
+  bookings = rows.map(row => Booking {
+    room: if row.is_hall { "hall" } else { "library" },
+    spell: spell(Int(row.start) * 2, Int(row.start) * 2 + row.length / 4 + 1),
+    is_canceled: row.is_canceled,
+  })
+
+  meetings =
+    bookings.filter(row => row.room == "hall" and not row.is_canceled).map(row => row.spell)
+  spells = hall_spells(bookings)
+  for count in 0..600 by 7 {
+    now = minute(count)
+    last_end = meetings.filter(other => other.start <= now).map(other => other.end).max()
+    next_start = meetings.filter(other => other.start > now).map(other => other.start).min()
+    is_in_use =
+      last_end is some(end) and (now < end or (next_start is some(start) and start - end <= 45m))
+    expect spells.any(found => found.start <= now < found.end) == is_in_use
+  }
+}
