@@ -1,5 +1,6 @@
 // The rooms and their heaters, as the operator describes them in a JSON file.
 import json { Json }
+import tzdata
 
 // The range is wide enough for either Celsius or Fahrenheit.
 pub type Degrees = Decimal(1)
@@ -26,15 +27,26 @@ pub data Room {
   degrees_per_hour: Rate,
 } where minimum <= comfort, "must have a comfort temperature that's at least its minimum"
 
-pub data Building { heaters: Map<Text, Heater>, rooms: Map<Text, Room> }
+pub type Minutes = Int where 0 <= it <= 24 * 60
+
+pub data Building {
+  time_zone: Text,
+  heaters: Map<Text, Heater>,
+  rooms: Map<Text, Room>,
+  bridge_minutes: Minutes = 60,  // the longest gap between meetings in which a room stays warm
+}
 
 pub Building is Json
 
-pub type BuildingError = bad_room_name(Text) | unknown_heater(room: Text, heater: Text)
+pub type BuildingError =
+  | unknown_time_zone(Text)
+  | bad_room_name(Text)
+  | unknown_heater(room: Text, heater: Text)
 
 pub BuildingError is Shown {
   fn text(self) -> LogLine {
     match self {
+      :unknown_time_zone(name) => "there's no time zone named {name}"
       :bad_room_name(room) =>
         "the room name {room} must be 1 to 64 letters, digits, dots, hyphens or underscores"
       :unknown_heater(room, heater) => "the room {room} has the unknown heater {heater}"
@@ -44,6 +56,10 @@ pub BuildingError is Shown {
 
 pub fn parse(source: [u8]) -> Building {
   building = json.decode_strict<Building>(source)
+  if tzdata.load(building.time_zone) is none {
+    fail BuildingError.unknown_time_zone(building.time_zone)
+  }
+
   for name, room in building.rooms {
     if not is_name(name) { fail BuildingError.bad_room_name(name) }
     if not building.heaters.has(room.heater) {

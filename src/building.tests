@@ -15,6 +15,7 @@ test "a building that makes no sense is refused, with the reason" {
   expect complaint(`"comfort": 19`, `"comfort": 12`).contains("at least its minimum")
   expect complaint(`"minimum": 13, `, "").contains("minimum")
   expect complaint(`"minimum": 13`, `"minimum": 13, "minimun": 15`).contains("minimun")
+  expect complaint("UTC", "Narnia") == "there's no time zone named Narnia"
   expect complaint("0.5", "0").contains("degrees_per_hour")
   expect complaint(`once": 1`, `once": 0`).contains("rooms_at_once")
   expect complaint("library", "hall").contains("appears twice")

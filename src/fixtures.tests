@@ -1,15 +1,19 @@
+import ./building { Building }
 import ./calendar { Booking, Spell }
 
 // The hall and the library share a boiler that warms one of them at a time, and each takes two
 // hours to go from its minimum to within half a degree of comfort. The organ is in the sanctuary.
 pub const church_json: Text = [
-  `{"heaters": {"boiler": {"rooms_at_once": 1}, "furnace": {"rooms_at_once": 1}},`,
+  `{"time_zone": "UTC",`,
+  `"heaters": {"boiler": {"rooms_at_once": 1}, "furnace": {"rooms_at_once": 1}},`,
   `"rooms": {`,
   `"hall": {"heater": "boiler", "minimum": 9.5, "comfort": 20, "degrees_per_hour": 5},`,
   `"library": {"heater": "boiler", "minimum": 9.5, "comfort": 20, "degrees_per_hour": 5},`,
   `"sanctuary": {"heater": "furnace", "minimum": 13, "comfort": 19, "degrees_per_hour": 0.5}`,
   `}}`,
 ].join("\n")
+
+pub fn sample_church() -> Building { building.parse(church_json) }
 
 pub fn minute(count: Int) -> Moment { Moment.epoch() + count * 1m }
 

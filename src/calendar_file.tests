@@ -1,0 +1,64 @@
+import time
+import ./fixtures { sample_church }
+
+const header = "room,start,end,status\n"
+
+fn hall_times(source: [u8]) -> List<Text> {
+  church = Building { ..sample_church(), time_zone: "America/Chicago" }
+  parse(source, church)
+    .upcoming("hall", Moment.epoch(), Moment.from_ms(time.max_millis))
+    .map(spell => "{time.Timestamp.of(spell.start)} to {time.Timestamp.of(spell.end)}")
+}
+
+test "times are the building's local ones" {
+  expect hall_times("{header}hall,2027-01-10 10:00,2027-01-10 11:30,booked")
+    == ["2027-01-10T16:00:00Z to 2027-01-10T17:30:00Z"]
+  expect hall_times("{header}hall,9999-07-10 10:00,9999-07-10 11:30,")
+    == ["9999-07-10T15:00:00Z to 9999-07-10T16:30:00Z"]
+}
+
+test "when the clocks change, a booking covers all that its times could mean" {
+  expect hall_times("{header}hall,2027-11-07 01:15,2027-11-07 01:45,")
+    == ["2027-11-07T06:15:00Z to 2027-11-07T07:45:00Z"]
+  expect hall_times("{header}hall,2027-03-14 02:15,2027-03-14 02:45,")
+    == ["2027-03-14T07:15:00Z to 2027-03-14T08:45:00Z"]
+}
+
+test "a canceled booking is left out, however that's spelled" {
+  status = each("canceled", "cancelled", " CANCELED ")
+  expect hall_times("{header}{each("hall", "crypt")},2027-01-10 10:00,2027-01-10 11:30,{status}")
+    .is_empty()
+}
+
+test "a spreadsheet's export is read" {
+  export = concat([
+    "Title, Status,Room,Start,End\r\n\"Caf",
+    [0xe9],
+    ", all ages\",Booked, hall ,2027-01-10 22:00,2027-01-10 24:00\r\n",
+  ])
+  expect hall_times(export) == ["2027-01-11T04:00:00Z to 2027-01-11T06:00:00Z"]
+}
+
+test "a mistake is reported with its line" {
+  expect hall_times(each("", "room,start,end,state\n")) fails BadLine {
+    line: 1,
+    problem: :missing_column,
+  }
+
+  expect hall_times("{header}hall,2027-01-10 10:00,2027-01-10 11:00,cancel") fails BadLine {
+    line: 2,
+    problem: :unknown_status,
+  }
+
+  expect hall_times("{header}crypt,2027-01-10 10:00,2027-01-10 11:00,") fails BadLine {
+    line: 2,
+    problem: :unknown_room,
+  }
+
+  expect hall_times("{header}\nhall,2027-01-10 10:00,2027-01-10 10:00,") fails BadLine {
+    line: 3,
+    problem: :backward,
+  }
+
+  expect hall_times("{header}hall,Sunday,2027-01-10 10:00,") fails csv.RecordError { line: 2, .. }
+}
