@@ -12,6 +12,7 @@ pub data Demand {
   warming_time: Duration,    // from its latest reading to comfort
   rewarming_time: Duration,  // from its minimum to comfort
   is_warming: Bool = false,
+  has_begun: Bool = false,  // whether its first spell has already been due
 }
 
 fn with_handover(time: Duration) -> Duration {
@@ -67,4 +68,94 @@ fn latest_starts(demands: [Demand], capacity: Int, margin: Duration) -> Map<Text
   }
 
   starts
+}
+
+// A room that wants a lane from `due` onward, and how much warming it has `left`.
+data Entry { room: Str, due: Moment, left: Duration }
+
+// Returns the booked rooms in the order that they get a lane, if too many are due at once. The
+// first meeting goes first. On a tie a room that's being warmed carries on, so that the heater
+// doesn't switch back and forth.
+fn waiting_line(demands: [Demand], starts: Map<Text, Moment>, now: Moment) -> List<Entry> {
+  from demands
+
+  var ranked = List<((Moment, Bool, Moment), Entry)>()
+  for demand in demands {
+    spell = demand.spells.first() else continue
+    latest_start = starts[demand.room]
+    due = if demand.has_begun { now } else { max(latest_start, now) }
+    rank = (spell.start, not demand.is_warming, latest_start)
+    ranked.push((rank, Entry { room: demand.room, due, left: demand.turn_length() }))
+  }
+
+  ranked.sort_by(((rank, _)) => rank)
+  ranked.map(((_, entry)) => entry)
+}
+
+// A stretch of time in which the same rooms are being warmed.
+data Stage { start: Moment, end: Moment, rooms: List<Str> }
+
+// Gives the lanes to the first rooms that are due, until one of them is warm or another is due.
+// Returns none once there's nothing left to do.
+fn next_stage(edit line: List<Entry>, capacity: Int, start: Moment) -> Stage? {
+  require capacity >= 1
+
+  claim if result is some(stage) {
+    stage.rooms.size <= capacity and start == stage.start <= stage.end
+  }
+
+  var chosen = List<Int>(), length: Duration? = none
+  for at, entry in line {
+    if entry.left <= 0s { continue }
+    if entry.due > start {
+      length = shorter(length, entry.due - start)
+    } else if chosen.size < capacity {
+      chosen.push(at)
+      length = shorter(length, entry.left)
+    }
+  }
+
+  elapsed = try length
+  for at in chosen { line[at].left -= elapsed }
+
+  Stage { start, end: start + elapsed, rooms: chosen.map(at => line[at].room) }
+}
+
+fn shorter(so_far: Duration?, other: Duration) -> Duration { min(so_far else other, other) }
+
+// What the heater is expected to do from now on, until each room is warm for its first spell.
+pub type Plan { line: List<Entry>, stages: List<Stage> }
+
+// `margin` is how long before its meeting a room should be ready.
+pub fn Plan.new(demands: [Demand], capacity: Int, margin: Duration, now: Moment) -> Plan {
+  require capacity >= 1
+
+  // A plan never warms more rooms at once than their heater allows.
+  claim every stage in result.stages { stage.rooms.size <= capacity }
+  claim every at, stage in result.stages {
+    every earlier in result.stages[..at] { earlier.end <= stage.start }
+  }
+
+  var line = waiting_line(demands, latest_starts(demands, capacity, margin), now)
+  var stages = List<Stage>(), time = now
+  while next_stage(edit line, capacity, time) is some(stage) {
+    time = stage.end
+    stages.push(stage)
+  }
+
+  Plan { line, stages }
+}
+
+// What a plan has for one room. It's kept from cooling from `due` onward, and `has_turn` if it's to
+// be warmed right now. `warm_at` is none if it's warm already.
+pub data Outlook { due: Moment, has_turn: Bool, warm_at: Moment? }
+
+// Returns none if the room has no spell in the plan.
+pub fn Plan.outlook(self, room: Str) -> Outlook? {
+  entry = try @line.last_where(entry => entry.room == room)
+  Outlook {
+    due: entry.due,
+    has_turn: @stages.first() is some(stage) and stage.rooms.has(room),
+    warm_at: @stages.last_where(stage => stage.rooms.has(room))?.end,
+  }
 }

@@ -33,3 +33,55 @@ test "time is set aside for a room's second spell, but not before its first has 
   expect start_minutes([cold("a", 120, [spell(215, 300), spell(625, 700)]), other], 1) == [80, 430]
   expect start_minutes([cold("a", 120, [spell(215, 550), spell(625, 700)]), other], 1) == [80, 490]
 }
+
+fn timetable(demands: [Demand], now: Int) -> List<Text> {
+  Plan(demands, 1, 15m, minute(now)).stages
+    .filter(stage => not stage.rooms.is_empty())
+    .map(
+      stage => "{stage.rooms[0]} {(stage.start - minute(0)) / 1m}-{(stage.end - minute(0)) / 1m}"
+    )
+}
+
+fn running(room: Str, minutes: Int, spells: [Spell]) -> Demand {
+  Demand {
+    ..cold(room, minutes, spells),
+    warming_time: minutes * 1m,
+    is_warming: true,
+    has_begun: true,
+  }
+}
+
+test "turns are on time if they can be, and otherwise run late without overlapping" {
+  demands = [cold("a", 120, [spell(615, 700)]), cold("b", 60, [spell(615, 700)])]
+  expect timetable(demands, 0) == ["b 420-480", "a 480-600"]
+  expect timetable(demands, 500) == ["b 500-560", "a 560-680"]
+  expect Plan(demands, 1, 15m, minute(500)).outlook("a")
+    == Outlook { due: minute(500), has_turn: false, warm_at: minute(680) }
+}
+
+test "a room that's being warmed gives way only to an earlier meeting" {
+  first = running("a", 120, [spell(100, 200)])
+  expect timetable([cold("b", 60, [spell(100, 200)]), first], 0) == ["a 0-120", "b 120-180"]
+  expect timetable([cold("b", 60, [spell(99, 200)]), first], 0) == ["b 0-60", "a 60-180"]
+}
+
+test "a room that's ahead of its plan carries on until another is due" {
+  demands = [running("a", 300, [spell(615, 700)]), cold("b", 60, [spell(215, 300)])]
+  expect timetable(demands, 0) == ["a 0-140", "b 140-200", "a 200-360"]
+}
+
+type FewLanes = Int where 1 <= it <= 4
+
+test "with enough notice, every room gets all its warming in time" (
+  rooms: List<(u8, u8)>,
+  capacity: FewLanes,
+) {
+  demands =
+    List.filled_by(rooms.size, at => cold("{at}", Int(rooms[at].0) + 3, [spell(rooms[at].1, 300)]))
+  plan = Plan(demands, capacity, 15m, minute(-300 * rooms.size))
+  for demand in demands {
+    own = plan.stages.filter(stage => stage.rooms.has(demand.room))
+    expect own.sum(stage => (stage.end - stage.start) / 1m) * 1m == demand.warming_time + handover
+    expect own.all(stage => stage.end <= demand.spells[0].start - 15m)
+  }
+}
