@@ -27,6 +27,8 @@ pub data Room {
   degrees_per_hour: Rate,
 } where minimum <= comfort, "must have a comfort temperature that's at least its minimum"
 
+pub type Tolerance = Degrees where 0 <= it <= 10
+pub type Hours = Int where it >= 1
 pub type Minutes = Int where 0 <= it <= 24 * 60
 
 pub data Building {
@@ -34,6 +36,22 @@ pub data Building {
   heaters: Map<Text, Heater>,
   rooms: Map<Text, Room>,
   bridge_minutes: Minutes = 60,  // the longest gap between meetings in which a room stays warm
+  ready_minutes: Minutes = 15,   // how long before its meeting a room should be warm
+  lookahead_hours: Hours = 72,   // how far ahead a booking can affect the plan
+  tolerance: Tolerance = 0.5,    // how close to a temperature counts as being there
+}
+
+// Returns how long the room takes to warm from `reading` to within the tolerance of `goal`.
+pub fn Building.warming_time(
+  self,
+  room: Room,
+  reading: Temperature,
+  goal: Temperature,
+) -> Duration {
+  claim (result > 0s) == (reading + @tolerance < goal)
+
+  hundredths = max((goal - @tolerance - reading).units * 10, 0)
+  (hundredths * 3600).ceil_div(room.degrees_per_hour.units) * 1s
 }
 
 pub Building is Json

@@ -22,3 +22,10 @@ test "a building that makes no sense is refused, with the reason" {
   expect complaint("library", "old library").contains("the room name")
   expect complaint(`: "furnace"`, `: "stove"`) == "the room sanctuary has the unknown heater stove"
 }
+
+test "warming time follows the room's rate" {
+  church = parse(church_json)
+  expect church.warming_time(church.rooms["hall"], 9.5, 20) == 2h
+  expect church.warming_time(church.rooms["sanctuary"], 13, 19) == 11h
+  expect church.warming_time(church.rooms["hall"], 25, 20) == 0s
+}

@@ -1,5 +1,6 @@
 import ./building { Building }
 import ./calendar { Booking, Spell }
+import ./controller { Now }
 
 // The hall and the library share a boiler that warms one of them at a time, and each takes two
 // hours to go from its minimum to within half a degree of comfort. The organ is in the sanctuary.
@@ -16,6 +17,10 @@ pub const church_json: Text = [
 pub fn sample_church() -> Building { building.parse(church_json) }
 
 pub fn minute(count: Int) -> Moment { Moment.epoch() + count * 1m }
+
+pub fn after(elapsed: Duration) -> Now {
+  Now { wall: minute(0) + elapsed, steady: MonotonicTime.distant_past() + elapsed }
+}
 
 pub fn spell(start: Int, end: Int) -> Spell { Spell { start: minute(start), end: minute(end) } }
 

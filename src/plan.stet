@@ -8,9 +8,10 @@ const handover = 2m
 // What one room needs of its heater.
 pub data Demand {
   room: Text,
-  spells: List<Spell>,       // its current and future ones, in order
-  warming_time: Duration,    // from its latest reading to comfort
-  rewarming_time: Duration,  // from its minimum to comfort
+  spells: List<Spell>,           // its current and future ones, in order
+  warming_time: Duration,        // from its latest reading to comfort
+  rewarming_time: Duration,      // from its minimum to comfort
+  recovery_time: Duration = 0s,  // from its latest reading to its minimum
   is_warming: Bool = false,
   has_begun: Bool = false,  // whether its first spell has already been due
 }
@@ -71,25 +72,31 @@ fn latest_starts(demands: [Demand], capacity: Int, margin: Duration) -> Map<Text
 }
 
 // A room that wants a lane from `due` onward, and how much warming it has `left`.
-data Entry { room: Str, due: Moment, left: Duration }
+// `spell` is none if that's only to get back to its minimum.
+data Entry { room: Str, spell: Spell?, due: Moment, left: Duration }
 
-// Returns the booked rooms in the order that they get a lane, if too many are due at once. The
-// first meeting goes first. On a tie a room that's being warmed carries on, so that the heater
-// doesn't switch back and forth.
+// Returns the rooms in the order that they get a lane, if too many are due at once. Rooms below
+// their minimum go first, and then the earliest meeting. On a tie a room that's being warmed
+// carries on, so that the heater doesn't switch back and forth.
 fn waiting_line(demands: [Demand], starts: Map<Text, Moment>, now: Moment) -> List<Entry> {
   from demands
 
-  var ranked = List<((Moment, Bool, Moment), Entry)>()
+  var freezing = List<Entry>(), ranked = List<((Moment, Bool, Moment), Entry)>()
   for demand in demands {
+    if demand.recovery_time > 0s {
+      freezing.push(Entry { room: demand.room, spell: none, due: now, left: demand.recovery_time })
+    }
+
     spell = demand.spells.first() else continue
     latest_start = starts[demand.room]
     due = if demand.has_begun { now } else { max(latest_start, now) }
     rank = (spell.start, not demand.is_warming, latest_start)
-    ranked.push((rank, Entry { room: demand.room, due, left: demand.turn_length() }))
+    left = demand.turn_length() - demand.recovery_time
+    ranked.push((rank, Entry { room: demand.room, spell, due, left }))
   }
 
   ranked.sort_by(((rank, _)) => rank)
-  ranked.map(((_, entry)) => entry)
+  freezing + ranked.map(((_, entry)) => entry)
 }
 
 // A stretch of time in which the same rooms are being warmed.
@@ -104,12 +111,13 @@ fn next_stage(edit line: List<Entry>, capacity: Int, start: Moment) -> Stage? {
     stage.rooms.size <= capacity and start == stage.start <= stage.end
   }
 
-  var chosen = List<Int>(), length: Duration? = none
+  var chosen = List<Int>(), rooms = List<Str>(), length: Duration? = none
   for at, entry in line {
     if entry.left <= 0s { continue }
     if entry.due > start {
       length = shorter(length, entry.due - start)
-    } else if chosen.size < capacity {
+    } else if rooms.size < capacity and not rooms.has(entry.room) {
+      rooms.push(entry.room)
       chosen.push(at)
       length = shorter(length, entry.left)
     }
@@ -118,7 +126,7 @@ fn next_stage(edit line: List<Entry>, capacity: Int, start: Moment) -> Stage? {
   elapsed = try length
   for at in chosen { line[at].left -= elapsed }
 
-  Stage { start, end: start + elapsed, rooms: chosen.map(at => line[at].room) }
+  Stage { start, end: start + elapsed, rooms }
 }
 
 fn shorter(so_far: Duration?, other: Duration) -> Duration { min(so_far else other, other) }
@@ -148,14 +156,29 @@ pub fn Plan.new(demands: [Demand], capacity: Int, margin: Duration, now: Moment)
 
 // What a plan has for one room. It's kept from cooling from `due` onward, and `has_turn` if it's to
 // be warmed right now. `warm_at` is none if it's warm already.
-pub data Outlook { due: Moment, has_turn: Bool, warm_at: Moment? }
+pub data Outlook { spell: Spell, due: Moment, has_turn: Bool, warm_at: Moment? }
 
 // Returns none if the room has no spell in the plan.
 pub fn Plan.outlook(self, room: Str) -> Outlook? {
-  entry = try @line.last_where(entry => entry.room == room)
-  Outlook {
-    due: entry.due,
-    has_turn: @stages.first() is some(stage) and stage.rooms.has(room),
-    warm_at: @stages.last_where(stage => stage.rooms.has(room))?.end,
+  for entry in @line {
+    if entry.room == room and entry.spell is some(spell) {
+      has_turn = @stages.first() is some(stage) and stage.rooms.has(room)
+      warm_at = @stages.last_where(stage => stage.rooms.has(room))?.end
+      return Outlook { spell, due: entry.due, has_turn, warm_at }
+    }
   }
+
+  none
+}
+
+// Returns how much longer people are expected to have a cold room, from their meeting's start on.
+pub fn Outlook.lateness(self, now: Moment) -> Duration {
+  warm_at = @warm_at else return 0s
+  max(warm_at - max(@spell.start, now), 0s)
+}
+
+// Returns the whole seconds until the room is due, or if it is already, until its spell ends.
+pub fn Outlook.time_to_change(self, now: Moment) -> Duration {
+  change = if @due > now { @due } else { @spell.end }
+  (change - now).round_up(1s)
 }

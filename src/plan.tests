@@ -56,7 +56,7 @@ test "turns are on time if they can be, and otherwise run late without overlappi
   expect timetable(demands, 0) == ["b 420-480", "a 480-600"]
   expect timetable(demands, 500) == ["b 500-560", "a 560-680"]
   expect Plan(demands, 1, 15m, minute(500)).outlook("a")
-    == Outlook { due: minute(500), has_turn: false, warm_at: minute(680) }
+    == Outlook { spell: spell(615, 700), due: minute(500), has_turn: false, warm_at: minute(680) }
 }
 
 test "a room that's being warmed gives way only to an earlier meeting" {
@@ -84,4 +84,12 @@ test "with enough notice, every room gets all its warming in time" (
     expect own.sum(stage => (stage.end - stage.start) / 1m) * 1m == demand.warming_time + handover
     expect own.all(stage => stage.end <= demand.spells[0].start - 15m)
   }
+}
+
+test "a room below its minimum goes first, booked or not" {
+  freezing = Demand { ..cold("a", 150, []), recovery_time: 30m }
+  expect timetable([running("b", 60, [spell(0, 200)]), freezing], 0) == ["a 0-30", "b 30-90"]
+
+  booked = [Demand { ..freezing, spells: [spell(0, 200)] }]
+  expect Plan(booked, 2, 15m, minute(0)).outlook("a")?.warm_at == minute(150)
 }

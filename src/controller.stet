@@ -1,0 +1,131 @@
+// Answers each thermostat from a fresh plan for its heater.
+import ./answer { Answer, State, grace }
+import ./building { Building, Room, Temperature }
+import ./calendar { Calendar, Spell }
+import ./places { Places }
+import ./plan { Demand, Outlook, Plan }
+
+// Bookings go by the wall clock. Answers expire by the steady one, which can't jump.
+pub data Now { wall: Moment, steady: MonotonicTime }
+
+// A room's latest reading, and the answer that it got.
+data Exchange { reading: Temperature, state: State, expiry: MonotonicTime }
+
+pub type Controller {
+  church: Frozen<Building>,
+  calendar: Frozen<Calendar>,
+  places: Map<Text, Places>,  // by heater
+  exchanges: Map<Text, Exchange> = Map(),
+  // The spell that each room has been due for. It isn't let go cold for getting ahead of its plan.
+  begun: Map<Text, Spell> = Map(),
+}
+  claim every heater, own in @places { @church.heaters.get(heater)?.rooms_at_once == own.capacity }
+
+// No room is warmed for a booking before `opens_at`.
+pub fn Controller.new(church: Building, calendar: Calendar, opens_at: MonotonicTime) -> Controller {
+  var places = Map<Text, Places>()
+  for name, heater in church.heaters { places[name] = Places(heater.rooms_at_once, opens_at) }
+
+  Controller { church: Frozen.of(church), calendar: Frozen.of(calendar), places }
+}
+
+fn Controller.upcoming(self, name: Str, now: Now) -> [Spell] {
+  @calendar.upcoming(name, now.wall, now.wall + @church.lookahead_hours * 1h)
+}
+
+// Returns none if the room's thermostat has gone silent, and so has fallen back to its minimum.
+fn Controller.live_exchange(self, name: Str, now: Now) -> Exchange? {
+  exchange = try @exchanges.get(name)
+  if now.steady < exchange.expiry { exchange } else { none }
+}
+
+// A room's question, with what the building file says about that room.
+data Question { name: Str, room: Room, reading: Temperature, now: Now }
+
+// Returns the needs of the rooms on the asking room's heater. A silent room couldn't take its turn,
+// so it's left out.
+fn Controller.demands(self, question: Question) -> List<Demand> {
+  var demands = List<Demand>()
+  for name, room in @church.rooms {
+    if room.heater != question.room.heater { continue }
+    exchange = @live_exchange(name, question.now)
+    reading = if name == question.name { question.reading } else { exchange?.reading else continue }
+    spells = @upcoming(name, question.now)
+    demands.push(Demand {
+      room: name,
+      spells,
+      warming_time: @church.warming_time(room, reading, room.comfort),
+      rewarming_time: @church.warming_time(room, room.minimum, room.comfort),
+      recovery_time: @church.warming_time(room, reading, room.minimum),
+      is_warming: exchange?.state == :warming,
+      has_begun: spells.first() is some(spell) and @begun.get(name) == spell,
+    })
+  }
+
+  demands
+}
+
+fn Controller.request_place(edit self, question: Question, demands: [Demand]) -> Bool {
+  freezing = demands.filter(demand => demand.recovery_time > 0s).map(demand => demand.room)
+  edit own = @places.get(question.room.heater) else panic("every room's heater exists")
+  now = question.now.steady
+  own.request(question.name, freezing, now, now + State.warming.interval + grace)
+}
+
+table choose_state(is_due: Bool, is_warm: Bool, has_place: Bool, is_freezing: Bool) -> State {
+  _     | _     | true  | _     => :warming
+  _     | _     | false | true  => :protecting
+  true  | true  | false | false => :holding
+  true  | false | false | false => :waiting
+  false | _     | false | false => :idle
+}
+
+// Returns none if the building has no such room.
+pub fn Controller.answer(edit self, name: Str, reading: Temperature, now: Now) -> Answer? {
+  claim (result is not none) == @church.rooms.has(name)
+  claim identical(@church, old @church)
+
+  // No target is below the room's protective minimum, or above its comfort temperature.
+  claim if result is some(told) and @church.rooms.get(name) is some(room) {
+    room.minimum <= told.target <= room.comfort and told.minimum == room.minimum
+  }
+
+  // A room that's told to get warmer, beyond its minimum, has one of its heater's places for as
+  // long as that answer is in force. No answer takes a place away.
+  claim if result is some(told)
+      and @church.rooms.get(name) is some(room)
+      and told.target > room.minimum
+      and told.target > reading + @church.tolerance {
+    every time: MonotonicTime {
+      if time < now.steady + told.again + grace { @places[room.heater].is_held(name, time) }
+    }
+  }
+
+  claim every heater, earlier in old @places { @places[heater].honors(earlier, now.steady) }
+
+  room = copy try @church.rooms.get(name)
+  question = Question { name, room, reading, now }
+  demands = @demands(question)
+  capacity = @church.heaters[room.heater].rooms_at_once
+  outlook = Plan(demands, capacity, @church.ready_minutes * 1m, now.wall).outlook(name)
+
+  var is_due = false, has_place = false
+  if outlook is some(planned) and planned.due <= now.wall {
+    is_due = true
+    has_place = planned.has_turn and @request_place(question, demands)
+    @begun[name] = planned.spell
+  }
+
+  is_warm = reading + @church.tolerance >= room.comfort
+  is_freezing = reading + @church.tolerance < room.minimum
+  state = choose_state(is_due, is_warm, has_place, is_freezing)
+  again = min(state.interval, outlook?.time_to_change(now.wall) else state.interval)
+  @exchanges[name] = Exchange { reading, state, expiry: now.steady + again + grace }
+  Answer {
+    state,
+    target: state.target(room, reading),
+    minimum: room.minimum,
+    again,
+    late: outlook?.lateness(now.wall) else 0s,
+  }
+}

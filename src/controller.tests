@@ -1,0 +1,42 @@
+import ./calendar { Booking }
+import ./fixtures { after, booked, sample_church }
+
+fn serving(bookings: [Booking]) -> Controller {
+  Controller(sample_church(), Calendar(bookings, 1h), after(0s).steady)
+}
+
+fn Controller.ask(edit self, time: Duration, room: Str, reading: Temperature) -> Answer {
+  @answer(room, reading, after(time)) else panic("no such room")
+}
+
+test "a room is warmed just in time, and held until its meeting ends" {
+  var server = serving([booked("hall", 600, 660)])
+  expect server.ask(7h, "hall", 9.5)
+    is Answer { state: :idle, target: 9.5, again: 5m, late: 0s, .. }
+  expect server.ask(7h + 40m, "hall", 9.5) is Answer { state: :idle, again: 3m, .. }
+  expect server.ask(7h + 43m, "hall", 9.5) is Answer { state: :warming, target: 20, late: 0s, .. }
+  expect server.ask(8h, "hall", 19.4).state == :warming
+  expect server.ask(8h + 1m, "hall", 19.5) is Answer { state: :holding, target: 20, .. }
+  expect server.ask(10h + 58m, "hall", 20) is Answer { state: :holding, again: 2m, .. }
+  expect server.ask(11h, "hall", 20) is Answer { state: :idle, target: 9.5, .. }
+}
+
+test "a room that has to wait keeps its warmth, and is told how late it will be" {
+  var server = serving([booked("hall", 60, 300), booked("library", 60, 300)])
+  expect server.ask(0s, "hall", 9.5) is Answer { state: :warming, late: 62m, .. }
+  expect server.ask(0s, "library", 14.5) is Answer { state: :waiting, target: 14.5, late: 122m, .. }
+}
+
+test "a silent room doesn't keep the heater" {
+  var server = serving([booked("hall", 0, 300), booked("library", 60, 300)])
+  expect server.ask(0s, "hall", 9.5).state == :warming
+  expect server.ask(89s, "library", 9.5).state == :waiting
+  expect server.ask(90s, "library", 9.5).state == :warming
+}
+
+test "a freezing room is told its minimum at once, and a booking makes way" {
+  var server = serving([booked("hall", 60, 300)])
+  expect server.ask(0s, "hall", 12).state == :warming
+  expect server.ask(1s, "library", 2) is Answer { state: :protecting, target: 9.5, .. }
+  expect server.ask(1m, "hall", 12) is Answer { state: :waiting, target: 12, .. }
+}
