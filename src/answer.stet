@@ -12,6 +12,7 @@ pub table State | interval: Duration {
 
 // How long an answer stays in force after it's time to ask again, which leaves time for retries.
 pub const grace = 30s
+pub const warming_lifetime: Duration = State.warming.interval + grace
 
 // `minimum` is what to aim for if this answer expires. `late` is how long after its meeting's
 // start, or after now if that has passed, the room is expected to be warm.

@@ -1,5 +1,5 @@
 // Answers each thermostat from a fresh plan for its heater.
-import ./answer { Answer, State, grace }
+import ./answer { Answer, State, grace, warming_lifetime }
 import ./building { Building, Room, Temperature }
 import ./calendar { Calendar, Spell }
 import ./places { Places }
@@ -69,7 +69,7 @@ fn Controller.request_place(edit self, question: Question, demands: [Demand]) ->
   freezing = demands.filter(demand => demand.recovery_time > 0s).map(demand => demand.room)
   edit own = @places.get(question.room.heater) else panic("every room's heater exists")
   now = question.now.steady
-  own.request(question.name, freezing, now, now + State.warming.interval + grace)
+  own.request(question.name, freezing, now, now + warming_lifetime)
 }
 
 table choose_state(is_due: Bool, is_warm: Bool, has_place: Bool, is_freezing: Bool) -> State {

@@ -4,14 +4,23 @@ import io
 import net
 import serving
 import settings
+import shared_state { SharedState }
 import tasks
+import ./answer
 import ./building { Building }
+import ./calendar { Calendar }
+import ./calendar_file
+import ./controller { Controller, Now }
 import ./protocol { Request }
 
 data Options is cli.Cli {
   listen: net.Address,  // where thermostats send their requests
   building: cli.File,   // the rooms and heaters, in JSON
+  calendar: cli.File,   // the bookings, in CSV
+  first_start: Bool,    // warm rooms at once, since no server has answered in the last 90 seconds
 }
+
+shared port Shared = SharedState<Controller>
 
 data Datagram { sender: net.Peer, bytes: List<u8> }
 
@@ -19,18 +28,24 @@ fn load_building(path: Path) -> Building {
   building.parse(io.read(path)) catch e { fail settings.invalid("--building", "{e}") }
 }
 
-fn reply_to(request: Request, church: Building) -> Text {
-  if request.temperature is none { return request.refusal_reply(:bad_temperature) }
-  room = church.rooms.get(request.room) else return request.refusal_reply(:unknown_room)
-  request.answer_reply(room.minimum, 5m)
+fn load_calendar(path: Path, church: Building) -> Calendar {
+  calendar_file.parse(io.read(path), church) catch e { fail settings.invalid("--calendar", "{e}") }
 }
 
-fn handle_datagram(socket: net.Socket, datagram: Datagram, church: Building) {
+fn reply_to(request: Request) -> Text {
+  reading = request.temperature else return request.refusal_reply(:bad_temperature)
+  now = Now { wall: Clock.now(), steady: Clock.monotonic() }
+  told = shared_state.change(Shared, (server, _) => server.answer(request.room, reading, now))
+    else return request.refusal_reply(:unknown_room)
+  request.answer_reply(told)
+}
+
+fn handle_datagram(socket: net.Socket, datagram: Datagram) {
   // Reply only to requests, or two servers could be tricked into answering each other forever.
   request = protocol.parse_request(datagram.bytes) else return
 
   // If the reply can't be sent, the thermostat asks again, as it does for one that's lost.
-  _ = Udp.reply(socket, datagram.sender, reply_to(request, church))
+  _ = Udp.reply(socket, datagram.sender, reply_to(request))
 }
 
 fn next_datagram(socket: net.Socket) -> tasks.Next<Datagram> {
@@ -43,11 +58,11 @@ fn next_datagram(socket: net.Socket) -> tasks.Next<Datagram> {
 }
 
 // Returns true if it was told to stop, and false if the socket failed.
-fn serve(socket: net.Socket, church: Building) -> Bool {
+fn serve(socket: net.Socket) -> Bool {
   tasks.workers<Datagram>(
     limits: tasks.request_limits,
     () => next_datagram(socket),
-    datagram => handle_datagram(socket, datagram, church),
+    datagram => handle_datagram(socket, datagram),
   )
   tasks.is_canceled()
 }
@@ -56,12 +71,17 @@ fn serve(socket: net.Socket, church: Building) -> Bool {
 fn main() -> u8 {
   options = cli.read<Options>("room-warmup") catch e { return cli.report(e) }
   church = load_building(options.building.path())
+  bookings = load_calendar(options.calendar.path(), church)
 
   _serving = serving.begin()
   socket = net.listen_udp(options.listen.host, options.listen.port)
   port = LocalPort.of_socket(socket) else panic("an open UDP socket has a port")
   Console.line("listening on {options.listen.line_with_port(port)}")
-  was_told_to_stop =
-    tasks.cancel_when(() => serve(socket, church), () => { _ = Signal.wait_for_term() })
-  if was_told_to_stop { 0 } else { io.report(1, "room-warmup: the socket failed") }
+
+  // Nothing is saved, so after a restart, wait until the last process's places have expired.
+  opens_at = Clock.monotonic() + if options.first_start { 0s } else { answer.warming_lifetime }
+  with Shared = shared_state.new(Controller(church, bookings, opens_at)) {
+    was_told_to_stop = tasks.cancel_when(() => serve(socket), () => { _ = Signal.wait_for_term() })
+    if was_told_to_stop { 0 } else { io.report(1, "room-warmup: the socket failed") }
+  }
 }

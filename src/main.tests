@@ -1,17 +1,26 @@
 // These tests run the real main on a simulated network and clock. Each begins just after 09:00 UTC
 // on 2027-03-01.
-import server/scenarios { checkpoint, run_command, send_sigterm, udp_connect_to, write_bytes }
+import tasks
+import server/scenarios {
+  checkpoint, kill, move_clock, run_command, send_sigterm, start, udp_connect_to, wait, write_bytes,
+}
 import ./fixtures { church_json }
 
 with scenarios
 
-const flags = "--listen 127.0.0.1:8090 --building building.json"
+const flags = "--listen 127.0.0.1:8090 --building building.json --calendar bookings.csv"
+const header = "room,start,end,status\n"
 
-fn with_server(scenario: fn()) {
+// A meeting that's an hour away when a test begins.
+fn meeting(room: Str, status: Str = "booked") -> Text {
+  "{room},2027-03-01 10:00,2027-03-01 15:00,{status}\n"
+}
+
+fn with_server(rows: Str, scenario: fn()) {
   scenarios.run(
     main,
-    settings: flags.words().list(),
-    files: [("building.json", church_json)],
+    settings: flags.words().list() + ["--first-start"],
+    files: [("building.json", church_json), ("bookings.csv", header + rows)],
     () => {
       for client in ["hall", "library", "sanctuary", "stranger"] { udp_connect_to(client, 8090) }
       scenario()
@@ -26,14 +35,52 @@ fn send(client: Str, datagram: Str) -> Text {
 fn ask(room: Str, reading: Str) -> Text { send(room, "ask {room} {reading}") }
 
 test "an empty room is kept at its own minimum" {
-  with_server(() => {
-    expect ask("hall", "15") == "aim hall 9.5 again=300\n"
-    expect ask("sanctuary", "15 a7") == "aim sanctuary 13.0 again=300 tag=a7\n"
+  with_server("", () => {
+    expect ask("hall", "15") == "aim hall 9.5 again=300 state=idle late=0 minimum=9.5\n"
+    expect ask("sanctuary", "15 a7")
+      == "aim sanctuary 13.0 again=300 state=idle late=0 minimum=13.0 tag=a7\n"
+  })
+}
+
+test "a room that can't be warm in time is warmed, and told how late it will be" {
+  with_server(meeting("sanctuary"), () => {
+    expect ask("sanctuary", "17.5")
+      == "aim sanctuary 19.0 again=60 state=warming late=63 minimum=13.0\n"
+  })
+}
+
+test "of two rooms that ask at once, only one gets their boiler" {
+  rooms = ["hall", "library", "sanctuary"]
+  with_server(rooms.map(room => meeting(room)).join(""), () => {
+    replies = simulate(only: [], () => tasks.map(rooms, room => ask(room, "14")))
+    expect replies[..2].count(reply => reply.contains(" 20.0 again=60 state=warming")) == 1
+    expect replies[..2].count(reply => reply.contains(" 14.0 again=30 state=waiting")) == 1
+    expect replies[2].contains("state=warming")
+  })
+}
+
+test "after a crash, no room is warmed until the last answers have expired" {
+  with_server(meeting("hall") + meeting("library"), () => {
+    expect ask("hall", "14").contains("state=warming")
+    kill()
+    start(flags.words().map(word => copy word))
+    wait(89s)
+    expect ask("library", "14").contains("state=waiting")
+    wait(1s)
+    expect ask("library", "14").contains("state=warming")
+  })
+}
+
+test "setting the clock doesn't free a place" {
+  with_server(meeting("hall") + "library,2027-03-01 16:00,2027-03-01 18:00,\n", () => {
+    expect ask("hall", "14").contains("state=warming")
+    move_clock(7h)
+    expect ask("library", "14").contains("state=waiting")
   })
 }
 
 test "a bad request is refused, and anything else gets no reply" {
-  with_server(() => {
+  with_server("", () => {
     expect send("stranger", "ask crypt 15 a7") == "error unknown-room tag=a7\n"
     expect ask("hall", "-127") == "error bad-temperature\n"
     expect send("stranger", "error unknown-room\n") == ""
@@ -42,15 +89,25 @@ test "a bad request is refused, and anything else gets no reply" {
   })
 }
 
-test "the server doesn't start with a bad building file" {
-  scenarios.run(main, autostart: false, files: [("building.json", "[]")], () => {
-    outcome = run_command(flags)
-    expect outcome.exit_code == 2 and outcome.stderr.contains("--building")
-  })
+test "the server doesn't start with a bad file" {
+  scenarios.run(
+    main,
+    autostart: false,
+    files: [("building.json", "[]"), ("bookings.csv", header + meeting("crypt"))],
+    () => {
+      outcome = run_command(flags)
+      expect outcome.exit_code == 2 and outcome.stderr.contains("--building")
+
+      scenarios.write_file("building.json", church_json)
+      second = run_command(flags)
+      expect second.exit_code == 2
+        and second.stderr.contains("line 2: the building has no such room")
+    },
+  )
 }
 
 test "the server stops cleanly" {
-  with_server(() => {
+  with_server("", () => {
     since = checkpoint()
     send_sigterm()
     expect since.exit_codes() == [0]

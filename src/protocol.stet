@@ -1,4 +1,5 @@
 // The datagrams that thermostats send and receive. README.md describes them.
+import ./answer { Answer }
 import ./building { Degrees, Temperature, is_name }
 
 pub const max_request_size = 512
@@ -33,8 +34,10 @@ fn Request.reply(self, line: Str) -> Text {
   if @tag is some(tag) { "{line} tag={tag}\n" } else { "{line}\n" }
 }
 
-pub fn Request.answer_reply(self, target: Temperature, again: Duration) -> Text {
-  @reply("aim {@room} {target} again={again.seconds()}")
+pub fn Request.answer_reply(self, told: Answer) -> Text {
+  late_minutes = told.late.round_up(1m) / 1m
+  details = "state={told.state.name} late={late_minutes} minimum={told.minimum}"
+  @reply("aim {@room} {told.target} again={told.again.seconds()} {details}")
 }
 
 pub fn Request.refusal_reply(self, refusal: Refusal) -> Text { @reply("error {refusal.word}") }
