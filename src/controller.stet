@@ -29,6 +29,17 @@ pub fn Controller.new(church: Building, calendar: Calendar, opens_at: MonotonicT
   Controller { church: Frozen.of(church), calendar: Frozen.of(calendar), places }
 }
 
+pub fn Controller.reload(edit self, calendar: Calendar) {
+  // Nothing of a replaced calendar is kept, apart from the answers that thermostats already have.
+  claim @calendar.value == calendar
+  claim (old @calendar).value == calendar or @begun.is_empty()
+  claim identical(self, Controller { ..old self, calendar: @calendar, begun: @begun })
+
+  // A room may have begun early only to make way for a booking that's now canceled.
+  if @calendar.value != calendar { @begun.clear() }
+  @calendar = Frozen.of(calendar)
+}
+
 fn Controller.upcoming(self, name: Str, now: Now) -> [Spell] {
   @calendar.upcoming(name, now.wall, now.wall + @church.lookahead_hours * 1h)
 }
@@ -65,6 +76,13 @@ fn Controller.demands(self, question: Question) -> List<Demand> {
   demands
 }
 
+fn Controller.outlook(self, question: Question, demands: [Demand]) -> Outlook? {
+  // Most rooms are unbooked most of the time, and need no plan.
+  if @upcoming(question.name, question.now).is_empty() { return none }
+  capacity = @church.heaters[question.room.heater].rooms_at_once
+  Plan(demands, capacity, @church.ready_minutes * 1m, question.now.wall).outlook(question.name)
+}
+
 fn Controller.request_place(edit self, question: Question, demands: [Demand]) -> Bool {
   freezing = demands.filter(demand => demand.recovery_time > 0s).map(demand => demand.room)
   edit own = @places.get(question.room.heater) else panic("every room's heater exists")
@@ -90,6 +108,11 @@ pub fn Controller.answer(edit self, name: Str, reading: Temperature, now: Now) -
     room.minimum <= told.target <= room.comfort and told.minimum == room.minimum
   }
 
+  // A room with no booking ahead is only kept at its minimum, whatever it was told before.
+  claim if result is some(told) and @upcoming(name, now).is_empty() {
+    told.target == told.minimum and told.late == 0s
+  }
+
   // A room that's told to get warmer, beyond its minimum, has one of its heater's places for as
   // long as that answer is in force. No answer takes a place away.
   claim if result is some(told)
@@ -106,8 +129,7 @@ pub fn Controller.answer(edit self, name: Str, reading: Temperature, now: Now) -
   room = copy try @church.rooms.get(name)
   question = Question { name, room, reading, now }
   demands = @demands(question)
-  capacity = @church.heaters[room.heater].rooms_at_once
-  outlook = Plan(demands, capacity, @church.ready_minutes * 1m, now.wall).outlook(name)
+  outlook = @outlook(question, demands)
 
   var is_due = false, has_place = false
   if outlook is some(planned) and planned.due <= now.wall {

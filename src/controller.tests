@@ -40,3 +40,22 @@ test "a freezing room is told its minimum at once, and a booking makes way" {
   expect server.ask(1s, "library", 2) is Answer { state: :protecting, target: 9.5, .. }
   expect server.ask(1m, "hall", 12) is Answer { state: :waiting, target: 12, .. }
 }
+
+test "a room that began early for a canceled booking's sake goes back to idle" {
+  kept = booked("hall", 600, 660)
+  var server = serving([kept, booked("library", 610, 660)])
+  expect server.ask(6h, "library", 9.5).state == :idle
+  expect server.ask(6h, "hall", 9.5).state == :warming
+
+  server.reload(Calendar([kept], 1h))
+  expect server.ask(6h + 1m, "hall", 9.6).state == :idle
+}
+
+test "reloading the same calendar changes nothing" {
+  bookings = [booked("hall", 120, 180)]
+  var server = serving(bookings)
+  expect server.ask(0s, "hall", 9.5).state == :warming
+
+  server.reload(Calendar(bookings, 1h))
+  expect server.ask(1m, "hall", 20).state == :holding
+}

@@ -4,13 +4,12 @@ import io
 import net
 import serving
 import settings
-import shared_state { SharedState }
+import shared_state
 import tasks
 import ./answer
 import ./building { Building }
-import ./calendar { Calendar }
-import ./calendar_file
 import ./controller { Controller, Now }
+import ./live { Hangups, Shared }
 import ./protocol { Request }
 
 data Options is cli.Cli {
@@ -20,16 +19,10 @@ data Options is cli.Cli {
   first_start: Bool,    // warm rooms at once, since no server has answered in the last 90 seconds
 }
 
-shared port Shared = SharedState<Controller>
-
 data Datagram { sender: net.Peer, bytes: List<u8> }
 
 fn load_building(path: Path) -> Building {
   building.parse(io.read(path)) catch e { fail settings.invalid("--building", "{e}") }
-}
-
-fn load_calendar(path: Path, church: Building) -> Calendar {
-  calendar_file.parse(io.read(path), church) catch e { fail settings.invalid("--calendar", "{e}") }
 }
 
 fn reply_to(request: Request) -> Text {
@@ -43,6 +36,7 @@ fn reply_to(request: Request) -> Text {
 fn handle_datagram(socket: net.Socket, datagram: Datagram) {
   // Reply only to requests, or two servers could be tricked into answering each other forever.
   request = protocol.parse_request(datagram.bytes) else return
+  if not live.wait_for_reload() { return }
 
   // If the reply can't be sent, the thermostat asks again, as it does for one that's lost.
   _ = Udp.reply(socket, datagram.sender, reply_to(request))
@@ -67,11 +61,19 @@ fn serve(socket: net.Socket) -> Bool {
   tasks.is_canceled()
 }
 
+fn follow_until_stopped(calendar_path: Path, church: Building) {
+  tasks.cancel_when(
+    () => live.follow_calendar(calendar_path, church),
+    () => { _ = Signal.wait_for_term() },
+  )
+}
+
 // The exit code is 2 for a bad option or file, and 1 for any other failure.
 fn main() -> u8 {
   options = cli.read<Options>("room-warmup") catch e { return cli.report(e) }
   church = load_building(options.building.path())
-  bookings = load_calendar(options.calendar.path(), church)
+  calendar_path = options.calendar.path()
+  bookings = live.load_calendar(calendar_path, church)
 
   _serving = serving.begin()
   socket = net.listen_udp(options.listen.host, options.listen.port)
@@ -80,8 +82,10 @@ fn main() -> u8 {
 
   // Nothing is saved, so after a restart, wait until the last process's places have expired.
   opens_at = Clock.monotonic() + if options.first_start { 0s } else { answer.warming_lifetime }
-  with Shared = shared_state.new(Controller(church, bookings, opens_at)) {
-    was_told_to_stop = tasks.cancel_when(() => serve(socket), () => { _ = Signal.wait_for_term() })
+  with Shared = shared_state.new(Controller(church, bookings, opens_at)),
+      Hangups = shared_state.new(0) {
+    was_told_to_stop =
+      tasks.cancel_when(() => serve(socket), () => follow_until_stopped(calendar_path, church))
     if was_told_to_stop { 0 } else { io.report(1, "room-warmup: the socket failed") }
   }
 }

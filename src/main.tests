@@ -2,7 +2,8 @@
 // on 2027-03-01.
 import tasks
 import server/scenarios {
-  checkpoint, kill, move_clock, run_command, send_sigterm, start, udp_connect_to, wait, write_bytes,
+  checkpoint, kill, move_clock, reload_config, run_command, send_sigterm, start, udp_connect_to,
+  wait, write_bytes, write_file,
 }
 import ./fixtures { church_json }
 
@@ -79,6 +80,49 @@ test "setting the clock doesn't free a place" {
   })
 }
 
+test "a cancellation applies to the first answer after SIGHUP" {
+  with_server(meeting("hall") + meeting("library"), () => {
+    expect ask("hall", "14").contains("state=warming")
+    expect ask("library", "16").contains("state=waiting late=51")
+
+    reply = simulate(only: [], () => {
+      reload_config([("bookings.csv", header + meeting("hall", "canceled") + meeting("library"))])
+      ask("library", "16")
+    })
+
+    expect reply.contains("late=0")
+    expect ask("hall", "14") == "aim hall 9.5 again=300 state=idle late=0 minimum=9.5\n"
+
+    // That reply could have been lost, so the hall's place isn't free yet.
+    expect ask("library", "14").contains("state=waiting")
+    wait(90s)
+    expect ask("library", "14").contains("state=warming")
+  })
+}
+
+test "a changed calendar is noticed without a signal" {
+  with_server("", () => {
+    write_file("bookings.csv", header + meeting("hall"))
+    wait(5s)
+    expect ask("hall", "14").contains("state=warming")
+
+    write_file("bookings.csv", header)
+    wait(5s)
+    expect ask("hall", "14").contains("state=idle")
+  })
+}
+
+test "a broken calendar leaves the last good one in use" {
+  broken = each("", header + "hall,2027-03")
+  with_server(meeting("hall"), () => {
+    reload_config([("bookings.csv", broken)])
+    expect ask("hall", "14").contains("state=warming")
+
+    reload_config([("bookings.csv", header)])
+    expect ask("hall", "14").contains("state=idle")
+  })
+}
+
 test "a bad request is refused, and anything else gets no reply" {
   with_server("", () => {
     expect send("stranger", "ask crypt 15 a7") == "error unknown-room tag=a7\n"
@@ -98,7 +142,7 @@ test "the server doesn't start with a bad file" {
       outcome = run_command(flags)
       expect outcome.exit_code == 2 and outcome.stderr.contains("--building")
 
-      scenarios.write_file("building.json", church_json)
+      write_file("building.json", church_json)
       second = run_command(flags)
       expect second.exit_code == 2
         and second.stderr.contains("line 2: the building has no such room")
