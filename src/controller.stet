@@ -9,7 +9,13 @@ import ./plan { Demand, Outlook, Plan }
 pub data Now { wall: Moment, steady: MonotonicTime }
 
 // A room's latest reading, and the answer that it got.
-data Exchange { reading: Temperature, state: State, expiry: MonotonicTime }
+data Exchange {
+  reading: Temperature,
+  state: State,
+  asked_at: MonotonicTime,
+  expiry: MonotonicTime,
+  allowance: Duration,  // how much more warming it can have before it counts as stalled
+}
 
 pub type Controller {
   church: Frozen<Building>,
@@ -70,6 +76,7 @@ fn Controller.demands(self, question: Question) -> List<Demand> {
       recovery_time: @church.warming_time(room, reading, room.minimum),
       is_warming: exchange?.state == :warming,
       has_begun: spells.first() is some(spell) and @begun.get(name) == spell,
+      is_stalled: exchange is some(last) and last.allowance <= 0s,
     })
   }
 
@@ -88,6 +95,20 @@ fn Controller.request_place(edit self, question: Question, demands: [Demand]) ->
   edit own = @places.get(question.room.heater) else panic("every room's heater exists")
   now = question.now.steady
   own.request(question.name, freezing, now, now + warming_lifetime)
+}
+
+// A room with an open window may never get warm, and mustn't keep the heater from the others. So
+// each warm-up is allowed half as long again as it should take, and a little for a slow sensor.
+fn Controller.allowance(self, question: Question) -> Duration {
+  if @live_exchange(question.name, question.now) is some(last) {
+    if last.state is :warming {
+      return last.allowance - (question.now.steady - last.asked_at)
+    }
+
+    if last.state is :waiting { return last.allowance }
+  }
+
+  @church.warming_time(question.room, question.reading, question.room.comfort) * 3 / 2 + 15m
 }
 
 table choose_state(is_due: Bool, is_warm: Bool, has_place: Bool, is_freezing: Bool) -> State {
@@ -142,7 +163,14 @@ pub fn Controller.answer(edit self, name: Str, reading: Temperature, now: Now) -
   is_freezing = reading + @church.tolerance < room.minimum
   state = choose_state(is_due, is_warm, has_place, is_freezing)
   again = min(state.interval, outlook?.time_to_change(now.wall) else state.interval)
-  @exchanges[name] = Exchange { reading, state, expiry: now.steady + again + grace }
+  @exchanges[name] = Exchange {
+    reading,
+    state,
+    asked_at: now.steady,
+    expiry: now.steady + again + grace,
+    allowance: @allowance(question),
+  }
+
   Answer {
     state,
     target: state.target(room, reading),

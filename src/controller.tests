@@ -59,3 +59,18 @@ test "reloading the same calendar changes nothing" {
   server.reload(Calendar(bookings, 1h))
   expect server.ask(1m, "hall", 20).state == :holding
 }
+
+test "a stalled room gives way, and gets the heater back when it's free" {
+  var server = serving([booked("hall", 0, 300), booked("library", 30, 300)])
+
+  // The hall should need 12 minutes, so it's allowed 33.
+  for count in 0..=33 {
+    expect server.ask(count * 1m, "hall", 18.5).state == :warming
+    expect server.ask(count * 1m + 30s, "library", 15).state == :waiting
+  }
+
+  expect server.ask(34m, "hall", 18.5).state == :waiting
+  expect server.ask(34m + 30s, "library", 15).state == :warming
+  expect server.ask(35m + 30s, "library", 20).state == :holding
+  expect server.ask(36m, "hall", 18.5).state == :warming
+}

@@ -13,7 +13,8 @@ pub data Demand {
   rewarming_time: Duration,      // from its minimum to comfort
   recovery_time: Duration = 0s,  // from its latest reading to its minimum
   is_warming: Bool = false,
-  has_begun: Bool = false,  // whether its first spell has already been due
+  has_begun: Bool = false,   // whether its first spell has already been due
+  is_stalled: Bool = false,  // whether it's taking much longer to warm than its rate says
 }
 
 fn with_handover(time: Duration) -> Duration {
@@ -76,12 +77,12 @@ fn latest_starts(demands: [Demand], capacity: Int, margin: Duration) -> Map<Text
 data Entry { room: Str, spell: Spell?, due: Moment, left: Duration }
 
 // Returns the rooms in the order that they get a lane, if too many are due at once. Rooms below
-// their minimum go first, and then the earliest meeting. On a tie a room that's being warmed
-// carries on, so that the heater doesn't switch back and forth.
+// their minimum go first, stalled ones go last, and the rest go by when their meetings start. On a
+// tie a room that's being warmed carries on, so that the heater doesn't switch back and forth.
 fn waiting_line(demands: [Demand], starts: Map<Text, Moment>, now: Moment) -> List<Entry> {
   from demands
 
-  var freezing = List<Entry>(), ranked = List<((Moment, Bool, Moment), Entry)>()
+  var freezing = List<Entry>(), ranked = List<((Bool, Moment, Bool, Moment), Entry)>()
   for demand in demands {
     if demand.recovery_time > 0s {
       freezing.push(Entry { room: demand.room, spell: none, due: now, left: demand.recovery_time })
@@ -90,7 +91,7 @@ fn waiting_line(demands: [Demand], starts: Map<Text, Moment>, now: Moment) -> Li
     spell = demand.spells.first() else continue
     latest_start = starts[demand.room]
     due = if demand.has_begun { now } else { max(latest_start, now) }
-    rank = (spell.start, not demand.is_warming, latest_start)
+    rank = (demand.is_stalled, spell.start, not demand.is_warming, latest_start)
     left = demand.turn_length() - demand.recovery_time
     ranked.push((rank, Entry { room: demand.room, spell, due, left }))
   }

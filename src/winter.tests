@@ -176,3 +176,10 @@ test "the heater's limit holds while replies are lost and bookings come and go" 
     wing.reload()
   }
 }
+
+test "a room that never gets warm doesn't keep the next one cold for its whole meeting" {
+  var wing = Wing([10, 10], 1, [booked("0", 300, 900), booked("1", 600, 660)])
+  wing.thermostats[0].real_rate = 0.0  // Someone has left a window open.
+  wing.run_for(16h)
+  expect wing.cold_rooms() == ["0"] and wing.thermostats[0].was_warned
+}
