@@ -48,6 +48,12 @@ pub fn Places.request(
     }
   }
 
+  // A room is only turned away for a reason.
+  claim if not result and now >= @opens_at and freezing.is_empty() {
+    @expiries.size == @capacity
+      and every other, until in @expiries { other != room and now < until }
+  }
+
   @expiries.retain((_, until) => now < until)
   others = @expiries.size - if @expiries.has(room) { 1 } else { 0 }
   unplaced = freezing.count(other => other != room and not @expiries.has(other))

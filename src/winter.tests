@@ -131,6 +131,17 @@ test "when the heater can't keep up, just the rooms that end up cold are warned"
   expect wing.cold_rooms() == ["4"]
 }
 
+test "sixty rooms are ready for Sunday morning, even if each warms a little off its rate" {
+  bookings = List.filled_by(60, at => booked("{at}", 1440 + at % 3 * 60, 1680))
+  var wing = Wing(List.filled_by(60, at => 1 + at % 7), 12, bookings)
+  for at, edit thermostat in wing.thermostats {
+    thermostat.real_rate *= [0.99, 1.0, 1.1, 1.3][at % 4]
+  }
+
+  wing.run_for(28h)
+  expect wing.cold_rooms() == [] and wing.warned_rooms() == []
+}
+
 // Four rooms, with six meetings that start within eight hours from the minute `first`.
 fn random_wing(seed: Int, first: Int) -> Wing {
   var rng = random.new(seed)
