@@ -12,3 +12,16 @@
 4. A booked room is warm when its meeting starts, or else its thermostat was told that it would be late.
 5. A warm room isn't left to go cold during a meeting, or in a short gap between two.
 6. A room with no booking ahead is only kept at its minimum.
+
+## Other rules
+- When too many rooms are due, those below their minimum go first, and then the one whose meeting starts first, even if that interrupts another. On a tie, the room that's being warmed carries on.
+- A room that has been warmed for half as long again as its rate says, plus 15 minutes, goes to the back of the line until it's warm or no longer due.
+- A room that's warmed early to make way for another is held warm until its meeting. Any change to the calendar has that decided afresh.
+- A thermostat whose answer has expired is left out of the plan until it asks again. A refused request doesn't count as asking.
+- Bridged or overlapping meetings count as one. `late` is about a room's current or next meeting only, and for later ones the plan assumes that the room will have cooled to its minimum.
+- A gap is only bridged while both meetings are in the calendar, so keep today's past bookings in it.
+- Each row is its own booking, so a canceled row doesn't cancel another row for the same time. Deleting a row cancels it too. A blank status means booked, and `cancelled` is accepted, in any case. A canceled row may name a room that no longer exists.
+- Around a change of the clocks, a booking covers all that its times could mean. A date with no time means the start of that day. Time zones' rules are built in, so a change in the law needs a new build.
+- A reading is rounded to a tenth of a degree, and refused outside -100 to 200.
+- Room names and tags are 1 to 64 letters, digits, dots, hyphens or underscores, and their case matters.
+- A bad option or file at the start gives exit code 2.
