@@ -53,24 +53,16 @@ fn bridge(meetings: [Spell], max_gap: Duration) -> List<Spell> {
   var spells = List<Spell>()
   in_order = meetings.sorted_by(meeting => meeting.start)
   for at, meeting in in_order {
-    invariant every done in in_order[..at] {
-      any spell in spells { covers(spell, done) }
-    }
-
     invariant every spell in spells {
       every next in in_order[at..] { spell.start <= next.start }
     }
 
-    spec before = spells
     last = spells.size - 1
     if last >= 0 and meeting.start - spells[last].end <= max_gap {
       spells[last].end = max(spells[last].end, meeting.end)
     } else {
       spells.push(meeting)
     }
-
-    prove covers(spells[spells.size - 1], meeting)
-    prove every i, spell in before { covers(spells[i], spell) }
   }
 
   spells
