@@ -5,16 +5,130 @@ pub data Spell { start: Moment, end: Moment } where start < end
 
 pub data Booking { room: Text, spell: Spell, is_canceled: Bool }
 
-// Each room's spells are in order, and don't overlap.
+spec fn Spell.has(self, time: Moment) -> Bool { @start <= time < @end }
+
+spec fn includes(spells: [Spell], time: Moment) -> Bool {
+  any spell in spells { spell.has(time) }
+}
+
+// True if the spells are in order, with more than `gap` between any two.
+spec fn are_apart(spells: [Spell], gap: Duration) -> Bool {
+  every j in 0..spells.size {
+    every i in 0..j { spells[j].start - spells[i].end > gap }
+  }
+}
+
+// True if `time` is in either meeting, or between them in a gap of at most `max_gap`. They may be
+// the same meeting.
+spec fn spans(first: Spell, second: Spell, max_gap: Duration, time: Moment) -> Bool {
+  first.start <= time < second.end and second.start - first.end <= max_gap
+}
+
+spec fn is_spanned(meetings: [Spell], max_gap: Duration, time: Moment) -> Bool {
+  any first in meetings {
+    any second in meetings { spans(first, second, max_gap, time) }
+  }
+}
+
+spec fn Booking.is_for(self, room: Str) -> Bool { @room == room and not @is_canceled }
+
+// True during the room's meetings, and in the short gaps between them.
+spec fn is_in_use(bookings: [Booking], max_gap: Duration, room: Str, time: Moment) -> Bool {
+  any first in bookings {
+    any second in bookings {
+      first.is_for(room) and second.is_for(room) and spans(first.spell, second.spell, max_gap, time)
+    }
+  }
+}
+
 pub type Calendar { spells: Map<Text, List<Spell>> }
+  claim every _, own in @spells { are_apart(own, 0s) }
+
+spec fn Calendar.spells_of(self, room: Str) -> [Spell] { @spells.get(room) else [] }
 
 pub fn Calendar.new(bookings: [Booking], max_gap: Duration) -> Calendar {
+  require max_gap >= 0s
+
+  // A room's spells are exactly the times at which it's in use.
+  claim every room: Text {
+    every time: Moment {
+      includes(result.spells_of(room), time) == is_in_use(bookings, max_gap, room, time)
+    }
+  } by {
+    meetings_are_the_bookings(bookings, max_gap)
+  }
+
+  // Each meeting is all in one spell.
+  claim every booking in bookings {
+    booking.is_canceled or result.spells_of(booking.room).any(spell => covers(spell, booking.spell))
+  }
+
   from_active(bookings.filter(booking => not booking.is_canceled), max_gap)
 }
 
+spec fn meetings_in(bookings: [Booking], room: Str) -> [Spell] {
+  bookings.filter(booking => booking.room == room).map(booking => booking.spell)
+}
+
+proof fn meetings_are_the_bookings(bookings: [Booking], max_gap: Duration) {
+  claim every room: Text {
+    every time: Moment {
+      is_spanned(
+        meetings_in(bookings.filter(booking => not booking.is_canceled), room),
+        max_gap,
+        time,
+      ) == is_in_use(bookings, max_gap, room, time)
+    }
+  }
+
+  spec active = bookings.filter(booking => not booking.is_canceled)
+  prove every room: Text {
+    every booking in bookings {
+      if booking.is_for(room) { meetings_in(active, room).has(booking.spell) }
+    }
+  }
+
+  prove every room: Text {
+    every meeting in meetings_in(active, room) {
+      any booking in bookings { booking.is_for(room) and booking.spell == meeting }
+    }
+  }
+}
+
 fn from_active(bookings: [Booking], max_gap: Duration) -> Calendar {
+  require max_gap >= 0s
+
+  claim every room: Text {
+    every time: Moment {
+      includes(result.spells_of(room), time)
+        == is_spanned(meetings_in(bookings, room), max_gap, time)
+    }
+  }
+
+  claim every booking in bookings {
+    result.spells_of(booking.room).any(spell => covers(spell, booking.spell))
+  }
+
   var spells = Map<Text, List<Spell>>()
   for room, own in bookings.group_by(booking => booking.room) {
+    invariant every _, bridged in spells { are_apart(bridged, 0s) }
+    invariant every done, bridged in spells {
+      every time: Moment {
+        includes(bridged, time) == is_spanned(meetings_in(bookings, done), max_gap, time)
+      }
+    }
+
+    invariant every booking in bookings {
+      if spells.get(booking.room) is some(bridged) {
+        bridged.any(spell => covers(spell, booking.spell))
+      }
+    }
+
+    prove every booking in bookings {
+      if booking.room == room { own.map(each => each.spell).has(booking.spell) }
+    }
+
+    prove own.map(booking => booking.spell) == meetings_in(bookings, room)
     spells[room] = bridge(own.map(booking => booking.spell), max_gap)
   }
 
@@ -28,7 +142,7 @@ pub proof fn canceled_booking_is_ignored(
   later: [Booking],
   max_gap: Duration,
 ) {
-  require canceled.is_canceled, earlier.size + later.size < 1 << 48
+  require canceled.is_canceled, max_gap >= 0s, earlier.size + later.size < 1 << 48
 
   claim identical(
     Calendar(earlier + [canceled] + later, max_gap),
@@ -42,19 +156,37 @@ spec fn covers(spell: Spell, meeting: Spell) -> Bool {
 
 // Joins the meetings that overlap, or that are at most `max_gap` apart.
 fn bridge(meetings: [Spell], max_gap: Duration) -> List<Spell> {
+  require max_gap >= 0s
+
   // No meeting is lost or cut short.
   claim every meeting in meetings {
     any spell in result { covers(spell, meeting) }
   }
 
   // No short gap is left.
-  claim every i in 1..result.size { result[i].start - result[i - 1].end > max_gap }
+  claim are_apart(result, max_gap)
+
+  // No long gap is bridged, and no time is added before or after a meeting.
+  claim every time: Moment {
+    includes(result, time) == is_spanned(meetings, max_gap, time)
+  }
 
   var spells = List<Spell>()
   in_order = meetings.sorted_by(meeting => meeting.start)
   for at, meeting in in_order {
     invariant every spell in spells {
       every next in in_order[at..] { spell.start <= next.start }
+    }
+
+    invariant are_apart(spells, max_gap)
+    invariant every spell in spells {
+      any done in meetings { done.end == spell.end and done.start >= spell.start }
+    }
+
+    invariant every spell in spells {
+      every time: Moment {
+        if spell.has(time) { is_spanned(meetings, max_gap, time) }
+      }
     }
 
     last = spells.size - 1
@@ -70,7 +202,64 @@ fn bridge(meetings: [Spell], max_gap: Duration) -> List<Spell> {
 
 // Returns the room's spells that aren't over at `now`, and that start by `horizon`.
 pub fn Calendar.upcoming(self, room: Str, now: Moment, horizon: Moment) -> [Spell] {
+  claim every spell in @spells_of(room) {
+    if now < spell.end and spell.start <= horizon { result.has(spell) }
+  }
+
+  claim every spell in result {
+    @spells_of(room).has(spell) and now < spell.end and spell.start <= horizon
+  }
+
+  claim are_apart(result, 0s)
+
   spells = @spells.get(room) else return []
   remaining = spells[spells.partition_point(spell => spell.end <= now)..]
   remaining[..remaining.partition_point(spell => spell.start <= horizon)]
+}
+
+// A booking that isn't over is found, and a later one never comes first.
+pub proof fn booking_is_found(
+  bookings: [Booking],
+  max_gap: Duration,
+  booking: Booking,
+  now: Moment,
+  horizon: Moment,
+) {
+  require max_gap >= 0s, bookings.has(booking), not booking.is_canceled
+  require now < booking.spell.end, booking.spell.start <= horizon
+
+  claim if Calendar(bookings, max_gap) returns calendar {
+    calendar.upcoming(booking.room, now, horizon).first() is some(next)
+      and next.start <= booking.spell.start
+  }
+
+  if Calendar(bookings, max_gap) returns calendar {
+    spec spells = calendar.spells_of(booking.room)
+    prove any spell in spells { covers(spell, booking.spell) }
+  }
+}
+
+// Nothing is found for a room whose own bookings are all over or canceled.
+pub proof fn past_bookings_are_not_found(
+  bookings: [Booking],
+  max_gap: Duration,
+  room: Str,
+  now: Moment,
+  horizon: Moment,
+) {
+  require max_gap >= 0s
+  require every booking in bookings {
+    if booking.is_for(room) { booking.spell.end <= now }
+  }
+
+  claim if Calendar(bookings, max_gap) returns calendar {
+    calendar.upcoming(room, now, horizon).is_empty()
+  }
+
+  if Calendar(bookings, max_gap) returns calendar {
+    prove every spell in calendar.spells_of(room) { spell.end <= now } by {
+      prove if now < spell.end { spell.has(max(now, spell.start)) }
+      prove not includes(calendar.spells_of(room), max(now, spell.start))
+    }
+  }
 }
