@@ -3,11 +3,41 @@
 import random
 import ./answer { Answer }
 import ./building { Building, Degrees, FineDegrees, Heater, Room, Temperature }
-import ./calendar { Booking, Calendar }
+import ./calendar { Booking, Calendar, Spell }
 import ./controller { Controller }
-import ./fixtures { after }
+import ./fixtures { after, minute }
 
 const tick = 10s
+
+// Comfort is 20, and the tolerance is 0.5. A thermostat rounds its reading to a tenth.
+const cold_below = 19.4
+
+// What one answer said of `spell`, which was the room's current or next run of meetings.
+pub data Forecast { heard_at: Moment, spell: Spell, late: Duration }
+
+fn Forecast.needed_at(self) -> Moment { max(@spell.start, @heard_at) }
+
+fn Forecast.warm_at(self) -> Moment { @needed_at() + @late }
+
+fn Forecast.warns_of(self, meeting: Spell) -> Bool {
+  @spell.start <= meeting.start < min(@warm_at(), @spell.end)
+}
+
+// A plain version of the calendar, which shares no code with the real one.
+fn next_spell(bookings: [Booking], room: Str, now: Moment) -> Spell? {
+  var found: Spell? = none
+  own = bookings.filter(booking => booking.room == room and not booking.is_canceled)
+  for meeting in own.map(booking => booking.spell).sorted_by(meeting => meeting.start) {
+    if found is some(run) and meeting.start <= run.end + 1h {
+      found = Spell { start: run.start, end: max(run.end, meeting.end) }
+    } else {
+      if found is some(run) and now < run.end { break }
+      found = meeting
+    }
+  }
+
+  if found is some(run) and now < run.end { run } else { none }
+}
 
 pub data Thermostat {
   name: Text,
@@ -18,18 +48,22 @@ pub data Thermostat {
   is_warming: Bool = false,
   next_ask: Duration = 0s,
   expiry: Duration = 0s,
-  was_warned: Bool = false,
-  was_cold: Bool = false,  // during a meeting
+  forecasts: List<Forecast> = [],
+  history: List<F64> = [],  // its true temperature at each tick
   time_above_minimum: Duration = 0s,
 }
 
-fn Thermostat.hear(edit self, told: Answer, reading: Temperature, time: Duration) {
+fn Thermostat.hear(edit self, told: Answer, reading: Temperature, time: Duration, next: Spell?) {
   expect @room.minimum <= told.target <= @room.comfort and 1s <= told.again <= 5m
   @target = told.target
   @is_warming = told.target > @room.minimum and told.target > reading + 0.5
   @next_ask = time + told.again
   @expiry = @next_ask + 30s
-  if told.late > 0s { @was_warned = true }
+  if next is some(spell) {
+    @forecasts.push(Forecast { heard_at: minute(0) + time, spell, late: told.late })
+  } else {
+    expect told.target == @room.minimum and told.late == 0s
+  }
 }
 
 // An unheated room loses a degree an hour.
@@ -39,10 +73,16 @@ fn Thermostat.run(edit self, time: Duration) {
     @is_warming = false
   }
 
+  @history.push(@temperature)
   hours = tick.float_seconds() / 3600.0
   @temperature =
     (F64(@target.units) / 10.0).clamp(@temperature - hours, @temperature + @real_rate * hours)
   if @target > @room.minimum { @time_above_minimum += tick }
+}
+
+// Returns the temperatures at each tick from `start` until `end`, as far as the day has run.
+fn Thermostat.temperatures(self, start: Moment, end: Moment) -> [F64] {
+  @history.first_items((end - minute(0)) / tick)[min((start - minute(0)) / tick, @history.size)..]
 }
 
 // The rooms all share one heater, and are named by their position.
@@ -87,15 +127,12 @@ pub fn Wing.run_for(edit self, length: Duration) {
       if @time >= thermostat.next_ask {
         reading = Degrees.from_float(thermostat.temperature, :half_up) else panic("it's a number")
         told = @server.answer(thermostat.name, reading, now) else panic("the room exists")
-        if @rng.below(100) >= @loss_percent { thermostat.hear(told, reading, @time) }
+        if @rng.below(100) >= @loss_percent {
+          thermostat.hear(told, reading, @time, next_spell(@bookings, thermostat.name, now.wall))
+        }
       }
 
       thermostat.run(@time)
-      is_in_use = @bookings.any(
-        booking => booking.spell.start <= now.wall < booking.spell.end
-          and booking.room == thermostat.name
-      )
-      if is_in_use and thermostat.temperature < 19.4 { thermostat.was_cold = true }
     }
 
     expect @thermostats.count(thermostat => thermostat.is_warming) <= @capacity
@@ -105,10 +142,33 @@ pub fn Wing.run_for(edit self, length: Duration) {
 
 pub fn Wing.reload(edit self) { @server.reload(Calendar(@bookings, 1h)) }
 
-pub fn Wing.cold_rooms(self) -> List<Text> {
-  @thermostats.filter(own => own.was_cold).map(own => own.name)
+fn Wing.thermostat(self, room: Str) -> read Thermostat {
+  @thermostats.first_where(own => own.name == room) else panic("every booked room exists")
 }
 
+fn Wing.temperatures(self, meeting: Booking) -> [F64] {
+  @thermostat(meeting.room).temperatures(meeting.spell.start, meeting.spell.end)
+}
+
+// Returns the meetings that were cold at any time.
+pub fn Wing.cold_meetings(self) -> List<Booking> {
+  @bookings.filter(meeting => @temperatures(meeting).any(degrees => degrees < cold_below))
+}
+
+pub fn Wing.cold_rooms(self) -> List<Text> { @cold_meetings().map(meeting => meeting.room) }
+
 pub fn Wing.warned_rooms(self) -> List<Text> {
-  @thermostats.filter(own => own.was_warned).map(own => own.name)
+  @thermostats.filter(own => own.forecasts.any(told => told.late > 0s)).map(own => own.name)
+}
+
+// Returns how long before its start the meeting was warned of, in every answer from then on.
+pub fn Wing.notice(self, meeting: Booking) -> Duration {
+  var since = meeting.spell.start
+  for forecast in reverse @thermostat(meeting.room).forecasts {
+    if forecast.heard_at >= meeting.spell.start { continue }
+    if not forecast.warns_of(meeting.spell) { break }
+    since = forecast.heard_at
+  }
+
+  meeting.spell.start - since
 }

@@ -50,10 +50,31 @@ test "with a night's notice, every meeting is warm and nobody is warned" {
   expect wing.cold_rooms() == [] and wing.warned_rooms() == []
 }
 
-test "at short notice, every room that's cold was warned" {
-  var wing = random_wing(each(0..60), 30)
+// Six rooms with two meetings each, which is usually more than their heater can keep up with.
+fn crowded_wing(seed: Int) -> Wing {
+  var rng = random.new(seed)
+  rates = List.filled_by(6, _ => 3 + rng.below(8))
+  bookings = List.filled_by(12, at => {
+    start = 30 + 15 * rng.below(32)
+    booked("{at % 6}", start, start + 30 + rng.below(120))
+  })
+
+  Wing { ..Wing(rates, 1 + rng.below(2), bookings), rng }
+}
+
+// The first meetings are only half an hour into the day.
+test "at short notice, each cold meeting was warned of well before it started" {
+  seed = each(0..60)
+  var wing = if each(false, true) { crowded_wing(seed) } else { random_wing(seed, 30) }
+  wing.run_for(12h)
+  for meeting in wing.cold_meetings() { expect wing.notice(meeting) >= 25m }
+}
+
+test "a warning about one meeting doesn't count for the next" {
+  var wing = Wing([5], 1, [booked("0", 30, 60), booked("0", 600, 660)])
   wing.run_for(11h)
-  expect wing.cold_rooms().all(room => wing.warned_rooms().has(room))
+  expect wing.cold_meetings() == [wing.bookings[0]]
+  expect wing.bookings.map(meeting => wing.notice(meeting)) == [30m, 0s]
 }
 
 test "constant edits to next year's bookings leave nobody cold today" {
@@ -82,5 +103,5 @@ test "a room that never gets warm doesn't keep the next one cold for its whole m
   var wing = Wing([10, 10], 1, [booked("0", 300, 900), booked("1", 600, 660)])
   wing.thermostats[0].real_rate = 0.0  // Someone has left a window open.
   wing.run_for(16h)
-  expect wing.cold_rooms() == ["0"] and wing.thermostats[0].was_warned
+  expect wing.cold_rooms() == ["0"] and wing.notice(wing.bookings[0]) >= 55m
 }
