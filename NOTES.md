@@ -19,6 +19,8 @@
 - A room that's warmed early to make way for another is held warm until its meeting. Any change to the calendar has that decided afresh.
 - A thermostat whose answer has expired is left out of the plan until it asks again. A refused request doesn't count as asking.
 - Bridged or overlapping meetings count as one. `late` is about a room's current or next meeting only, and for later ones the plan assumes that the room will have cooled to its minimum.
+- A room that's still cold when its meeting ends gives up its turn. Its own `late` is counted as if it went on being warmed from then.
+- `late` doesn't allow for cooling, or for other rooms' later meetings until their earlier ones are over. So more than half an hour ahead, it can be much too low on a crowded day.
 - A gap is only bridged while both meetings are in the calendar, so keep today's past bookings in it.
 - Each row is its own booking, so a canceled row doesn't cancel another row for the same time. Deleting a row cancels it too. A blank status means booked, and `cancelled` is accepted, in any case. A canceled row may name a room that no longer exists.
 - Around a change of the clocks, a booking covers all that its times could mean. A date with no time means the start of that day. Time zones' rules are built in, so a change in the law needs a new build.

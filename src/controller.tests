@@ -27,6 +27,12 @@ test "a room that has to wait keeps its warmth, and is told how late it will be"
   expect server.ask(0s, "library", 14.5) is Answer { state: :waiting, target: 14.5, late: 122m, .. }
 }
 
+test "a room isn't warned on account of a meeting that will be over by then" {
+  var server = serving([booked("hall", 0, 30), booked("library", 120, 180)])
+  expect server.ask(0s, "hall", 9.5) is Answer { state: :warming, late: 122m, .. }
+  expect server.ask(0s, "library", 14.5) is Answer { state: :idle, late: 0s, .. }
+}
+
 test "a silent room doesn't keep the heater" {
   var server = serving([booked("hall", 0, 300), booked("library", 60, 300)])
   expect server.ask(0s, "hall", 9.5).state == :warming

@@ -73,8 +73,14 @@ fn latest_starts(demands: [Demand], capacity: Int, margin: Duration) -> Map<Text
 }
 
 // A room that wants a lane from `due` onward, and how much warming it has `left`.
-// `spell` is none if that's only to get back to its minimum.
-data Entry { room: Str, spell: Spell?, due: Moment, left: Duration }
+// `spell` is none if that's only to get back to its minimum. `warm_at` begins as the soonest that
+// it could be warm, and moves later if it has to wait. It's none if the room is warm already.
+data Entry { room: Str, spell: Spell?, due: Moment, left: Duration, warm_at: Moment? = none }
+
+// A room gives up its lane when its spell ends, even if it never got warm.
+fn Entry.is_finished(self, time: Moment) -> Bool {
+  @left <= 0s or (@spell is some(spell) and spell.end <= time)
+}
 
 // Returns the rooms in the order that they get a lane, if too many are due at once. Rooms below
 // their minimum go first, stalled ones go last, and the rest go by when their meetings start. On a
@@ -93,7 +99,8 @@ fn waiting_line(demands: [Demand], starts: Map<Text, Moment>, now: Moment) -> Li
     due = if demand.has_begun { now } else { max(latest_start, now) }
     rank = (demand.is_stalled, spell.start, not demand.is_warming, latest_start)
     left = demand.turn_length() - demand.recovery_time
-    ranked.push((rank, Entry { room: demand.room, spell, due, left }))
+    warm_at = if demand.warming_time > 0s { some(now + demand.turn_length()) } else { none }
+    ranked.push((rank, Entry { room: demand.room, spell, due, left, warm_at }))
   }
 
   ranked.sort_by(((rank, _)) => rank)
@@ -103,7 +110,7 @@ fn waiting_line(demands: [Demand], starts: Map<Text, Moment>, now: Moment) -> Li
 // A stretch of time in which the same rooms are being warmed.
 data Stage { start: Moment, end: Moment, rooms: List<Str> }
 
-// Gives the lanes to the first rooms that are due, until one of them is warm or another is due.
+// Gives the lanes to the first rooms that are due, until one of them is finished or another is due.
 // Returns none once there's nothing left to do.
 fn next_stage(edit line: List<Entry>, capacity: Int, start: Moment) -> Stage? {
   require capacity >= 1
@@ -114,25 +121,32 @@ fn next_stage(edit line: List<Entry>, capacity: Int, start: Moment) -> Stage? {
 
   var chosen = List<Int>(), rooms = List<Str>(), length: Duration? = none
   for at, entry in line {
-    if entry.left <= 0s { continue }
+    if entry.is_finished(start) { continue }
     if entry.due > start {
       length = shorter(length, entry.due - start)
     } else if rooms.size < capacity and not rooms.has(entry.room) {
       rooms.push(entry.room)
       chosen.push(at)
       length = shorter(length, entry.left)
+      if entry.spell is some(spell) { length = shorter(length, spell.end - start) }
     }
   }
 
   elapsed = try length
-  for at in chosen { line[at].left -= elapsed }
+  end = start + elapsed
+  for at in chosen {
+    edit entry = line[at]
+    entry.left -= elapsed
+    entry.warm_at = entry.warm_at.map(time => max(time, end + entry.left))
+  }
 
-  Stage { start, end: start + elapsed, rooms }
+  Stage { start, end, rooms }
 }
 
 fn shorter(so_far: Duration?, other: Duration) -> Duration { min(so_far else other, other) }
 
-// What the heater is expected to do from now on, until each room is warm for its first spell.
+// What the heater is expected to do from now on, until each room is warm for its first spell or
+// that spell is over.
 pub type Plan { line: List<Entry>, stages: List<Stage> }
 
 // `margin` is how long before its meeting a room should be ready.
@@ -164,7 +178,14 @@ pub fn Plan.outlook(self, room: Str) -> Outlook? {
   for entry in @line {
     if entry.room == room and entry.spell is some(spell) {
       has_turn = @stages.first() is some(stage) and stage.rooms.has(room)
-      warm_at = @stages.last_where(stage => stage.rooms.has(room))?.end
+
+      // If its spell ends first, it's as late as if it went on being warmed after that.
+      warm_at = entry.warm_at.map(time => if entry.left > 0s {
+        max(time, spell.end + entry.left)
+      } else {
+        time
+      })
+
       return Outlook { spell, due: entry.due, has_turn, warm_at }
     }
   }

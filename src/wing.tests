@@ -10,6 +10,7 @@ import ./fixtures { after, minute }
 const tick = 10s
 
 // Comfort is 20, and the tolerance is 0.5. A thermostat rounds its reading to a tenth.
+const warm_from = 19.45
 const cold_below = 19.4
 
 // What one answer said of `spell`, which was the room's current or next run of meetings.
@@ -83,6 +84,14 @@ fn Thermostat.run(edit self, time: Duration) {
 // Returns the temperatures at each tick from `start` until `end`, as far as the day has run.
 fn Thermostat.temperatures(self, start: Moment, end: Moment) -> [F64] {
   @history.first_items((end - minute(0)) / tick)[min((start - minute(0)) / tick, @history.size)..]
+}
+
+// Returns how much later the room was warm than the forecast said, or less than 0 if it was sooner.
+// Nothing shows when it would have been warm after the spell, so only the time within it counts.
+fn Thermostat.error_of(self, forecast: Forecast) -> Duration {
+  temperatures = @temperatures(forecast.needed_at(), forecast.spell.end)
+  cold_ticks = temperatures.find_where(degrees => degrees >= warm_from) else temperatures.size
+  forecast.needed_at() + cold_ticks * tick - min(forecast.warm_at(), forecast.spell.end)
 }
 
 // The rooms all share one heater, and are named by their position.
@@ -171,4 +180,14 @@ pub fn Wing.notice(self, meeting: Booking) -> Duration {
   }
 
   meeting.spell.start - since
+}
+
+// Returns the errors of the forecasts that were heard in a meeting, or at most `ahead` before it.
+// It leaves out the first five minutes, in which the server hasn't heard from every room.
+pub fn Wing.errors(self, ahead: Duration) -> List<Duration> {
+  @thermostats.flat_map(
+    own => own.forecasts
+      .filter(told => told.heard_at >= max(told.spell.start - ahead, minute(5)))
+      .map(told => own.error_of(told))
+  )
 }

@@ -70,6 +70,23 @@ test "at short notice, each cold meeting was warned of well before it started" {
   for meeting in wing.cold_meetings() { expect wing.notice(meeting) >= 25m }
 }
 
+// A plan allows two minutes for each handover, which often takes less, so it errs on the late side.
+test "late is within minutes of the truth, from half an hour before a meeting" {
+  var wing = crowded_wing(each(0..60))
+  wing.run_for(12h)
+  errors = wing.errors(30m)
+  expect errors.size > 100 and errors.all(error => -7m <= error <= 1m)
+}
+
+test "if each room has one meeting, late is within minutes of the truth all day" {
+  var wing = crowded_wing(each(0..60))
+  wing.bookings.truncate(6)
+  wing.reload()
+  wing.run_for(12h)
+  errors = wing.errors(12h)
+  expect errors.size > 100 and errors.all(error => -10m <= error <= 1m)
+}
+
 test "a warning about one meeting doesn't count for the next" {
   var wing = Wing([5], 1, [booked("0", 30, 60), booked("0", 600, 660)])
   wing.run_for(11h)
