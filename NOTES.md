@@ -19,6 +19,7 @@
 - A room that's warmed early to make way for another is held warm until its meeting. Any change to the calendar has that decided afresh.
 - A thermostat whose answer has expired is left out of the plan until it asks again. A refused request doesn't count as asking.
 - Bridged or overlapping meetings count as one. `late` is about a room's current or next meeting only, and for later ones the plan assumes that the room will have cooled to its minimum.
+- A cold room is always told that it's late in an answer that will still be in force when its meeting starts, however little it has to go. A warm one is held from two minutes before its meeting, even if `ready_minutes` is less.
 - A room that's still cold when its meeting ends gives up its turn. Its own `late` is counted as if it went on being warmed from then.
 - `late` doesn't allow for cooling, or for other rooms' later meetings until their earlier ones are over. So more than half an hour ahead, it can be much too low on a crowded day.
 - A gap is only bridged while both meetings are in the calendar, so keep today's past bookings in it.

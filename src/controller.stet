@@ -176,6 +176,6 @@ pub fn Controller.answer(edit self, name: Str, reading: Temperature, now: Now) -
     target: state.target(room, reading),
     minimum: room.minimum,
     again,
-    late: outlook?.lateness(now.wall) else 0s,
+    late: outlook?.lateness(now.wall, now.wall + again + grace) else 0s,
   }
 }

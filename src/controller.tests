@@ -33,6 +33,20 @@ test "a room isn't warned on account of a meeting that will be over by then" {
   expect server.ask(0s, "library", 14.5) is Answer { state: :idle, late: 0s, .. }
 }
 
+test "a room that's still cold in its last answer before a meeting is warned" {
+  var server = serving([booked("hall", 60, 120)])
+  expect server.ask(58m, "hall", 19.4).state == :warming
+  expect server.ask(58m + 30s, "hall", 19.4) is Answer { state: :warming, late: 0s, .. }
+  expect server.ask(58m + 40s, "hall", 19.4) is Answer { state: :warming, late: 10s, .. }
+}
+
+test "even with no time to spare, a warm room isn't left to cool until the last moment" {
+  church = Building { ..sample_church(), ready_minutes: 0 }
+  var server = Controller(church, Calendar([booked("hall", 60, 120)], 1h), after(0s).steady)
+  expect server.ask(55m, "hall", 19.5) is Answer { state: :idle, again: 3m, .. }
+  expect server.ask(58m, "hall", 19.5).state == :holding
+}
+
 test "a silent room doesn't keep the heater" {
   var server = serving([booked("hall", 0, 300), booked("library", 60, 300)])
   expect server.ask(0s, "hall", 9.5).state == :warming

@@ -96,7 +96,9 @@ fn waiting_line(demands: [Demand], starts: Map<Text, Moment>, now: Moment) -> Li
 
     spell = demand.spells.first() else continue
     latest_start = starts[demand.room]
-    due = if demand.has_begun { now } else { max(latest_start, now) }
+
+    // Even with no margin, a warm room has to hear in time that it's to stay warm.
+    due = if demand.has_begun { now } else { max(min(latest_start, spell.start - handover), now) }
     rank = (demand.is_stalled, spell.start, not demand.is_warming, latest_start)
     left = demand.turn_length() - demand.recovery_time
     warm_at = if demand.warming_time > 0s { some(now + demand.turn_length()) } else { none }
@@ -194,9 +196,13 @@ pub fn Plan.outlook(self, room: Str) -> Outlook? {
 }
 
 // Returns how much longer people are expected to have a cold room, from their meeting's start on.
-pub fn Outlook.lateness(self, now: Moment) -> Duration {
+// The room may not be heard from again until `expiry`.
+pub fn Outlook.lateness(self, now: Moment, expiry: Moment) -> Duration {
   warm_at = @warm_at else return 0s
-  max(warm_at - max(@spell.start, now), 0s)
+  if @spell.start <= now { return warm_at - now }
+
+  // This may be the last chance to warn, so it doesn't count on the room keeping to its rate.
+  max(max(warm_at, expiry) - @spell.start, 0s)
 }
 
 // Returns the whole seconds until the room is due, or if it is already, until its spell ends.

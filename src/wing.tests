@@ -46,6 +46,7 @@ pub data Thermostat {
   temperature: F64,
   real_rate: F64,  // in degrees an hour
   target: Temperature,
+  ceiling: F64 = 100.0,  // the warmest that its radiators can get it
   is_warming: Bool = false,
   next_ask: Duration = 0s,
   expiry: Duration = 0s,
@@ -76,8 +77,8 @@ fn Thermostat.run(edit self, time: Duration) {
 
   @history.push(@temperature)
   hours = tick.float_seconds() / 3600.0
-  @temperature =
-    (F64(@target.units) / 10.0).clamp(@temperature - hours, @temperature + @real_rate * hours)
+  goal = min(F64(@target.units) / 10.0, @ceiling)
+  @temperature = goal.clamp(@temperature - hours, @temperature + @real_rate * hours)
   if @target > @room.minimum { @time_above_minimum += tick }
 }
 

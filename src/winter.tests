@@ -122,3 +122,21 @@ test "a room that never gets warm doesn't keep the next one cold for its whole m
   wing.run_for(16h)
   expect wing.cold_rooms() == ["0"] and wing.notice(wing.bookings[0]) >= 55m
 }
+
+test "rooms that warm well below their stated rate are still warned before each cold meeting" {
+  var wing = crowded_wing(each(0..60))
+  for edit thermostat in wing.thermostats {
+    thermostat.real_rate *= F64(30 + wing.rng.below(70)) / 100.0
+  }
+
+  wing.run_for(12h)
+  expect not wing.cold_meetings().is_empty()
+  for meeting in wing.cold_meetings() { expect wing.notice(meeting) >= 30s }
+}
+
+test "a room that levels off just short of warm is warned before its meeting" {
+  var wing = Wing([each(3, 7, 14, 30)], 1, [booked("0", 300, 360)])
+  wing.thermostats[0].ceiling = each(19.0, 19.3, 19.39)
+  wing.run_for(6h)
+  expect wing.cold_rooms() == ["0"] and wing.notice(wing.bookings[0]) >= 30s
+}
