@@ -12,6 +12,7 @@ pub data Now { wall: Moment, steady: MonotonicTime }
 data Exchange {
   reading: Temperature,
   state: State,
+  target: Temperature,
   asked_at: MonotonicTime,
   expiry: MonotonicTime,
   allowance: Duration,  // how much more warming it can have before it counts as stalled
@@ -111,6 +112,16 @@ fn Controller.allowance(self, question: Question) -> Duration {
   @church.warming_time(question.room, question.reading, question.room.comfort) * 3 / 2 + 15m
 }
 
+// A waiting room's target never rises. If it followed the readings, each high one from a noisy
+// sensor would be kept, and the room would creep up to comfort without a place on its heater.
+fn Controller.warmth_to_keep(self, question: Question) -> Temperature {
+  if @live_exchange(question.name, question.now) is some(last) and last.state is :waiting {
+    return min(last.target, question.reading + @church.tolerance)
+  }
+
+  question.reading
+}
+
 table choose_state(is_due: Bool, is_warm: Bool, has_place: Bool, is_freezing: Bool) -> State {
   _     | _     | true  | _     => :warming
   _     | _     | false | true  => :protecting
@@ -162,10 +173,12 @@ pub fn Controller.answer(edit self, name: Str, reading: Temperature, now: Now) -
   is_warm = reading + @church.tolerance >= room.comfort
   is_freezing = reading + @church.tolerance < room.minimum
   state = choose_state(is_due, is_warm, has_place, is_freezing)
+  target = state.target(room, @warmth_to_keep(question))
   again = min(state.interval, outlook?.time_to_change(now.wall) else state.interval)
   @exchanges[name] = Exchange {
     reading,
     state,
+    target,
     asked_at: now.steady,
     expiry: now.steady + again + grace,
     allowance: @allowance(question),
@@ -173,7 +186,7 @@ pub fn Controller.answer(edit self, name: Str, reading: Temperature, now: Now) -
 
   Answer {
     state,
-    target: state.target(room, reading),
+    target,
     minimum: room.minimum,
     again,
     late: outlook?.lateness(now.wall, now.wall + again + grace) else 0s,

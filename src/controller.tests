@@ -27,6 +27,15 @@ test "a room that has to wait keeps its warmth, and is told how late it will be"
   expect server.ask(0s, "library", 14.5) is Answer { state: :waiting, target: 14.5, late: 122m, .. }
 }
 
+test "a waiting room's target doesn't follow its readings up, and is never far above them" {
+  var server = serving([booked("hall", 0, 300), booked("library", 30, 300)])
+  expect server.ask(0s, "hall", 9.5).state == :warming
+  expect server.ask(0s, "library", 14) is Answer { state: :waiting, target: 14, .. }
+  expect server.ask(20s, "library", 14.3) is Answer { state: :waiting, target: 14, .. }
+  expect server.ask(40s, "library", 13.5) is Answer { state: :waiting, target: 14, .. }
+  expect server.ask(60s, "library", 13) is Answer { state: :waiting, target: 13.5, .. }
+}
+
 test "a room isn't warned on account of a meeting that will be over by then" {
   var server = serving([booked("hall", 0, 30), booked("library", 120, 180)])
   expect server.ask(0s, "hall", 9.5) is Answer { state: :warming, late: 122m, .. }

@@ -95,22 +95,24 @@ fn Thermostat.error_of(self, forecast: Forecast) -> Duration {
   forecast.needed_at() + cold_ticks * tick - min(forecast.warm_at(), forecast.spell.end)
 }
 
-// The rooms all share one heater, and are named by their position.
+// Rooms and heaters are named by their position, and the rooms are dealt out to the heaters in
+// turn.
 pub data Wing {
   thermostats: List<Thermostat>,
-  capacity: Int,
+  church: Building,
   bookings: List<Booking>,
   server: Controller,
   loss_percent: Int = 0,
+  noise: F64 = 0.0,  // how far off a reading may be, either way
   rng: random.Rng = random.new(1),
   time: Duration = 0s,
 }
 
-pub fn Wing.new(rates: [Int], capacity: Int, bookings: [Booking]) -> Wing {
+pub fn Wing.new(rates: [Int], capacities: [Int], bookings: [Booking]) -> Wing {
   thermostats = List.filled_by(rates.size, at => Thermostat {
     name: "{at}",
     room: Room {
-      heater: "boiler",
+      heater: "{at % capacities.size}",
       minimum: 10,
       comfort: 20,
       degrees_per_hour: FineDegrees.units(rates[at] * 100),
@@ -122,12 +124,14 @@ pub fn Wing.new(rates: [Int], capacity: Int, bookings: [Booking]) -> Wing {
 
   church = Building {
     time_zone: "UTC",
-    heaters: Map.of_pairs([("boiler", Heater { rooms_at_once: capacity })]),
+    heaters: Map.of_pairs(
+      List.filled_by(capacities.size, at => ("{at}", Heater { rooms_at_once: capacities[at] }))
+    ),
     rooms: Map.of(thermostats, thermostat => (thermostat.name, thermostat.room)),
   }
 
   server = Controller(church, Calendar(bookings, 1h), after(0s).steady)
-  Wing { thermostats, capacity, bookings, server }
+  Wing { thermostats, church, bookings, server }
 }
 
 pub fn Wing.run_for(edit self, length: Duration) {
@@ -135,7 +139,9 @@ pub fn Wing.run_for(edit self, length: Duration) {
     now = after(@time)
     for edit thermostat in @thermostats {
       if @time >= thermostat.next_ask {
-        reading = Degrees.from_float(thermostat.temperature, :half_up) else panic("it's a number")
+        error = if @noise > 0.0 { @noise * (@rng.float() * 2.0 - 1.0) } else { 0.0 }
+        reading =
+          Degrees.from_float(thermostat.temperature + error, :half_up) else panic("it's a number")
         told = @server.answer(thermostat.name, reading, now) else panic("the room exists")
         if @rng.below(100) >= @loss_percent {
           thermostat.hear(told, reading, @time, next_spell(@bookings, thermostat.name, now.wall))
@@ -145,7 +151,11 @@ pub fn Wing.run_for(edit self, length: Duration) {
       thermostat.run(@time)
     }
 
-    expect @thermostats.count(thermostat => thermostat.is_warming) <= @capacity
+    for name, heater in @church.heaters {
+      expect @thermostats.count(own => own.is_warming and own.room.heater == name)
+        <= heater.rooms_at_once
+    }
+
     @time += tick
   }
 }
@@ -162,7 +172,7 @@ fn Wing.temperatures(self, meeting: Booking) -> [F64] {
 
 // Returns the meetings that were cold at any time.
 pub fn Wing.cold_meetings(self) -> List<Booking> {
-  @bookings.filter(meeting => @temperatures(meeting).any(degrees => degrees < cold_below))
+  @bookings.filter(meeting => @temperatures(meeting).any(degrees => degrees < cold_below - @noise))
 }
 
 pub fn Wing.cold_rooms(self) -> List<Text> { @cold_meetings().map(meeting => meeting.room) }
@@ -191,4 +201,13 @@ pub fn Wing.errors(self, ahead: Duration) -> List<Duration> {
       .filter(told => told.heard_at >= max(told.spell.start - ahead, minute(5)))
       .map(told => own.error_of(told))
   )
+}
+
+// Returns the meetings in which the room was warm, and then went cold.
+pub fn Wing.chilled_meetings(self) -> List<Booking> {
+  @cold_meetings().filter(meeting => {
+    temperatures = @temperatures(meeting)
+    warm_at = temperatures.find_where(degrees => degrees >= warm_from + @noise) else return false
+    temperatures[warm_at..].any(degrees => degrees < cold_below - @noise)
+  })
 }

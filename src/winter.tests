@@ -4,7 +4,7 @@ import ./fixtures { booked }
 import ./wing { Wing }
 
 test "a room stays warm through a short gap, and rests in a long one" {
-  var wing = Wing([5], 1, [booked("0", 300, 360), booked("0", 420, 480), booked("0", 900, 960)])
+  var wing = Wing([5], [1], [booked("0", 300, 360), booked("0", 420, 480), booked("0", 900, 960)])
   wing.run_for(20h)
   expect wing.cold_rooms().is_empty()
 
@@ -13,7 +13,7 @@ test "a room stays warm through a short gap, and rests in a long one" {
 }
 
 test "when the heater can't keep up, just the rooms that end up cold are warned" {
-  var wing = Wing([5, 5, 5, 5, 5], 2, List.filled_by(5, at => booked("{at}", 270, 600)))
+  var wing = Wing([5, 5, 5, 5, 5], [2], List.filled_by(5, at => booked("{at}", 270, 600)))
   wing.run_for(4h)
   expect wing.warned_rooms() == ["4"]
 
@@ -23,7 +23,7 @@ test "when the heater can't keep up, just the rooms that end up cold are warned"
 
 test "sixty rooms are ready for Sunday morning, even if each warms a little off its rate" {
   bookings = List.filled_by(60, at => booked("{at}", 1440 + at % 3 * 60, 1680))
-  var wing = Wing(List.filled_by(60, at => 1 + at % 7), 12, bookings)
+  var wing = Wing(List.filled_by(60, at => 1 + at % 7), [12], bookings)
   for at, edit thermostat in wing.thermostats {
     thermostat.real_rate *= [0.99, 1.0, 1.1, 1.3][at % 4]
   }
@@ -41,7 +41,7 @@ fn random_wing(seed: Int, first: Int) -> Wing {
     booked("{rng.below(4)}", start, start + 30 + rng.below(90))
   })
 
-  Wing { ..Wing(rates, 1 + rng.below(3), bookings), rng }
+  Wing { ..Wing(rates, [1 + rng.below(3)], bookings), rng }
 }
 
 test "with a night's notice, every meeting is warm and nobody is warned" {
@@ -59,7 +59,7 @@ fn crowded_wing(seed: Int) -> Wing {
     booked("{at % 6}", start, start + 30 + rng.below(120))
   })
 
-  Wing { ..Wing(rates, 1 + rng.below(2), bookings), rng }
+  Wing { ..Wing(rates, [1 + rng.below(2)], bookings), rng }
 }
 
 // The first meetings are only half an hour into the day.
@@ -88,7 +88,7 @@ test "if each room has one meeting, late is within minutes of the truth all day"
 }
 
 test "a warning about one meeting doesn't count for the next" {
-  var wing = Wing([5], 1, [booked("0", 30, 60), booked("0", 600, 660)])
+  var wing = Wing([5], [1], [booked("0", 30, 60), booked("0", 600, 660)])
   wing.run_for(11h)
   expect wing.cold_meetings() == [wing.bookings[0]]
   expect wing.bookings.map(meeting => wing.notice(meeting)) == [30m, 0s]
@@ -117,7 +117,7 @@ test "the heater's limit holds while replies are lost and bookings come and go" 
 }
 
 test "a room that never gets warm doesn't keep the next one cold for its whole meeting" {
-  var wing = Wing([10, 10], 1, [booked("0", 300, 900), booked("1", 600, 660)])
+  var wing = Wing([10, 10], [1], [booked("0", 300, 900), booked("1", 600, 660)])
   wing.thermostats[0].real_rate = 0.0  // Someone has left a window open.
   wing.run_for(16h)
   expect wing.cold_rooms() == ["0"] and wing.notice(wing.bookings[0]) >= 55m
@@ -135,8 +135,52 @@ test "rooms that warm well below their stated rate are still warned before each 
 }
 
 test "a room that levels off just short of warm is warned before its meeting" {
-  var wing = Wing([each(3, 7, 14, 30)], 1, [booked("0", 300, 360)])
+  var wing = Wing([each(3, 7, 14, 30)], [1], [booked("0", 300, 360)])
   wing.thermostats[0].ceiling = each(19.0, 19.3, 19.39)
   wing.run_for(6h)
   expect wing.cold_rooms() == ["0"] and wing.notice(wing.bookings[0]) >= 30s
+}
+
+// Sixty rooms on five heaters, each with a meeting in the four hours from the minute `first`.
+fn whole_church(seed: Int, first: Int) -> Wing {
+  var rng = random.new(seed)
+  rates = List.filled_by(60, _ => 5 + rng.below(10))
+  bookings = List.filled_by(60, at => {
+    start = first + 30 * rng.below(8)
+    booked("{at}", start, start + 30 + rng.below(90))
+  })
+
+  Wing { ..Wing(rates, [2, 2, 3, 4, 6], bookings), rng, noise: 0.2 }
+}
+
+test "with noisy sensors and a night's notice, five heaters have the whole church ready" {
+  var wing = whole_church(each(0..6), 600)
+  wing.run_for(16h)
+  expect wing.cold_rooms() == [] and wing.warned_rooms() == []
+}
+
+test "with noisy sensors and short notice, cold meetings are warned of, and warm ones stay warm" {
+  var wing = whole_church(each(0..6), 30)
+  wing.run_for(7h)
+  expect not wing.cold_meetings().is_empty() and wing.chilled_meetings() == []
+  for meeting in wing.cold_meetings() { expect wing.notice(meeting) >= 15m }
+}
+
+test "a crowd on one heater doesn't hold up a room on another" {
+  bookings = [
+    booked("0", 30, 400),
+    booked("2", 30, 400),
+    booked("4", 30, 400),
+    booked("1", 135, 200),
+  ]
+  var wing = Wing([5, 5, 5, 5, 5], [1, 1], bookings)
+  wing.run_for(4h)
+  expect wing.cold_rooms() == ["0", "2", "4"] and wing.warned_rooms() == ["0", "2", "4"]
+}
+
+test "a noisy sensor doesn't let a waiting room creep up without a place" {
+  var wing = Wing { ..Wing([2, 10], [1], [booked("0", 0, 600), booked("1", 30, 600)]), noise: 0.2 }
+  wing.thermostats[1].temperature = 12.0
+  wing.run_for(4h)
+  expect 11.8 <= wing.thermostats[1].temperature <= 12.2
 }
