@@ -1,7 +1,7 @@
 // Simulated rooms, which warm and cool as their thermostats are told. The rules are checked from
 // the rooms' side, with nothing but the answers and the list of bookings.
 import random
-import ./answer { Answer }
+import ./answer { Answer, warming_lifetime }
 import ./building { Building, Degrees, FineDegrees, Heater, Room, Temperature }
 import ./calendar { Booking, Calendar, Spell }
 import ./controller { Controller }
@@ -106,6 +106,9 @@ pub data Wing {
   noise: F64 = 0.0,  // how far off a reading may be, either way
   rng: random.Rng = random.new(1),
   time: Duration = 0s,
+  // How long a room was warmed for a booking while freezing rooms left its heater no place to
+  // spare.
+  time_overloaded: Duration = 0s,
 }
 
 pub fn Wing.new(rates: [Int], capacities: [Int], bookings: [Booking]) -> Wing {
@@ -151,13 +154,26 @@ pub fn Wing.run_for(edit self, length: Duration) {
       thermostat.run(@time)
     }
 
-    for name, heater in @church.heaters {
-      expect @thermostats.count(own => own.is_warming and own.room.heater == name)
-        <= heater.rooms_at_once
-    }
-
+    @check_heaters()
     @time += tick
   }
+}
+
+fn Wing.check_heaters(edit self) {
+  for name, heater in @church.heaters {
+    warming = @thermostats.count(own => own.room.heater == name and own.is_warming)
+    expect warming <= heater.rooms_at_once
+
+    freezing = @thermostats.count(
+      own => own.room.heater == name and not own.is_warming and own.temperature < 9.4
+    )
+    if warming > 0 and warming + freezing > heater.rooms_at_once { @time_overloaded += tick }
+  }
+}
+
+// The server forgets everything, and waits as main does. The thermostats know nothing of it.
+pub fn Wing.restart(edit self) {
+  @server = Controller(@church, Calendar(@bookings, 1h), after(@time).steady + warming_lifetime)
 }
 
 pub fn Wing.reload(edit self) { @server.reload(Calendar(@bookings, 1h)) }

@@ -1,6 +1,6 @@
 // Runs whole cold days in simulated rooms.
 import random
-import ./fixtures { booked }
+import ./fixtures { booked, minute }
 import ./wing { Wing }
 
 test "a room stays warm through a short gap, and rests in a long one" {
@@ -183,4 +183,76 @@ test "a noisy sensor doesn't let a waiting room creep up without a place" {
   wing.thermostats[1].temperature = 12.0
   wing.run_for(4h)
   expect 11.8 <= wing.thermostats[1].temperature <= 12.2
+}
+
+test "with a night's notice, restarts leave nobody cold" {
+  var wing = random_wing(each(0..60), 600)
+  while wing.time < 20h {
+    wing.run_for((60 + wing.rng.below(120)) * 1m)
+    wing.restart()
+  }
+
+  expect wing.cold_rooms() == []
+}
+
+test "on a crowded day with restarts, cold meetings are warned of, and warm ones stay warm" {
+  var wing = crowded_wing(each(0..60))
+  while wing.time < 12h {
+    wing.run_for((1 + wing.rng.below(360)) * 10s)
+    wing.restart()
+  }
+
+  expect wing.chilled_meetings() == []
+  for meeting in wing.cold_meetings() { expect wing.notice(meeting) >= 30s }
+}
+
+test "the heaters' limits hold through restarts, lost replies and noise together" {
+  var wing = Wing { ..whole_church(each(0..4), 0), loss_percent: 40 }
+  while wing.time < 3h {
+    wing.run_for((1 + wing.rng.below(60)) * 10s)
+    wing.restart()
+  }
+
+  // Each of the seventeen places has still been put to use.
+  expect wing.thermostats.count(own => own.temperature > 15.0) >= 17
+}
+
+test "while the server is silent, rooms fall back to their minimum and no lower" {
+  var wing = Wing([5, 5], [1], [booked("0", 0, 2000)])
+  wing.run_for(3h)
+  wing.loss_percent = 100
+  wing.run_for(12h)
+  expect wing.thermostats.all(own => own.temperature == 10.0 and own.history.min() == 10.0)
+
+  wing.loss_percent = 0
+  wing.restart()
+  wing.run_for(2h)
+  expect wing.thermostats[0].temperature >= 19.45
+}
+
+test "freezing rooms recover at their full rate, and bookings make way and are warned" {
+  var wing = crowded_wing(each(0..60))
+  wing.run_for(wing.rng.below(240) * 1m)
+
+  // Three rooms lose their heat at once, which is more than the heater allows for.
+  reported_by = minute(5) + wing.time
+  for at in 0..3 { wing.thermostats[at].temperature = 6.0 }
+  wing.run_for(80m)
+  expect wing.thermostats.all(own => own.temperature >= 9.45)
+
+  // An idle room takes up to five minutes to report it, and a warming one a minute to hear.
+  wing.run_for(12h - wing.time)
+  expect wing.time_overloaded <= 6m
+  for meeting in wing.cold_meetings() {
+    if meeting.spell.start > reported_by { expect wing.notice(meeting) >= 30s }
+  }
+}
+
+// The plan has the three recover in turn, so it needs eleven hours to see that they'll be in time.
+test "a room that starts below its minimum is still ready for its meeting" {
+  var wing = Wing([4, 4, 4], [each(1, 2)], [booked("0", 660, 720), booked("1", 660, 720)])
+  for edit thermostat in wing.thermostats { thermostat.temperature = 2.0 }
+  wing.run_for(12h)
+  expect wing.cold_rooms() == [] and wing.warned_rooms() == [] and wing.time_overloaded == 0s
+  expect wing.thermostats[2].temperature == 10.0
 }
