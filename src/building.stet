@@ -49,6 +49,14 @@ pub fn Building.warming_time(
   goal: Temperature,
 ) -> Duration {
   claim (result > 0s) == (reading + @tolerance < goal)
+  claim result >= 0s
+
+  // At the room's rate, that's long enough, and a second less wouldn't be.
+  spec shortfall = (goal - @tolerance - reading).units * 10 * 3600
+  spec rate = room.degrees_per_hour.units
+  claim if result > 0s {
+    (result.seconds() - 1) * rate < shortfall <= result.seconds() * rate
+  }
 
   hundredths = max((goal - @tolerance - reading).units * 10, 0)
   (hundredths * 3600).ceil_div(room.degrees_per_hour.units) * 1s

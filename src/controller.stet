@@ -3,7 +3,7 @@ import ./answer { Answer, State, grace, warming_lifetime }
 import ./building { Building, Room, Temperature }
 import ./calendar { Calendar, Spell }
 import ./places { Places }
-import ./plan { Demand, Outlook, Plan }
+import ./plan { Demand, Outlook, Plan, are_for_different_rooms }
 
 // Bookings go by the wall clock. Answers expire by the steady one, which can't jump.
 pub data Now { wall: Moment, steady: MonotonicTime }
@@ -60,11 +60,30 @@ fn Controller.live_exchange(self, name: Str, now: Now) -> Exchange? {
 // A room's question, with what the building file says about that room.
 data Question { name: Str, room: Room, reading: Temperature, now: Now }
 
+spec fn Controller.describes(self, demand: Demand, question: Question) -> Bool {
+  demand.room == question.name
+    and demand.spells == @upcoming(question.name, question.now)
+    and demand.warming_time
+      == @church.warming_time(question.room, question.reading, question.room.comfort)
+}
+
 // Returns the needs of the rooms on the asking room's heater. A silent room couldn't take its turn,
 // so it's left out.
 fn Controller.demands(self, question: Question) -> List<Demand> {
+  claim are_for_different_rooms(result)
+  claim if @church.rooms.get(question.name) == question.room {
+    any demand in result { @describes(demand, question) }
+  }
+
   var demands = List<Demand>()
   for name, room in @church.rooms {
+    invariant are_for_different_rooms(demands)
+    invariant every demand in demands { not _rest.has(demand.room) }
+    invariant if @church.rooms.get(question.name) == question.room
+        and not _rest.has(question.name) {
+      any demand in demands { @describes(demand, question) }
+    }
+
     if room.heater != question.room.heater { continue }
     exchange = @live_exchange(name, question.now)
     reading = if name == question.name { question.reading } else { exchange?.reading else continue }
@@ -133,7 +152,7 @@ table choose_state(is_due: Bool, is_warm: Bool, has_place: Bool, is_freezing: Bo
 // Returns none if the building has no such room.
 pub fn Controller.answer(edit self, name: Str, reading: Temperature, now: Now) -> Answer? {
   claim (result is not none) == @church.rooms.has(name)
-  claim identical(@church, old @church)
+  claim identical(@church, old @church) and identical(@calendar, old @calendar)
 
   // No target is below the room's protective minimum, or above its comfort temperature.
   claim if result is some(told) and @church.rooms.get(name) is some(room) {
@@ -144,6 +163,45 @@ pub fn Controller.answer(edit self, name: Str, reading: Temperature, now: Now) -
   claim if result is some(told) and @upcoming(name, now).is_empty() {
     told.target == told.minimum and told.late == 0s
   }
+
+  // A room is due by the time it has to start warming, and stays due until its spell ends. While
+  // it's due and warm, it's held at comfort.
+  claim if result is some(told)
+      and @church.rooms.get(name) is some(room)
+      and @upcoming(name, now).first() is some(next) {
+    needed = @church.warming_time(room, reading, room.comfort)
+    if next.start - @church.ready_minutes * 1m - needed <= now.wall {
+      told.state != :idle and (needed > 0s or told.target == room.comfort)
+    }
+  }
+
+  // A cold room is at least as late as it would be with the heater to itself. A warm one isn't
+  // late.
+  claim if result is some(told)
+      and @church.rooms.get(name) is some(room)
+      and @upcoming(name, now).first() is some(next) {
+    needed = @church.warming_time(room, reading, room.comfort)
+    if needed > 0s {
+      told.late >= now.wall + needed - max(next.start, now.wall)
+    } else {
+      told.late == 0s
+    }
+  }
+
+  // Nobody walks into a cold room unwarned, whatever its real rate. Each answer that's in force
+  // during a spell either keeps a warm room at comfort, or says that a cold one is late.
+  claim if result is some(told)
+      and @church.rooms.get(name) is some(room)
+      and @upcoming(name, now).first() is some(next)
+      and next.start < now.wall + told.again + grace {
+    if reading + @church.tolerance >= room.comfort {
+      told.target == room.comfort
+    } else {
+      told.late > 0s
+    }
+  }
+
+  claim if result is some(told) { 1s <= told.again <= 5m and told.late >= 0s }
 
   // A room that's told to get warmer, beyond its minimum, has one of its heater's places for as
   // long as that answer is in force. No answer takes a place away.

@@ -17,6 +17,17 @@ pub data Demand {
   is_stalled: Bool = false,  // whether it's taking much longer to warm than its rate says
 }
 
+pub spec fn are_for_different_rooms(demands: [Demand]) -> Bool {
+  every j in 0..demands.size {
+    every i in 0..j { demands[i].room != demands[j].room }
+  }
+}
+
+// True if warming from `start` onward leaves `margin` to spare before the room's first spell.
+spec fn Demand.is_ready_from(self, start: Moment, margin: Duration) -> Bool {
+  @spells.first() is some(spell) and start <= spell.start - margin - @warming_time
+}
+
 fn with_handover(time: Duration) -> Duration {
   if time > 0s { time + handover } else { 0s }
 }
@@ -30,6 +41,17 @@ data Job { room: Str, deadline: Moment, length: Duration, previous_end: Moment? 
 
 // Nothing says how far a room will cool between two spells, so this allows for the worst.
 fn jobs_by_deadline(demands: [Demand], margin: Duration) -> List<Job> {
+  claim every job in result {
+    if job.previous_end is none {
+      any demand in demands {
+        demand.room == job.room
+          and demand.spells.first() is some(spell)
+          and job.deadline == spell.start - margin
+          and job.length >= demand.warming_time
+      }
+    }
+  }
+
   var jobs = List<Job>()
   for demand in demands {
     for at, spell in demand.spells {
@@ -52,6 +74,10 @@ fn jobs_by_deadline(demands: [Demand], margin: Duration) -> List<Job> {
 // the past if it's already too late. A room that's already warm has to be kept warm from then on.
 fn latest_starts(demands: [Demand], capacity: Int, margin: Duration) -> Map<Text, Moment> {
   require capacity >= 1
+
+  claim every room, start in result {
+    any demand in demands { demand.room == room and demand.is_ready_from(start, margin) }
+  }
 
   jobs = jobs_by_deadline(demands, margin)
   last_job = jobs.last() else return Map()
@@ -82,14 +108,51 @@ fn Entry.is_finished(self, time: Moment) -> Bool {
   @left <= 0s or (@spell is some(spell) and spell.end <= time)
 }
 
+// What stays true of a room's entry for its first spell, however the plan goes on.
+spec fn Entry.is_for(self, demand: Demand, starts: Map<Text, Moment>, now: Moment) -> Bool {
+  @room == demand.room
+    and @spell is some(spell)
+    and demand.spells.first() == spell
+    and starts.get(demand.room) is some(start)
+    and now <= @due <= max(min(start, spell.start - handover), now)
+    and demand.allows_warm_at(@warm_at, now)
+}
+
+spec fn Demand.allows_warm_at(self, warm_at: Moment?, now: Moment) -> Bool {
+  if warm_at is some(time) {
+    @warming_time > 0s and time >= now + @warming_time
+  } else {
+    @warming_time <= 0s
+  }
+}
+
 // Returns the rooms in the order that they get a lane, if too many are due at once. Rooms below
 // their minimum go first, stalled ones go last, and the rest go by when their meetings start. On a
 // tie a room that's being warmed carries on, so that the heater doesn't switch back and forth.
 fn waiting_line(demands: [Demand], starts: Map<Text, Moment>, now: Moment) -> List<Entry> {
   from demands
 
+  claim every entry in result {
+    entry.spell is none or any demand in demands { entry.is_for(demand, starts, now) }
+  }
+
+  claim every demand in demands {
+    demand.spells.is_empty()
+      or any entry in result { entry.room == demand.room and entry.spell is not none }
+  }
+
   var freezing = List<Entry>(), ranked = List<((Bool, Moment, Bool, Moment), Entry)>()
-  for demand in demands {
+  for at, demand in demands {
+    invariant every entry in freezing { entry.spell is none }
+    invariant every pair in ranked {
+      any done in demands { pair.1.is_for(done, starts, now) }
+    }
+
+    invariant every done in demands[..at] {
+      done.spells.is_empty()
+        or any pair in ranked { pair.1.room == done.room and pair.1.spell is not none }
+    }
+
     if demand.recovery_time > 0s {
       freezing.push(Entry { room: demand.room, spell: none, due: now, left: demand.recovery_time })
     }
@@ -109,6 +172,18 @@ fn waiting_line(demands: [Demand], starts: Map<Text, Moment>, now: Moment) -> Li
   freezing + ranked.map(((_, entry)) => entry)
 }
 
+// True if nothing has changed but the warming that's left, and the room is to be warm no sooner.
+spec fn Entry.follows(self, earlier: Entry) -> Bool {
+  @room == earlier.room
+    and @spell == earlier.spell
+    and @due == earlier.due
+    and if earlier.warm_at is some(before) {
+      @warm_at is some(time) and time >= before
+    } else {
+      @warm_at is none
+    }
+}
+
 // A stretch of time in which the same rooms are being warmed.
 data Stage { start: Moment, end: Moment, rooms: List<Str> }
 
@@ -120,6 +195,9 @@ fn next_stage(edit line: List<Entry>, capacity: Int, start: Moment) -> Stage? {
   claim if result is some(stage) {
     stage.rooms.size <= capacity and start == stage.start <= stage.end
   }
+
+  claim line.size == (old line).size
+  claim every at in 0..line.size { line[at].follows((old line)[at]) }
 
   var chosen = List<Int>(), rooms = List<Str>(), length: Duration? = none
   for at, entry in line {
@@ -137,6 +215,9 @@ fn next_stage(edit line: List<Entry>, capacity: Int, start: Moment) -> Stage? {
   elapsed = try length
   end = start + elapsed
   for at in chosen {
+    invariant line.size == (old line).size
+    invariant every i in 0..line.size { line[i].follows((old line)[i]) }
+
     edit entry = line[at]
     entry.left -= elapsed
     entry.warm_at = entry.warm_at.map(time => max(time, end + entry.left))
@@ -161,9 +242,21 @@ pub fn Plan.new(demands: [Demand], capacity: Int, margin: Duration, now: Moment)
     every earlier in result.stages[..at] { earlier.end <= stage.start }
   }
 
+  // Each booked room is planned for, and is due early enough to be warm in time.
+  claim if are_for_different_rooms(demands) {
+    every demand in demands {
+      demand.spells.is_empty()
+        or (result.outlook(demand.room) is some(outlook) and outlook.suits(demand, margin, now))
+    }
+  }
+
   var line = waiting_line(demands, latest_starts(demands, capacity, margin), now)
+  spec first_line = line
   var stages = List<Stage>(), time = now
   while next_stage(edit line, capacity, time) is some(stage) {
+    invariant line.size == first_line.size
+    invariant every at in 0..line.size { line[at].follows(first_line[at]) }
+
     time = stage.end
     stages.push(stage)
   }
@@ -175,8 +268,26 @@ pub fn Plan.new(demands: [Demand], capacity: Int, margin: Duration, now: Moment)
 // be warmed right now. `warm_at` is none if it's warm already.
 pub data Outlook { spell: Spell, due: Moment, has_turn: Bool, warm_at: Moment? }
 
+pub spec fn Outlook.suits(self, demand: Demand, margin: Duration, now: Moment) -> Bool {
+  demand.spells.first() == @spell
+    and (@due == now
+      or (now < @due <= @spell.start - handover and demand.is_ready_from(@due, margin)))
+    and demand.allows_warm_at(@warm_at, now)
+}
+
 // Returns none if the room has no spell in the plan.
 pub fn Plan.outlook(self, room: Str) -> Outlook? {
+  claim if result is some(outlook) {
+    any entry in @line {
+      entry.room == room
+        and entry.spell == outlook.spell
+        and entry.due == outlook.due
+        and Entry { ..entry, warm_at: outlook.warm_at }.follows(entry)
+    }
+  } else {
+    every entry in @line { entry.room != room or entry.spell is none }
+  }
+
   for entry in @line {
     if entry.room == room and entry.spell is some(spell) {
       has_turn = @stages.first() is some(stage) and stage.rooms.has(room)
