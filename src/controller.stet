@@ -3,7 +3,7 @@ import ./answer { Answer, State, grace, warming_lifetime }
 import ./building { Building, Room, Temperature }
 import ./calendar { Calendar, Spell }
 import ./places { Places }
-import ./plan { Demand, Outlook, Plan, are_for_different_rooms }
+import ./plan { Demand, Outlook, Plan, are_current, are_for_different_rooms }
 
 // Bookings go by the wall clock. Answers expire by the steady one, which can't jump.
 pub data Now { wall: Moment, steady: MonotonicTime }
@@ -57,6 +57,37 @@ fn Controller.live_exchange(self, name: Str, now: Now) -> Exchange? {
   if now.steady < exchange.expiry { exchange } else { none }
 }
 
+// The other rooms on this room's heater.
+spec fn Controller.neighbors(self, name: Str, room: Room) -> [Text] {
+  @church.rooms.keys()
+    .filter(other => other != name and @church.rooms.get(other)?.heater == room.heater)
+}
+
+spec fn Controller.is_freezing(self, name: Str, now: Now) -> Bool {
+  @church.rooms.get(name) is some(room)
+    and @live_exchange(name, now) is some(last)
+    and last.reading + @church.tolerance < room.minimum
+}
+
+spec fn Controller.is_cold_and_booked(self, name: Str, now: Now) -> Bool {
+  @church.rooms.get(name) is some(room)
+    and @live_exchange(name, now) is some(last)
+    and last.reading + @church.tolerance < room.comfort
+    and not @upcoming(name, now).is_empty()
+}
+
+spec fn Controller.has_spare_place(self, name: Str, room: Room, now: Now) -> Bool {
+  freezing = @neighbors(name, room).filter(other => @is_freezing(other, now))
+  @places.get(room.heater) is some(own) and own.can_spare(name, freezing, now.steady)
+}
+
+// True if enough other rooms need this room's heater to fill it.
+spec fn Controller.has_rivals(self, name: Str, room: Room, now: Now) -> Bool {
+  rivals = @neighbors(name, room)
+    .count(other => @is_freezing(other, now) or @is_cold_and_booked(other, now))
+  @church.heaters.get(room.heater) is some(heater) and rivals >= heater.rooms_at_once
+}
+
 // A room's question, with what the building file says about that room.
 data Question { name: Str, room: Room, reading: Temperature, now: Now }
 
@@ -67,10 +98,27 @@ spec fn Controller.describes(self, demand: Demand, question: Question) -> Bool {
       == @church.warming_time(question.room, question.reading, question.room.comfort)
 }
 
+spec fn Controller.describes_neighbor(self, demand: Demand, question: Question) -> Bool {
+  @neighbors(question.name, question.room).has(demand.room)
+    and (demand.recovery_time > 0s) == @is_freezing(demand.room, question.now)
+    and (demand.warming_time > 0s and not demand.spells.is_empty())
+      == @is_cold_and_booked(demand.room, question.now)
+}
+
 // Returns the needs of the rooms on the asking room's heater. A silent room couldn't take its turn,
 // so it's left out.
 fn Controller.demands(self, question: Question) -> List<Demand> {
-  claim are_for_different_rooms(result)
+  claim are_for_different_rooms(result) and are_current(result, question.now.wall)
+  claim every demand in result {
+    demand.room == question.name or @describes_neighbor(demand, question)
+  }
+
+  claim every other in @neighbors(question.name, question.room) {
+    if @is_freezing(other, question.now) {
+      any demand in result { demand.room == other }
+    }
+  }
+
   claim if @church.rooms.get(question.name) == question.room {
     any demand in result { @describes(demand, question) }
   }
@@ -78,6 +126,17 @@ fn Controller.demands(self, question: Question) -> List<Demand> {
   var demands = List<Demand>()
   for name, room in @church.rooms {
     invariant are_for_different_rooms(demands)
+    invariant are_current(demands, question.now.wall)
+    invariant every demand in demands {
+      demand.room == question.name or @describes_neighbor(demand, question)
+    }
+
+    invariant every other in @neighbors(question.name, question.room) {
+      if @is_freezing(other, question.now) and not _rest.has(other) {
+        any demand in demands { demand.room == other }
+      }
+    }
+
     invariant every demand in demands { not _rest.has(demand.room) }
     invariant if @church.rooms.get(question.name) == question.room
         and not _rest.has(question.name) {
@@ -101,6 +160,82 @@ fn Controller.demands(self, question: Question) -> List<Demand> {
   }
 
   demands
+}
+
+proof fn counts_agree(
+  demands: [Demand],
+  picks: fn(Demand) -> Bool,
+  names: [Text],
+  keeps: fn(Text) -> Bool,
+) {
+  require are_for_different_rooms(demands), names.all_distinct(name => name)
+  require every demand in demands {
+    if picks(demand) { names.has(demand.room) and keeps(demand.room) }
+  }
+
+  claim demands.count(picks) <= names.count(keeps)
+  claim if every name in names {
+    if keeps(name) {
+      any demand in demands { demand.room == name and picks(demand) }
+    }
+  } {
+    demands.count(picks) == names.count(keeps)
+  }
+
+  pigeonhole(demands.filter(picks), demand => demand.room, names.filter(keeps))
+  if every name in names {
+    if keeps(name) {
+      any demand in demands { demand.room == name and picks(demand) }
+    }
+  } {
+    pigeonhole(names.filter(keeps), name => name, demands.filter(picks).map(demand => demand.room))
+  }
+}
+
+proof fn Controller.demands_show_neighbors(self, question: Question, demands: [Demand]) {
+  require are_for_different_rooms(demands)
+  require every demand in demands {
+    demand.room == question.name or @describes_neighbor(demand, question)
+  }
+
+  require every other in @neighbors(question.name, question.room) {
+    if @is_freezing(other, question.now) {
+      any demand in demands { demand.room == other }
+    }
+  }
+
+  claim if @church.heaters.get(question.room.heater) is some(heater)
+      and demands.count(other => other.room != question.name and other.needs_heat())
+        >= heater.rooms_at_once {
+    @has_rivals(question.name, question.room, question.now)
+  }
+
+  claim if @places.get(question.room.heater) is some(own) {
+    freezing = demands.filter(demand => demand.recovery_time > 0s).map(demand => demand.room)
+    own.can_spare(question.name, freezing, question.now.steady)
+      == @has_spare_place(question.name, question.room, question.now)
+  }
+
+  spec name = question.name
+  spec now = question.now
+  spec neighbors = @neighbors(name, question.room)
+  prove neighbors.all_distinct(other => other)
+  counts_agree(
+    demands,
+    other => other.room != name and other.needs_heat(),
+    neighbors,
+    other => @is_freezing(other, now) or @is_cold_and_booked(other, now),
+  )
+  if @places.get(question.room.heater) is some(own) {
+    counts_agree(
+      demands,
+      other => other.recovery_time > 0s
+        and other.room != name
+        and not own.is_held(other.room, now.steady),
+      neighbors,
+      other => @is_freezing(other, now) and other != name and not own.is_held(other, now.steady),
+    )
+  }
 }
 
 fn Controller.outlook(self, question: Question, demands: [Demand]) -> Outlook? {
@@ -175,6 +310,27 @@ pub fn Controller.answer(edit self, name: Str, reading: Temperature, now: Now) -
     }
   }
 
+  // A cold room that's due is warmed, unless its heater is closed, full or needed by other rooms.
+  claim if result is some(told)
+      and @church.rooms.get(name) is some(room)
+      and @upcoming(name, now).first() is some(next) {
+    needed = @church.warming_time(room, reading, room.comfort)
+    if needed > 0s
+        and next.start - @church.ready_minutes * 1m - needed <= now.wall
+        and (old self).has_spare_place(name, room, now)
+        and not (old self).has_rivals(name, room, now) {
+      told.state == :warming and told.target == room.comfort
+    }
+  }
+
+  // No room is warmed for a booking before its heater opens, or in a freezing room's stead.
+  claim if result is some(told)
+      and @church.rooms.get(name) is some(room)
+      and told.target > room.minimum
+      and told.target > reading + @church.tolerance {
+    (old self).has_spare_place(name, room, now)
+  }
+
   // A cold room is at least as late as it would be with the heater to itself. A warm one isn't
   // late.
   claim if result is some(told)
@@ -219,6 +375,7 @@ pub fn Controller.answer(edit self, name: Str, reading: Temperature, now: Now) -
   room = copy try @church.rooms.get(name)
   question = Question { name, room, reading, now }
   demands = @demands(question)
+  proof @demands_show_neighbors(question, demands)
   outlook = @outlook(question, demands)
 
   var is_due = false, has_place = false

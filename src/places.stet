@@ -30,6 +30,13 @@ pub spec fn Places.honors(self, earlier: Places, now: MonotonicTime) -> Bool {
   }
 }
 
+// True if the heater is open, and neither the other rooms' places nor the `freezing` rooms fill it.
+pub spec fn Places.can_spare(self, room: Str, freezing: [Text], now: MonotonicTime) -> Bool {
+  placed = @expiries.count((other, until) => other != room and now < until)
+  unplaced = freezing.count(other => other != room and not @is_held(other, now))
+  now >= @opens_at and placed + unplaced < @capacity
+}
+
 // Gives the room a place until `expiry`, if there's one to spare. The `freezing` rooms are below
 // their minimum, so they use the heater whether or not they have a place.
 pub fn Places.request(
@@ -41,6 +48,7 @@ pub fn Places.request(
 ) -> Bool {
   claim @capacity == old @capacity and @opens_at == old @opens_at
   claim @honors(old self, now)
+  claim result == (old self).can_spare(room, freezing, now)
   claim if result { now >= @opens_at }
   claim if result {
     every time: MonotonicTime {

@@ -23,9 +23,22 @@ pub spec fn are_for_different_rooms(demands: [Demand]) -> Bool {
   }
 }
 
+spec fn Demand.is_current(self, now: Moment) -> Bool {
+  @warming_time >= 0s and @recovery_time >= 0s and every spell in @spells { now < spell.end }
+}
+
+pub spec fn are_current(demands: [Demand], now: Moment) -> Bool {
+  every demand in demands { demand.is_current(now) }
+}
+
 // True if warming from `start` onward leaves `margin` to spare before the room's first spell.
 spec fn Demand.is_ready_from(self, start: Moment, margin: Duration) -> Bool {
   @spells.first() is some(spell) and start <= spell.start - margin - @warming_time
+}
+
+// True if the room is below its minimum, or is booked and isn't warm yet.
+pub spec fn Demand.needs_heat(self) -> Bool {
+  @recovery_time > 0s or (@warming_time > 0s and not @spells.is_empty())
 }
 
 fn with_handover(time: Duration) -> Duration {
@@ -108,6 +121,8 @@ fn Entry.is_finished(self, time: Moment) -> Bool {
   @left <= 0s or (@spell is some(spell) and spell.end <= time)
 }
 
+spec fn Entry.wants_lane(self, time: Moment) -> Bool { @due <= time and not @is_finished(time) }
+
 // What stays true of a room's entry for its first spell, however the plan goes on.
 spec fn Entry.is_for(self, demand: Demand, starts: Map<Text, Moment>, now: Moment) -> Bool {
   @room == demand.room
@@ -141,6 +156,22 @@ fn waiting_line(demands: [Demand], starts: Map<Text, Moment>, now: Moment) -> Li
       or any entry in result { entry.room == demand.room and entry.spell is not none }
   }
 
+  // Only a room that needs heat wants a lane, and a cold one wants it as soon as it's due.
+  claim if are_current(demands, now) {
+    every entry in result {
+      entry.left <= 0s
+        or any demand in demands { demand.room == entry.room and demand.needs_heat() }
+    }
+  }
+
+  claim if are_current(demands, now) {
+    every entry in result {
+      if entry.warm_at is not none and entry.due <= now {
+        any own in result { own.room == entry.room and own.wants_lane(now) }
+      }
+    }
+  }
+
   var freezing = List<Entry>(), ranked = List<((Bool, Moment, Bool, Moment), Entry)>()
   for at, demand in demands {
     invariant every entry in freezing { entry.spell is none }
@@ -151,6 +182,25 @@ fn waiting_line(demands: [Demand], starts: Map<Text, Moment>, now: Moment) -> Li
     invariant every done in demands[..at] {
       done.spells.is_empty()
         or any pair in ranked { pair.1.room == done.room and pair.1.spell is not none }
+    }
+
+    invariant every entry in freezing {
+      any done in demands { done.room == entry.room and done.needs_heat() }
+    }
+
+    invariant every entry in freezing { entry.wants_lane(now) and entry.warm_at is none }
+    invariant if are_current(demands, now) {
+      every pair in ranked {
+        pair.1.left <= 0s or any done in demands { done.room == pair.1.room and done.needs_heat() }
+      }
+    }
+
+    invariant if are_current(demands, now) {
+      every pair in ranked {
+        pair.1.warm_at is none
+          or not pair.1.is_finished(now)
+          or any own in freezing { own.room == pair.1.room }
+      }
     }
 
     if demand.recovery_time > 0s {
@@ -187,6 +237,16 @@ spec fn Entry.follows(self, earlier: Entry) -> Bool {
 // A stretch of time in which the same rooms are being warmed.
 data Stage { start: Moment, end: Moment, rooms: List<Str> }
 
+spec fn Stage.is_fair_to(self, line: [Entry], capacity: Int) -> Bool {
+  @rooms.all_distinct(room => room)
+    and (every room in @rooms {
+      any entry in line { entry.room == room and entry.wants_lane(@start) }
+    })
+    and every entry in line {
+      if entry.wants_lane(@start) { @rooms.has(entry.room) or @rooms.size == capacity }
+    }
+}
+
 // Gives the lanes to the first rooms that are due, until one of them is finished or another is due.
 // Returns none once there's nothing left to do.
 fn next_stage(edit line: List<Entry>, capacity: Int, start: Moment) -> Stage? {
@@ -196,11 +256,28 @@ fn next_stage(edit line: List<Entry>, capacity: Int, start: Moment) -> Stage? {
     stage.rooms.size <= capacity and start == stage.start <= stage.end
   }
 
+  // Each lane goes to a different room that wants one, and none is left idle while a room waits.
+  claim if result is some(stage) {
+    stage.is_fair_to(old line, capacity)
+  } else {
+    every entry in old line { not entry.wants_lane(start) }
+  }
+
   claim line.size == (old line).size
   claim every at in 0..line.size { line[at].follows((old line)[at]) }
 
   var chosen = List<Int>(), rooms = List<Str>(), length: Duration? = none
   for at, entry in line {
+    invariant rooms.size <= capacity and rooms.all_distinct(room => room)
+    invariant rooms.is_empty() or length is not none
+    invariant every room in rooms {
+      any done in line { done.room == room and done.wants_lane(start) }
+    }
+
+    invariant every done in line[..at] {
+      if done.wants_lane(start) { rooms.has(done.room) or rooms.size == capacity }
+    }
+
     if entry.is_finished(start) { continue }
     if entry.due > start {
       length = shorter(length, entry.due - start)
@@ -250,6 +327,15 @@ pub fn Plan.new(demands: [Demand], capacity: Int, margin: Duration, now: Moment)
     }
   }
 
+  // A cold room that's due only goes without a turn if enough others need heat to fill the heater.
+  claim if are_current(demands, now) {
+    every demand in demands {
+      if result.outlook(demand.room) is some(outlook) and outlook.is_waiting(now) {
+        demands.count(other => other.room != demand.room and other.needs_heat()) >= capacity
+      }
+    }
+  }
+
   var line = waiting_line(demands, latest_starts(demands, capacity, margin), now)
   spec first_line = line
   var stages = List<Stage>(), time = now
@@ -257,16 +343,58 @@ pub fn Plan.new(demands: [Demand], capacity: Int, margin: Duration, now: Moment)
     invariant line.size == first_line.size
     invariant every at in 0..line.size { line[at].follows(first_line[at]) }
 
+    invariant if stages.first() is some(first) {
+      first.start == now and first.is_fair_to(first_line, capacity)
+    } else {
+      time == now and line == first_line
+    }
+
     time = stage.end
     stages.push(stage)
   }
 
-  Plan { line, stages }
+  plan = Plan { line, stages }
+  prove if are_current(demands, now) {
+    every demand in demands {
+      if plan.outlook(demand.room) is some(outlook) and outlook.is_waiting(now) {
+        demands.count(other => other.room != demand.room and other.needs_heat()) >= capacity
+      }
+    }
+  } by {
+    prove every demand in demands {
+      if plan.outlook(demand.room) is some(outlook) and outlook.is_waiting(now) {
+        demands.count(other => other.room != demand.room and other.needs_heat()) >= capacity
+      }
+    } by {
+      prove any entry in first_line { entry.room == demand.room and entry.wants_lane(now) }
+      prove not plan.stages.is_empty()
+      prove plan.stages[0].rooms.size == capacity and not plan.stages[0].rooms.has(demand.room)
+      others_need_heat(plan.stages[0].rooms, demands, demand.room)
+    }
+  }
+
+  plan
+}
+
+proof fn others_need_heat(rooms: [Str], demands: [Demand], waiting: Str) {
+  require rooms.all_distinct(room => room), not rooms.has(waiting)
+  require every room in rooms {
+    any demand in demands { demand.room == room and demand.needs_heat() }
+  }
+
+  claim demands.count(other => other.room != waiting and other.needs_heat()) >= rooms.size
+
+  spec others = demands.filter(other => other.room != waiting and other.needs_heat())
+  pigeonhole(rooms, room => room, others.map(other => other.room[..]))
 }
 
 // What a plan has for one room. It's kept from cooling from `due` onward, and `has_turn` if it's to
 // be warmed right now. `warm_at` is none if it's warm already.
 pub data Outlook { spell: Spell, due: Moment, has_turn: Bool, warm_at: Moment? }
+
+pub spec fn Outlook.is_waiting(self, now: Moment) -> Bool {
+  @due <= now and @warm_at is not none and not @has_turn
+}
 
 pub spec fn Outlook.suits(self, demand: Demand, margin: Duration, now: Moment) -> Bool {
   demand.spells.first() == @spell
@@ -286,6 +414,10 @@ pub fn Plan.outlook(self, room: Str) -> Outlook? {
     }
   } else {
     every entry in @line { entry.room != room or entry.spell is none }
+  }
+
+  claim if result is some(outlook) {
+    outlook.has_turn == (@stages.first() is some(stage) and stage.rooms.has(room))
   }
 
   for entry in @line {
