@@ -81,6 +81,10 @@ pub BuildingError is Shown {
 }
 
 pub fn parse(source: [u8]) -> Building {
+  claim if succeeds {
+    every _, room in result.rooms { result.heaters.has(room.heater) }
+  }
+
   building = json.decode_strict<Building>(source)
   if tzdata.load(building.time_zone) is none {
     fail BuildingError.unknown_time_zone(building.time_zone)

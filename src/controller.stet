@@ -27,9 +27,13 @@ pub type Controller {
   begun: Map<Text, Spell> = Map(),
 }
   claim every heater, own in @places { @church.heaters.get(heater)?.rooms_at_once == own.capacity }
+  claim every heater, _ in @church.heaters { @places.has(heater) }
 
 // No room is warmed for a booking before `opens_at`.
 pub fn Controller.new(church: Building, calendar: Calendar, opens_at: MonotonicTime) -> Controller {
+  claim result.church.value == church and result.calendar.value == calendar
+  claim every _, own in result.places { identical(own, Places(own.capacity, opens_at)) }
+
   var places = Map<Text, Places>()
   for name, heater in church.heaters { places[name] = Places(heater.rooms_at_once, opens_at) }
 
@@ -371,6 +375,38 @@ pub fn Controller.answer(edit self, name: Str, reading: Temperature, now: Now) -
   }
 
   claim every heater, earlier in old @places { @places[heater].honors(earlier, now.steady) }
+
+  // A place is only taken by a room that's told to warm, and for 90 seconds at most.
+  claim every heater, earlier in old @places {
+    @places[heater].opens_at == earlier.opens_at and every other: Text {
+      every time: MonotonicTime {
+        if @places[heater].is_held(other, time) and not earlier.is_held(other, time) {
+          other == name and result?.state == :warming and time < now.steady + 90s
+        }
+      }
+    }
+  }
+
+  // While a room waits, its target doesn't rise, however its readings wander.
+  claim if result is some(told)
+      and told.state is :waiting
+      and (old self).live_exchange(name, now) is some(last)
+      and last.state is :waiting {
+    told.target <= max(last.target, told.minimum)
+  }
+
+  // The other rooms' plans go by this reading and answer, until the answer expires.
+  claim if result is some(told) {
+    @exchanges.get(name) is some(last)
+      and last.reading == reading
+      and last.state == told.state
+      and last.target == told.target
+      and last.expiry == now.steady + told.again + 30s
+  }
+
+  claim every other: Text {
+    other == name or @exchanges.get(other) == (old @exchanges).get(other)
+  }
 
   room = copy try @church.rooms.get(name)
   question = Question { name, room, reading, now }

@@ -56,6 +56,15 @@ pub fn Places.request(
     }
   }
 
+  // Nothing else is taken.
+  claim every other: Text {
+    every time: MonotonicTime {
+      if @is_held(other, time) and not (old self).is_held(other, time) {
+        result and other == room and time < expiry
+      }
+    }
+  }
+
   // A room is only turned away for a reason.
   claim if not result and now >= @opens_at and freezing.is_empty() {
     @expiries.size == @capacity
