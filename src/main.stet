@@ -9,7 +9,7 @@ import tasks
 import ./answer
 import ./building { Building }
 import ./controller { Controller, Now }
-import ./live { Hangups, Shared }
+import ./live { Progress, Reloads, Shared }
 import ./protocol { Request }
 
 data Options is cli.Cli {
@@ -83,7 +83,7 @@ fn main() -> u8 {
   // Nothing is saved, so after a restart, wait until the last process's places have expired.
   opens_at = Clock.monotonic() + if options.first_start { 0s } else { answer.warming_lifetime }
   with Shared = shared_state.new(Controller(church, bookings, opens_at)),
-      Hangups = shared_state.new(0) {
+      Reloads = shared_state.new(Progress {}) {
     was_told_to_stop =
       tasks.cancel_when(() => serve(socket), () => follow_until_stopped(calendar_path, church))
     if was_told_to_stop { 0 } else { io.report(1, "room-warmup: the socket failed") }

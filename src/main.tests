@@ -17,11 +17,13 @@ fn meeting(room: Str, status: Str = "booked") -> Text {
   "{room},2027-03-01 10:00,2027-03-01 15:00,{status}\n"
 }
 
-fn with_server(rows: Str, scenario: fn()) {
+fn with_server(rows: Str, scenario: fn()) { with_building(church_json, rows, scenario) }
+
+fn with_building(json: Str, rows: Str, scenario: fn()) {
   scenarios.run(
     main,
     settings: flags.words().list() + ["--first-start"],
-    files: [("building.json", church_json), ("bookings.csv", header + rows)],
+    files: [("building.json", json), ("bookings.csv", header + rows)],
     () => {
       for client in ["hall", "library", "sanctuary", "stranger"] { udp_connect_to(client, 8090) }
       scenario()
@@ -48,6 +50,24 @@ test "a room that can't be warm in time is warmed, and told how late it will be"
     expect ask("sanctuary", "17.5")
       == "aim sanctuary 19.0 again=60 state=warming late=63 minimum=13.0\n"
   })
+}
+
+// The hall needs two hours from 9.5, and its next meeting is three hours after its last.
+test "the building file's settings decide when a room is due" {
+  (setting, reading, state) = each(
+    (`"bridge_minutes": 179`, "20", "idle"),
+    (`"bridge_minutes": 180`, "20", "holding"),
+    (`"ready_minutes": 27`, "9.5", "idle"),
+    (`"ready_minutes": 28`, "9.5", "warming"),
+    (`"ready_minutes": 150, "lookahead_hours": 2`, "20", "idle"),
+    (`"ready_minutes": 150, "lookahead_hours": 3`, "20", "holding"),
+    (`"ready_minutes": 150, "tolerance": 1.9`, "18", "warming"),
+    (`"ready_minutes": 150, "tolerance": 2`, "18", "holding"),
+  )
+
+  json = church_json.replace(`"UTC",`, `"UTC", ` + setting + ",")
+  rows = "hall,2027-03-01 08:00,2027-03-01 08:30,\nhall,2027-03-01 11:30,2027-03-01 12:00,\n"
+  with_building(json, rows, () => { expect ask("hall", reading).contains("state={state} ") })
 }
 
 test "of two rooms that ask at once, only one gets their boiler" {
@@ -109,6 +129,21 @@ test "a changed calendar is noticed without a signal" {
     write_file("bookings.csv", header)
     wait(5s)
     expect ask("hall", "14").contains("state=idle")
+  })
+}
+
+test "whatever fails or is slow in a reload, a canceled booking doesn't come back" {
+  with_server("", () => {
+    simulate(() => {
+      reload_config([("bookings.csv", header + meeting("hall"))])
+      write_file("bookings.csv", header + meeting("hall", "canceled") + meeting("sanctuary"))
+      wait(10s)
+    })
+
+    // A failed reload is retried within a minute, and a restarted server waits for 90 seconds.
+    wait(90s)
+    expect ask("hall", "14").contains("state=idle")
+    expect ask("sanctuary", "14").contains("state=warming")
   })
 }
 

@@ -1,3 +1,5 @@
+import ./answer { State }
+
 expect parse_request("ask hall 14.5\r\n") == Request { room: "hall", temperature: 14.5, tag: none }
 expect parse_request("ask hall -3 a7") == Request { room: "hall", temperature: -3, tag: "a7" }
 
@@ -18,4 +20,23 @@ test "other datagrams aren't requests" {
   expect parse_request(each("", "ask hall", "ask hall 1 a b", "ask hall 1 a=b", "aim hall 9.5 x"))
     is none
   expect parse_request([0xff, 0]) is none
+}
+
+type Seconds = Int where 1 <= it <= 300
+type Milliseconds = Int where 0 <= it <= 1_000_000_000
+
+test "a reply says just what was decided, and never rounds a warning away" (
+  state: State,
+  target: Temperature,
+  minimum: Temperature,
+  again: Seconds,
+  late: Milliseconds,
+) {
+  told = Answer { state, target, minimum, again: again * 1s, late: late * 1ms }
+  reply = Request { room: "hall", temperature: 15, tag: "a7" }.answer_reply(told)
+  words = reply.words().list()
+  expect words.size == 8 and words[..2] == ["aim", "hall"] and parse_temperature(words[2]) == target
+  expect words[3..5] == ["again={again}", "state={state.name}"]
+  expect words[5] == "late={(late + 59_999) / 60_000}"
+  expect parse_temperature(words[6].trim_prefix("minimum=")) == minimum and words[7] == "tag=a7"
 }
