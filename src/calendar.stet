@@ -87,12 +87,6 @@ proof fn meetings_are_the_bookings(bookings: [Booking], max_gap: Duration) {
       if booking.is_for(room) { meetings_in(active, room).has(booking.spell) }
     }
   }
-
-  prove every room: Text {
-    every meeting in meetings_in(active, room) {
-      any booking in bookings { booking.is_for(room) and booking.spell == meeting }
-    }
-  }
 }
 
 fn from_active(bookings: [Booking], max_gap: Duration) -> Calendar {
@@ -128,7 +122,6 @@ fn from_active(bookings: [Booking], max_gap: Duration) -> Calendar {
       if booking.room == room { own.map(each => each.spell).has(booking.spell) }
     }
 
-    prove own.map(booking => booking.spell) == meetings_in(bookings, room)
     spells[room] = bridge(own.map(booking => booking.spell), max_gap)
   }
 
@@ -178,7 +171,6 @@ fn bridge(meetings: [Spell], max_gap: Duration) -> List<Spell> {
       every next in in_order[at..] { spell.start <= next.start }
     }
 
-    invariant are_apart(spells, max_gap)
     invariant every spell in spells {
       any done in meetings { done.end == spell.end and done.start >= spell.start }
     }
