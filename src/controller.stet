@@ -52,11 +52,21 @@ pub fn Controller.reload(edit self, calendar: Calendar) {
 }
 
 fn Controller.upcoming(self, name: Str, now: Now) -> [Spell] {
+  // The claims on `answer` go by this, so it has one of its own.
+  claim result == @calendar.upcoming(name, now.wall, now.wall + @church.lookahead_hours * 3600s)
+
   @calendar.upcoming(name, now.wall, now.wall + @church.lookahead_hours * 1h)
 }
 
 // Returns none if the room's thermostat has gone silent, and so has fallen back to its minimum.
 fn Controller.live_exchange(self, name: Str, now: Now) -> Exchange? {
+  claim result
+    == if @exchanges.get(name) is some(last) and last.expiry > now.steady {
+      some(last)
+    } else {
+      none
+    }
+
   exchange = try @exchanges.get(name)
   if now.steady < exchange.expiry { exchange } else { none }
 }
@@ -385,6 +395,17 @@ pub fn Controller.answer(edit self, name: Str, reading: Temperature, now: Now) -
         }
       }
     }
+  }
+
+  // A room in use is never told to give up warmth, beyond what it has gained while it waited.
+  claim if result is some(told)
+      and @church.rooms.get(name) is some(room)
+      and @upcoming(name, now).first() is some(next)
+      and next.start <= now.wall
+      and told.target < min(reading, room.comfort) {
+    (old self).live_exchange(name, now) is some(last)
+      and last.state is :waiting
+      and told.target >= last.target
   }
 
   // While a room waits, its target doesn't rise, however its readings wander.
