@@ -1,4 +1,5 @@
 // When each room is in use, once canceled bookings are dropped and short gaps are bridged.
+part proofs/calendar
 
 // One meeting, or a run of them with only short gaps between. It doesn't include its end.
 pub data Spell { start: Moment, end: Moment } where start < end
@@ -64,29 +65,6 @@ pub fn Calendar.new(bookings: [Booking], max_gap: Duration) -> Calendar {
   }
 
   from_active(bookings.filter(booking => not booking.is_canceled), max_gap)
-}
-
-spec fn meetings_in(bookings: [Booking], room: Str) -> [Spell] {
-  bookings.filter(booking => booking.room == room).map(booking => booking.spell)
-}
-
-proof fn meetings_are_the_bookings(bookings: [Booking], max_gap: Duration) {
-  claim every room: Text {
-    every time: Moment {
-      is_spanned(
-        meetings_in(bookings.filter(booking => not booking.is_canceled), room),
-        max_gap,
-        time,
-      ) == is_in_use(bookings, max_gap, room, time)
-    }
-  }
-
-  spec active = bookings.filter(booking => not booking.is_canceled)
-  prove every room: Text {
-    every booking in bookings {
-      if booking.is_for(room) { meetings_in(active, room).has(booking.spell) }
-    }
-  }
 }
 
 fn from_active(bookings: [Booking], max_gap: Duration) -> Calendar {

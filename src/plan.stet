@@ -1,5 +1,7 @@
 // Plans when the rooms on one heater are warmed. A heater has a lane for each room that it can warm
 // at once, and a lane takes one room at a time.
+part proofs/plan
+
 import ./calendar { Spell }
 
 // Allows for one thermostat to hear that its turn is over, and the next that its turn has come.
@@ -23,6 +25,7 @@ pub spec fn are_for_different_rooms(demands: [Demand]) -> Bool {
   }
 }
 
+// True if none of its times is negative, and none of its spells is over.
 spec fn Demand.is_current(self, now: Moment) -> Bool {
   @warming_time >= 0s and @recovery_time >= 0s and every spell in @spells { now < spell.end }
 }
@@ -123,16 +126,7 @@ fn Entry.is_finished(self, time: Moment) -> Bool {
 
 spec fn Entry.wants_lane(self, time: Moment) -> Bool { @due <= time and not @is_finished(time) }
 
-// What stays true of a room's entry for its first spell, however the plan goes on.
-spec fn Entry.is_for(self, demand: Demand, starts: Map<Text, Moment>, now: Moment) -> Bool {
-  @room == demand.room
-    and @spell is some(spell)
-    and demand.spells.first() == spell
-    and starts.get(demand.room) is some(start)
-    and now <= @due <= max(min(start, spell.start - handover), now)
-    and demand.allows_warm_at(@warm_at, now)
-}
-
+// True if `warm_at` is none just for a warm room, and otherwise no sooner than its rate allows.
 spec fn Demand.allows_warm_at(self, warm_at: Moment?, now: Moment) -> Bool {
   if warm_at is some(time) {
     @warming_time > 0s and time >= now + @warming_time
@@ -220,18 +214,6 @@ fn waiting_line(demands: [Demand], starts: Map<Text, Moment>, now: Moment) -> Li
 
   ranked.sort_by(((rank, _)) => rank)
   freezing + ranked.map(((_, entry)) => entry)
-}
-
-// True if nothing has changed but the warming that's left, and the room is to be warm no sooner.
-spec fn Entry.follows(self, earlier: Entry) -> Bool {
-  @room == earlier.room
-    and @spell == earlier.spell
-    and @due == earlier.due
-    and if earlier.warm_at is some(before) {
-      @warm_at is some(time) and time >= before
-    } else {
-      @warm_at is none
-    }
 }
 
 // A stretch of time in which the same rooms are being warmed.
@@ -354,38 +336,20 @@ pub fn Plan.new(demands: [Demand], capacity: Int, margin: Duration, now: Moment)
   }
 
   plan = Plan { line, stages }
-  prove if are_current(demands, now) {
-    every demand in demands {
-      if plan.outlook(demand.room) is some(outlook) and outlook.is_waiting(now) {
-        demands.count(other => other.room != demand.room and other.needs_heat()) >= capacity
-      }
+  prove every demand in demands {
+    if are_current(demands, now)
+        and plan.outlook(demand.room) is some(outlook)
+        and outlook.is_waiting(now) {
+      demands.count(other => other.room != demand.room and other.needs_heat()) >= capacity
     }
   } by {
-    prove every demand in demands {
-      if plan.outlook(demand.room) is some(outlook) and outlook.is_waiting(now) {
-        demands.count(other => other.room != demand.room and other.needs_heat()) >= capacity
-      }
-    } by {
-      prove any entry in first_line { entry.room == demand.room and entry.wants_lane(now) }
-      prove not plan.stages.is_empty()
-      prove plan.stages[0].rooms.size == capacity and not plan.stages[0].rooms.has(demand.room)
-      others_need_heat(plan.stages[0].rooms, demands, demand.room)
-    }
+    prove any entry in first_line { entry.room == demand.room and entry.wants_lane(now) }
+    prove not plan.stages.is_empty()
+    prove plan.stages[0].rooms.size == capacity and not plan.stages[0].rooms.has(demand.room)
+    others_need_heat(plan.stages[0].rooms, demands, demand.room)
   }
 
   plan
-}
-
-proof fn others_need_heat(rooms: [Str], demands: [Demand], waiting: Str) {
-  require rooms.all_distinct(room => room), not rooms.has(waiting)
-  require every room in rooms {
-    any demand in demands { demand.room == room and demand.needs_heat() }
-  }
-
-  claim demands.count(other => other.room != waiting and other.needs_heat()) >= rooms.size
-
-  spec others = demands.filter(other => other.room != waiting and other.needs_heat())
-  pigeonhole(rooms, room => room, others.map(other => other.room[..]))
 }
 
 // What a plan has for one room. It's kept from cooling from `due` onward, and `has_turn` if it's to
@@ -396,6 +360,8 @@ pub spec fn Outlook.is_waiting(self, now: Moment) -> Bool {
   @due <= now and @warm_at is not none and not @has_turn
 }
 
+// True if this is about the demand's first spell, is due early enough and promises nothing too
+// soon.
 pub spec fn Outlook.suits(self, demand: Demand, margin: Duration, now: Moment) -> Bool {
   demand.spells.first() == @spell
     and (@due == now
