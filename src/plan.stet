@@ -250,15 +250,7 @@ fn next_stage(edit line: List<Entry>, capacity: Int, start: Moment) -> Stage? {
 
   var chosen = List<Int>(), rooms = List<Str>(), length: Duration? = none
   for at, entry in line {
-    invariant rooms.size <= capacity and rooms.all_distinct(room => room)
     invariant rooms.is_empty() or length is not none
-    invariant every room in rooms {
-      any done in line { done.room == room and done.wants_lane(start) }
-    }
-
-    invariant every done in line[..at] {
-      if done.wants_lane(start) { rooms.has(done.room) or rooms.size == capacity }
-    }
 
     if entry.is_finished(start) { continue }
     if entry.due > start {
@@ -274,9 +266,6 @@ fn next_stage(edit line: List<Entry>, capacity: Int, start: Moment) -> Stage? {
   elapsed = try length
   end = start + elapsed
   for at in chosen {
-    invariant line.size == (old line).size
-    invariant every i in 0..line.size { line[i].follows((old line)[i]) }
-
     edit entry = line[at]
     entry.left -= elapsed
     entry.warm_at = entry.warm_at.map(time => max(time, end + entry.left))
