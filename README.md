@@ -53,7 +53,7 @@ The heater's limit relies on each thermostat doing its part:
 - An answer expires `again` + 30 seconds after its request was sent. With no newer one by then, aim for `minimum`.
 
 ## What's proved, and what's tested
-The proofs start from the building, the list of bookings, and each request's reading and time. They stop at the answer, before it's written as a datagram. They're about calls that return, so they don't rule out a panic. "Warm" and "cold" go by the room's reading, and a *spell* is a meeting, or a run of them with only short gaps between.
+The proofs start from the building, the list of bookings, and each request's reading and time. They stop at the answer, before it's written as a datagram. They're about calls that return, so they don't rule out a panic. "Warm", "cold" and "freezing" (below its minimum) go by the room's reading and the `tolerance`, and a *spell* is a meeting, or a run of them with only short gaps between.
 
 **Proved of the calendar:**
 - A room's spells cover exactly its meetings and the short gaps between them. No long gap is bridged.
@@ -65,21 +65,21 @@ The proofs start from the building, the list of bookings, and each request's rea
 - A booked room is due from when it has to start warming, by its rate and `ready_minutes`, until its spell ends. If it's warm then, it's told comfort.
 - If it's cold then, it's warmed, unless its heater has no place to spare, or enough other rooms on that heater are freezing, or booked and cold, to fill it. Which of those rooms goes first is only tested.
 - During its spell, a room is never told to aim below both its reading and comfort, except that a waiting room's target doesn't rise.
-- A cold room's `late` is at least what it would be with the heater to itself, and a warm room's is 0. Any answer that's in force during a spell either tells a warm room comfort, or tells a cold one that it's late. That holds however slowly the room really warms.
+- If a booked room is cold, its `late` is at least what it would be with the heater to itself. A warm room's is 0. Any answer that's in force during a spell either tells a warm room comfort, or tells a cold one that it's late. That holds however slowly the room really warms.
 - `again` is between a second and five minutes.
 
 **Proved of each heater:**
 - No plan warms more rooms at once than the limit that it was made for.
 - The limit also holds from one plan to the next. A room that's told to aim above its minimum, and more than the tolerance above its reading, holds one of its heater's places until that answer expires. A heater never has more places than `rooms_at_once`. Holding a room's temperature and protecting its minimum are outside this limit (see [NOTES.md](NOTES.md)).
-- No place is given before the heater opens, or while the rooms that reported being below their minimum leave none to spare. That it opens 90 seconds after a restart is only tested.
+- No place is given before the heater opens, or while freezing rooms leave none to spare. That it opens 90 seconds after a restart is only tested.
 - A place is only taken by a room that's told to warm, for 90 seconds at a time. A waiting room's target never rises while it waits.
 
 **Checked at run time:** the ranges of the settings and readings, and that each room's comfort is at least its minimum, as they're read.
 
 **Only tested,** on simulated days (src/winter.tests):
-- Staggering starts early enough for every room to be warm in time, and doesn't waste heat.
+- Staggering starts early enough for every room to be warm in time, and no earlier than it needs to.
 - Each cold meeting is warned of before it starts. That's at least 25 minutes before, in the days on which sensors and rates are exact and nothing fails.
-- On those days, from half an hour before a meeting, the room is warm between 7 minutes sooner and 1 minute later than `late` says. [NOTES.md](NOTES.md) says when it's further off.
+- On crowded days of that kind, from half an hour before a meeting, the room is warm between 7 minutes sooner and 1 minute later than `late` says. [NOTES.md](NOTES.md) says when it's further off.
 - Other days have slow rooms, noisy sensors, five heaters, lost replies, restarts or freezing rooms. The heaters' limits are checked throughout all of them. No real thermostat has been tried.
 
 Other tests cover the datagrams, the files, time zones, and noticing and ordering reloads. test/load.py runs the built server with 60 rooms and three years of bookings, and with 600 rooms on one heater.
