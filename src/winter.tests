@@ -256,3 +256,17 @@ test "a room that starts below its minimum is still ready for its meeting" {
   expect wing.cold_rooms() == [] and wing.warned_rooms() == [] and wing.time_overloaded == 0s
   expect wing.thermostats[2].temperature == 10.0
 }
+
+test "rooms that are still warm from the morning are all ready for the evening" {
+  var wing = Wing([2, 2, 2, 2], [1], List.filled_by(4, at => booked("{at}", 420, 480)))
+  for edit thermostat in wing.thermostats { thermostat.temperature = 20.0 }
+  wing.run_for(8h)
+  expect wing.cold_rooms() == []
+}
+
+test "a warm room isn't left to cool while its heater is too busy to warm it again" {
+  var wing = Wing([1, 5], [1], [booked("0", 0, 600), booked("1", 240, 300)])
+  wing.thermostats[1].temperature = 20.0
+  wing.run_for(5h)
+  expect wing.cold_rooms() == ["0"]
+}
