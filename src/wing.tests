@@ -159,6 +159,11 @@ pub fn Wing.run_for(edit self, length: Duration) {
   }
 }
 
+pub fn Wing.run_to_end(edit self) {
+  end = @bookings.map(meeting => meeting.spell.end).max() else panic("something is booked")
+  @run_for(end - minute(0) - @time)
+}
+
 fn Wing.check_heaters(edit self) {
   for name, heater in @church.heaters {
     warming = @thermostats.count(own => own.room.heater == name and own.is_warming)

@@ -270,3 +270,42 @@ test "a warm room isn't left to cool while its heater is too busy to warm it aga
   wing.run_for(5h)
   expect wing.cold_rooms() == ["0"]
 }
+
+// Rooms at any temperature, whose meetings are made to fit a timetable that's known to work: every
+// room keeps the warmth that it has, and after four hours each place takes its rooms in turn.
+fn feasible_wing(seed: Int) -> Wing {
+  var rng = random.new(seed)
+  rates = List.filled_by(4 + rng.below(12), _ => 2 + rng.below(6))
+  spread = 1 + rng.below(11)
+  shortfalls = rates.map(_ => rng.below(spread))
+  var free_at = List.filled(1 + rng.below(3), 240)
+  bookings = List.filled_by(rates.size, at => {
+    place = at % free_at.size
+    free_at[place] += shortfalls[at] * 60 / rates[at] + 2
+    start = free_at[place] + 15 + rng.below(60)
+    booked("{at}", start, start + 30 + rng.below(90))
+  })
+
+  var wing = Wing { ..Wing(rates, [free_at.size], bookings), rng }
+  for at, edit thermostat in wing.thermostats { thermostat.temperature = F64(20 - shortfalls[at]) }
+  wing
+}
+
+test "whatever warmth the rooms begin with, all are ready if a plain timetable would manage it" {
+  var wing = feasible_wing(each(0..60))
+  wing.run_to_end()
+  expect wing.cold_rooms() == []
+}
+
+test "with a day's notice, rooms that are used twice are ready both times" {
+  var rng = random.new(each(0..30))
+  rates = List.filled_by(4 + rng.below(8), _ => 3 + rng.below(6))
+  bookings = List.filled_by(rates.size * 2, at => {
+    start = 1200 + at / rates.size * 480 + 30 * rng.below(4)
+    booked("{at % rates.size}", start, start + 30 + rng.below(90))
+  })
+
+  var wing = Wing(rates, [1 + rates.size / 6], bookings)
+  wing.run_to_end()
+  expect wing.cold_rooms() == []
+}
