@@ -44,7 +44,7 @@ A request is one datagram of at most 512 bytes, and gets one of these replies. A
 |-|-|-|
 | `idle` | Nothing is due yet | The minimum |
 | `protecting` | It's below its minimum | The minimum |
-| `waiting` | It's due, but its heater is busy | Its reading when it began to wait, or the minimum if that's higher |
+| `waiting` | It's booked, and its heater is busy until its turn | Its reading when it began to wait, or the minimum if that's higher |
 | `warming` | It has its turn on the heater | Comfort |
 | `holding` | It's warm, and is being kept so | Comfort |
 

@@ -5,7 +5,7 @@ import ./building { Room, Temperature }
 pub table State | interval: Duration {
   idle          | 5m   // nothing is due
   protecting    | 1m   // below its minimum
-  waiting       | 30s  // due to be warmed, but the heater is full
+  waiting       | 30s  // keeping its warmth until the heater has a place for it
   warming       | 1m
   holding       | 5m  // warm, and being kept so
 }

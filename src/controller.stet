@@ -202,7 +202,7 @@ fn Controller.warmth_to_keep(self, question: Question) -> Temperature {
   question.reading
 }
 
-table choose_state(is_due: Bool, is_warm: Bool, has_place: Bool, is_freezing: Bool) -> State {
+table choose_state(keeps_warmth: Bool, is_warm: Bool, has_place: Bool, is_freezing: Bool) -> State {
   _     | _     | true  | _     => :warming
   _     | _     | false | true  => :protecting
   true  | true  | false | false => :holding
@@ -354,9 +354,12 @@ pub fn Controller.answer(edit self, name: Str, reading: Temperature, now: Now) -
     @begun[name] = planned.spell
   }
 
+  // The plan goes by each room's latest reading, so a room may only cool while there's time to make
+  // that up. Otherwise the rooms ahead of it would turn out to have started too late.
+  keeps_warmth = is_due or outlook?.is_queued == true
   is_warm = reading + @church.tolerance >= room.comfort
   is_freezing = reading + @church.tolerance < room.minimum
-  state = choose_state(is_due, is_warm, has_place, is_freezing)
+  state = choose_state(keeps_warmth, is_warm, has_place, is_freezing)
   target = state.target(room, @warmth_to_keep(question))
   again = min(state.interval, outlook?.time_to_change(now.wall) else state.interval)
   @exchanges[name] = Exchange {

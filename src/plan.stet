@@ -278,7 +278,7 @@ fn shorter(so_far: Duration?, other: Duration) -> Duration { min(so_far else oth
 
 // What the heater is expected to do from now on, until each room is warm for its first spell or
 // that spell is over.
-pub type Plan { line: List<Entry>, stages: List<Stage> }
+pub type Plan { capacity: Int, line: List<Entry>, stages: List<Stage> }
 
 // `margin` is how long before its meeting a room should be ready.
 pub fn Plan.new(demands: [Demand], capacity: Int, margin: Duration, now: Moment) -> Plan {
@@ -324,7 +324,7 @@ pub fn Plan.new(demands: [Demand], capacity: Int, margin: Duration, now: Moment)
     stages.push(stage)
   }
 
-  plan = Plan { line, stages }
+  plan = Plan { capacity, line, stages }
   prove every demand in demands {
     if are_current(demands, now)
         and plan.outlook(demand.room) is some(outlook)
@@ -341,9 +341,28 @@ pub fn Plan.new(demands: [Demand], capacity: Int, margin: Duration, now: Moment)
   plan
 }
 
-// What a plan has for one room. It's kept from cooling from `due` onward, and `has_turn` if it's to
-// be warmed right now. `warm_at` is none if it's warm already.
-pub data Outlook { spell: Spell, due: Moment, has_turn: Bool, warm_at: Moment? }
+// True if less than a fifth of the lanes' time is free from now until `end`. That fifth allows for
+// the cooling that goes unseen between two readings, and for gaps that no turn fits.
+fn Plan.is_busy_until(self, end: Moment) -> Bool {
+  var used = 0s, free = 0s
+  for stage in @stages {
+    if stage.start >= end { break }
+    length = min(stage.end, end) - stage.start
+    used += length * stage.rooms.size
+    free += length * (@capacity - stage.rooms.size)
+  }
+
+  free * 4 < used
+}
+
+// What a plan has for one room.
+pub data Outlook {
+  spell: Spell,
+  due: Moment,       // when it's to start being warmed, or held warm
+  has_turn: Bool,    // whether it's to be warmed right now
+  is_queued: Bool,   // whether the heater is busy until it's due
+  warm_at: Moment?,  // none if it's warm already
+}
 
 pub spec fn Outlook.is_waiting(self, now: Moment) -> Bool {
   @due <= now and @warm_at is not none and not @has_turn
@@ -386,7 +405,8 @@ pub fn Plan.outlook(self, room: Str) -> Outlook? {
         time
       })
 
-      return Outlook { spell, due: entry.due, has_turn, warm_at }
+      is_queued = @is_busy_until(entry.due)
+      return Outlook { spell, due: entry.due, has_turn, is_queued, warm_at }
     }
   }
 

@@ -55,8 +55,13 @@ test "turns are on time if they can be, and otherwise run late without overlappi
   demands = [cold("a", 120, [spell(615, 700)]), cold("b", 60, [spell(615, 700)])]
   expect timetable(demands, 0) == ["b 420-480", "a 480-600"]
   expect timetable(demands, 500) == ["b 500-560", "a 560-680"]
-  expect Plan(demands, 1, 15m, minute(500)).outlook("a")
-    == Outlook { spell: spell(615, 700), due: minute(500), has_turn: false, warm_at: minute(680) }
+  expect Plan(demands, 1, 15m, minute(500)).outlook("a") == Outlook {
+    spell: spell(615, 700),
+    due: minute(500),
+    has_turn: false,
+    is_queued: false,
+    warm_at: minute(680),
+  }
 }
 
 test "a room that's being warmed gives way only to an earlier meeting" {
