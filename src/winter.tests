@@ -309,3 +309,10 @@ test "with a day's notice, rooms that are used twice are ready both times" {
   wing.run_to_end()
   expect wing.cold_rooms() == []
 }
+
+test "a free place is used early, if an overdue room will still have the other one" {
+  bookings = [booked("0", 0, 600), booked("1", 300, 360), booked("2", 300, 360)]
+  var wing = Wing([1, 5, 5], [2], bookings)
+  wing.run_to_end()
+  expect wing.cold_rooms() == ["0"] and wing.warned_rooms() == ["0"]
+}
