@@ -48,17 +48,21 @@ pub data Thermostat {
   target: Temperature,
   ceiling: F64 = 100.0,  // the warmest that its radiators can get it
   is_warming: Bool = false,
+  is_late: Bool = false,
   next_ask: Duration = 0s,
   expiry: Duration = 0s,
   forecasts: List<Forecast> = [],
   history: List<F64> = [],  // its true temperature at each tick
   time_above_minimum: Duration = 0s,
+  time_passed_over: Duration = 0s,  // told that it's late and not warmed, with a place free
+  longest_passed_over: Duration = 0s,
 }
 
 fn Thermostat.hear(edit self, told: Answer, reading: Temperature, time: Duration, next: Spell?) {
   expect @room.minimum <= told.target <= @room.comfort and 1s <= told.again <= 5m
   @target = told.target
   @is_warming = told.target > @room.minimum and told.target > reading + 0.5
+  @is_late = told.late > 0s
   @next_ask = time + told.again
   @expiry = @next_ask + 30s
   if next is some(spell) {
@@ -80,6 +84,16 @@ fn Thermostat.run(edit self, time: Duration) {
   goal = min(F64(@target.units) / 10.0, @ceiling)
   @temperature = goal.clamp(@temperature - hours, @temperature + @real_rate * hours)
   if @target > @room.minimum { @time_above_minimum += tick }
+}
+
+fn Thermostat.count_wait(edit self, has_free_place: Bool) {
+  @time_passed_over = if has_free_place and @is_late and not @is_warming {
+    @time_passed_over + tick
+  } else {
+    0s
+  }
+
+  @longest_passed_over = max(@longest_passed_over, @time_passed_over)
 }
 
 // Returns the temperatures at each tick from `start` until `end`, as far as the day has run.
@@ -173,6 +187,10 @@ fn Wing.check_heaters(edit self) {
       own => own.room.heater == name and not own.is_warming and own.temperature < 9.4
     )
     if warming > 0 and warming + freezing > heater.rooms_at_once { @time_overloaded += tick }
+
+    for edit own in @thermostats {
+      if own.room.heater == name { own.count_wait(warming + freezing < heater.rooms_at_once) }
+    }
   }
 }
 

@@ -316,3 +316,11 @@ test "a free place is used early, if an overdue room will still have the other o
   wing.run_to_end()
   expect wing.cold_rooms() == ["0"] and wing.warned_rooms() == ["0"]
 }
+
+// An idle room takes up to five minutes to ask, and as long again to hear what another has said.
+test "no place stands free for long while a room is told that it will be late" {
+  seed = each(0..60)
+  var wing = if each(false, true) { crowded_wing(seed) } else { feasible_wing(seed) }
+  wing.run_to_end()
+  for own in wing.thermostats { expect own.longest_passed_over <= 10m }
+}
