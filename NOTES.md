@@ -16,6 +16,7 @@
 ## Other rules
 - When too many rooms are due, those below their minimum go first, and then the one whose meeting starts first, even if that interrupts another. On a tie, the room that's being warmed carries on.
 - A room that has been warmed for half as long again as its rate says, plus 15 minutes, goes to the back of the line until it's warm or no longer due.
+- If waiting for its turn would make a room late, it's due at once, and so is every room on its heater whose meeting starts at the same time.
 - A booked room is only left to cool while at least a fifth of its heater's time is free before its turn. After that it keeps the warmth that it has.
 - A waiting room's target never rises, so that a noisy sensor can't warm it without a place. If the room cools anyway, the target drops to stay within the tolerance of its reading.
 - A room that's warmed early to make way for another is held warm until its meeting. Any change to the calendar has that decided afresh.

@@ -124,6 +124,12 @@ fn Entry.is_finished(self, time: Moment) -> Bool {
   @left <= 0s or (@spell is some(spell) and spell.end <= time)
 }
 
+// If its spell ends first, a room is as late as if it went on being warmed after that.
+fn Entry.expected_warm_at(self) -> Moment? {
+  time = try @warm_at
+  if @left > 0s and @spell is some(spell) { max(time, spell.end + @left) } else { time }
+}
+
 spec fn Entry.wants_lane(self, time: Moment) -> Bool { @due <= time and not @is_finished(time) }
 
 // True if `warm_at` is none just for a warm room, and otherwise no sooner than its rate allows.
@@ -138,7 +144,13 @@ spec fn Demand.allows_warm_at(self, warm_at: Moment?, now: Moment) -> Bool {
 // Returns the rooms in the order that they get a lane, if too many are due at once. Rooms below
 // their minimum go first, stalled ones go last, and the rest go by when their meetings start. On a
 // tie a room that's being warmed carries on, so that the heater doesn't switch back and forth.
-fn waiting_line(demands: [Demand], starts: Map<Text, Moment>, now: Moment) -> List<Entry> {
+// A room whose spell starts at one of the `rushed` times is due at once.
+fn waiting_line(
+  demands: [Demand],
+  starts: Map<Text, Moment>,
+  now: Moment,
+  rushed: Set<Moment>,
+) -> List<Entry> {
   from demands
 
   claim every entry in result {
@@ -205,7 +217,12 @@ fn waiting_line(demands: [Demand], starts: Map<Text, Moment>, now: Moment) -> Li
     latest_start = starts[demand.room]
 
     // Even with no margin, a warm room has to hear in time that it's to stay warm.
-    due = if demand.has_begun { now } else { max(min(latest_start, spell.start - handover), now) }
+    due = if demand.has_begun or rushed.has(spell.start) {
+      now
+    } else {
+      max(min(latest_start, spell.start - handover), now)
+    }
+
     rank = (demand.is_stalled, spell.start, not demand.is_warming, latest_start)
     left = demand.turn_length() - demand.recovery_time
     warm_at = if demand.warming_time > 0s { some(now + demand.turn_length()) } else { none }
@@ -276,6 +293,23 @@ fn next_stage(edit line: List<Entry>, capacity: Int, start: Moment) -> Stage? {
 
 fn shorter(so_far: Duration?, other: Duration) -> Duration { min(so_far else other, other) }
 
+// Plays the line out, and returns the start of each spell for which a room waits and is then late.
+fn missed_starts(line: [Entry], capacity: Int, now: Moment) -> Set<Moment> {
+  require capacity >= 1
+
+  var played = copy line, time = now
+  while next_stage(edit played, capacity, time) is some(stage) { time = stage.end }
+
+  var missed = Set<Moment>()
+  for at, entry in played {
+    spell = entry.spell else continue
+    warm_at = entry.expected_warm_at() else continue
+    if warm_at > spell.start and line[at].warm_at != warm_at { missed.add(spell.start) }
+  }
+
+  missed
+}
+
 // What the heater is expected to do from now on, until each room is warm for its first spell or
 // that spell is over.
 pub type Plan { capacity: Int, line: List<Entry>, stages: List<Stage> }
@@ -307,7 +341,12 @@ pub fn Plan.new(demands: [Demand], capacity: Int, margin: Duration, now: Moment)
     }
   }
 
-  var line = waiting_line(demands, latest_starts(demands, capacity, margin), now)
+  // Working backward counts on lanes that overdue rooms may still be using. If that would make a
+  // room late, it takes any lane that's free from now on. So do the rooms that it's tied with, or
+  // it would only pass its lateness to one of them.
+  starts = latest_starts(demands, capacity, margin)
+  rushed = missed_starts(waiting_line(demands, starts, now, Set()), capacity, now)
+  var line = waiting_line(demands, starts, now, rushed)
   spec first_line = line
   var stages = List<Stage>(), time = now
   while next_stage(edit line, capacity, time) is some(stage) {
@@ -397,14 +436,7 @@ pub fn Plan.outlook(self, room: Str) -> Outlook? {
   for entry in @line {
     if entry.room == room and entry.spell is some(spell) {
       has_turn = @stages.first() is some(stage) and stage.rooms.has(room)
-
-      // If its spell ends first, it's as late as if it went on being warmed after that.
-      warm_at = entry.warm_at.map(time => if entry.left > 0s {
-        max(time, spell.end + entry.left)
-      } else {
-        time
-      })
-
+      warm_at = entry.expected_warm_at()
       is_queued = @is_busy_until(entry.due)
       return Outlook { spell, due: entry.due, has_turn, is_queued, warm_at }
     }
