@@ -103,3 +103,10 @@ test "a stalled room gives way, and gets the heater back when it's free" {
   expect server.ask(35m + 30s, "library", 20).state == :holding
   expect server.ask(36m, "hall", 18.5).state == :warming
 }
+
+// The hall needs two hours, and its first meeting only gives it ten minutes of them.
+test "a room is warned on account of one that will still be cold for its second meeting" {
+  var server = serving([booked("hall", 0, 10), booked("hall", 80, 300), booked("library", 90, 300)])
+  expect server.ask(0s, "hall", 9.5).state == :warming
+  expect server.ask(0s, "library", 14.5).late == 92m
+}
