@@ -325,3 +325,10 @@ test "no place stands free for long while a room is told that it will be late" {
   wing.run_to_end()
   for own in wing.thermostats { expect own.longest_passed_over <= 10m }
 }
+
+test "late is never much too low, however far ahead" {
+  var wing = crowded_wing(each(0..60))
+  wing.run_for(12h)
+  errors = wing.errors(12h)
+  expect errors.size > 100 and (errors.max() else 0s) <= 2m
+}
