@@ -24,7 +24,7 @@
 - Bridged or overlapping meetings count as one. `late` is about a room's current or next meeting only, and for later ones the plan assumes that the room will have cooled to its minimum.
 - A cold room is always told that it's late in an answer that will still be in force when its meeting starts, however little it has to go. A warm one is held from two minutes before its meeting, even if `ready_minutes` is less.
 - A room that's still cold when its meeting ends gives up its turn. Its own `late` is counted as if it went on being warmed from then.
-- `late` doesn't allow for cooling, or for other rooms' later meetings until their earlier ones are over. So more than half an hour ahead, it can be much too low on a crowded day.
+- `late` allows for the warming that other rooms will still lack for their later meetings, and supposes that those win a tie with the asking room. It can't foresee ties exactly, so hours ahead on a crowded day it can be much too high, and rarely too low. It doesn't allow for cooling.
 - `late` supposes that rooms below their minimum share the heater in turns, although they're all told their minimum at once.
 - A gap is only bridged while both meetings are in the calendar, so keep today's past bookings in it.
 - Each row is its own booking, so a canceled row doesn't cancel another row for the same time. Deleting a row cancels it too. A blank status means booked, and `cancelled` is accepted, in any case. A canceled row may name a room that no longer exists.

@@ -149,13 +149,14 @@ fn Controller.demands(self, question: Question) -> List<Demand> {
     exchange = @live_exchange(name, question.now)
     reading = if name == question.name { question.reading } else { exchange?.reading else continue }
     spells = @upcoming(name, question.now)
+    turn_is_over = @begun.get(name) is some(spell) and spell.end <= question.now.wall
     demands.push(Demand {
       room: name,
       spells,
       warming_time: @church.warming_time(room, reading, room.comfort),
       rewarming_time: @church.warming_time(room, room.minimum, room.comfort),
       recovery_time: @church.warming_time(room, reading, room.minimum),
-      is_warming: exchange?.state == :warming,
+      is_warming: exchange?.state == :warming and not turn_is_over,
       has_begun: spells.first() is some(spell) and @begun.get(name) == spell,
       is_stalled: exchange is some(last) and last.allowance <= 0s,
     })

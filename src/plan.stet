@@ -114,14 +114,21 @@ fn latest_starts(demands: [Demand], capacity: Int, margin: Duration) -> Map<Text
   starts
 }
 
-// A room that wants a lane from `due` onward, and how much warming it has `left`.
-// `spell` is none if that's only to get back to its minimum. `warm_at` begins as the soonest that
-// it could be warm, and moves later if it has to wait. It's none if the room is warm already.
-data Entry { room: Str, spell: Spell?, due: Moment, left: Duration, warm_at: Moment? = none }
+// One reason for a room to want a lane: to get back to its minimum, or to be warm for a spell. Only
+// the entry for its first spell has a `spell` or a `warm_at`. That begins as the soonest that the
+// room could be warm, and moves later if it has to wait. It's none if the room is warm already.
+data Entry {
+  room: Str,
+  due: Moment,
+  until: Moment? = none,
+  left: Duration,  // how much more warming it needs
+  spell: Spell? = none,
+  warm_at: Moment? = none,
+}
 
 // A room gives up its lane when its spell ends, even if it never got warm.
 fn Entry.is_finished(self, time: Moment) -> Bool {
-  @left <= 0s or (@spell is some(spell) and spell.end <= time)
+  @left <= 0s or (@until is some(end) and end <= time)
 }
 
 // If its spell ends first, a room is as late as if it went on being warmed after that.
@@ -141,10 +148,49 @@ spec fn Demand.allows_warm_at(self, warm_at: Moment?, now: Moment) -> Bool {
   }
 }
 
-// Returns the rooms in the order that they get a lane, if too many are due at once. Rooms below
-// their minimum go first, stalled ones go last, and the rest go by when their meetings start. On a
-// tie a room that's being warmed carries on, so that the heater doesn't switch back and forth.
-// A room whose spell starts at one of the `rushed` times is due at once.
+// Stalled rooms go last, and the rest go by when their meetings start. On a tie a room that's being
+// warmed carries on, so that the heater doesn't switch back and forth. A tie with a later spell
+// could go either way, so the first spell's room allows for losing it.
+data Rank is Ordered {
+  is_stalled: Bool,
+  spell_start: Moment,
+  needs_handover: Bool,
+  is_first_spell: Bool,
+  latest_start: Moment,
+}
+
+// Whatever warming a room still lacks when one spell ends, it needs for the next. This leaves out
+// the spells that start after `horizon`.
+fn later_entries(demand: Demand, horizon: Moment) -> List<(Rank, Entry)> {
+  claim every pair in result {
+    pair.1.room == demand.room and pair.1.spell is none and pair.1.warm_at is none
+  }
+
+  claim result.is_empty() or demand.needs_heat()
+
+  var ranked = List<(Rank, Entry)>()
+  if demand.warming_time <= 0s { return ranked }
+  for at, spell in demand.spells {
+    if spell.start > horizon { break }
+    due = demand.spells.get(at - 1)?.end else continue
+    left = demand.turn_length()
+    rank = Rank {
+      is_stalled: demand.is_stalled,
+      spell_start: spell.start,
+      needs_handover: true,
+      is_first_spell: false,
+      latest_start: spell.start,
+    }
+
+    ranked.push((rank, Entry { room: demand.room, due, until: spell.end, left }))
+  }
+
+  ranked
+}
+
+// Returns the entries in the order that they get a lane, if too many are due at once. Rooms below
+// their minimum go first, and the rest go by rank. A room whose first spell starts at one of the
+// `rushed` times is due at once.
 fn waiting_line(
   demands: [Demand],
   starts: Map<Text, Moment>,
@@ -178,11 +224,13 @@ fn waiting_line(
     }
   }
 
-  var freezing = List<Entry>(), ranked = List<((Bool, Moment, Bool, Moment), Entry)>()
+  // A spell that starts after all the first ones ranks behind them, and so can't make them late.
+  horizon = demands.filter_map(demand => demand.spells.first()?.start).max() else now
+  var freezing = List<Entry>(), ranked = List<(Rank, Entry)>()
   for at, demand in demands {
     invariant every entry in freezing { entry.spell is none }
     invariant every pair in ranked {
-      any done in demands { pair.1.is_for(done, starts, now) }
+      pair.1.spell is none or any done in demands { pair.1.is_for(done, starts, now) }
     }
 
     invariant every done in demands[..at] {
@@ -210,7 +258,7 @@ fn waiting_line(
     }
 
     if demand.recovery_time > 0s {
-      freezing.push(Entry { room: demand.room, spell: none, due: now, left: demand.recovery_time })
+      freezing.push(Entry { room: demand.room, due: now, left: demand.recovery_time })
     }
 
     spell = demand.spells.first() else continue
@@ -223,10 +271,18 @@ fn waiting_line(
       max(min(latest_start, spell.start - handover), now)
     }
 
-    rank = (demand.is_stalled, spell.start, not demand.is_warming, latest_start)
-    left = demand.turn_length() - demand.recovery_time
-    warm_at = if demand.warming_time > 0s { some(now + demand.turn_length()) } else { none }
-    ranked.push((rank, Entry { room: demand.room, spell, due, left, warm_at }))
+    rank = Rank {
+      is_stalled: demand.is_stalled,
+      spell_start: spell.start,
+      needs_handover: not demand.is_warming,
+      is_first_spell: true,
+      latest_start,
+    }
+
+    left = demand.turn_length()
+    warm_at = if demand.warming_time > 0s { some(now + left) } else { none }
+    ranked.push((rank, Entry { room: demand.room, due, until: spell.end, left, spell, warm_at }))
+    ranked.append(later_entries(demand, horizon))
   }
 
   ranked.sort_by(((rank, _)) => rank)
@@ -265,8 +321,8 @@ fn next_stage(edit line: List<Entry>, capacity: Int, start: Moment) -> Stage? {
   claim line.size == (old line).size
   claim every at in 0..line.size { line[at].follows((old line)[at]) }
 
-  var chosen = List<Int>(), rooms = List<Str>(), length: Duration? = none
-  for at, entry in line {
+  var rooms = List<Str>(), length: Duration? = none
+  for entry in line {
     invariant rooms.is_empty() or length is not none
 
     if entry.is_finished(start) { continue }
@@ -274,16 +330,15 @@ fn next_stage(edit line: List<Entry>, capacity: Int, start: Moment) -> Stage? {
       length = shorter(length, entry.due - start)
     } else if rooms.size < capacity and not rooms.has(entry.room) {
       rooms.push(entry.room)
-      chosen.push(at)
       length = shorter(length, entry.left)
-      if entry.spell is some(spell) { length = shorter(length, spell.end - start) }
+      if entry.until is some(until) { length = shorter(length, until - start) }
     }
   }
 
   elapsed = try length
   end = start + elapsed
-  for at in chosen {
-    edit entry = line[at]
+  for edit entry in line {
+    if entry.is_finished(start) or not rooms.has(entry.room) { continue }
     entry.left -= elapsed
     entry.warm_at = entry.warm_at.map(time => max(time, end + entry.left))
   }

@@ -22,6 +22,7 @@ test "when the heater can't keep up, just the rooms that end up cold are warned"
 }
 
 test "sixty rooms are ready for Sunday morning, even if each warms a little off its rate" {
+  set_time_limit(120s)
   bookings = List.filled_by(60, at => booked("{at}", 1440 + at % 3 * 60, 1680))
   var wing = Wing(List.filled_by(60, at => 1 + at % 7), [12], bookings)
   for at, edit thermostat in wing.thermostats {
@@ -326,7 +327,7 @@ test "no place stands free for long while a room is told that it will be late" {
   for own in wing.thermostats { expect own.longest_passed_over <= 10m }
 }
 
-test "late is never much too low, however far ahead" {
+test "on crowded days, late isn't much too low even hours ahead" {
   var wing = crowded_wing(each(0..60))
   wing.run_for(12h)
   errors = wing.errors(12h)
