@@ -30,13 +30,13 @@ fn Counter.next(edit self) -> Int {
   @count
 }
 
-// A disk on which one read takes ten seconds to hand over what it found.
-type Stall { read_number: Int }
+// A disk on which one read takes this long to hand over what it found.
+type Stall { read_number: Int, length: Duration = 10s }
 
 Stall is Fs {
   fn read(self, at: system.At, max_bytes: Int) -> Fs.read {
     found = Fs.read(at, max_bytes)
-    if Reads.next() == @read_number { _ = tasks.sleep(10s) }
+    if Reads.next() == @read_number { _ = tasks.sleep(@length) }
     found
   }
 
@@ -72,5 +72,24 @@ test "a slow reload doesn't bring back a booking that a later one canceled"
 
     now = Now { wall: Clock.now(), steady: Clock.monotonic() }
     expect shared_state.change(Shared, (state, _) => state.answer("hall", 14, now))?.state == :idle
+  }
+}
+
+test "a reload that's stuck holds requests up for a few seconds at most"
+    with Fs, Disk, FileInfo, FileControl = FakeDisk.new(), Reads = Counter {} {
+  church = sample_church()
+  io.save("bookings.csv", csv_with("booked"))
+  server = Controller(church, load_calendar("bookings.csv", church), Clock.monotonic())
+  with Shared = shared_state.new(server),
+      Reloads = shared_state.new(Progress {}),
+      Reload = OneHangup { at: Clock.monotonic() + 3s },
+      Fs = Stall { read_number: each(1..=4), length: forever } {
+    tasks.cancel_when(
+      () => {
+        _ = tasks.sleep(4s)
+        expect tasks.limit_waits(5s, wait_for_reload)
+      },
+      () => follow_calendar("bookings.csv", church),
+    )
   }
 }
