@@ -26,6 +26,7 @@
 - A room that's still cold when its meeting ends gives up its turn. Its own `late` is counted as if it went on being warmed from then.
 - `late` allows for the warming that other rooms will still lack for their later meetings, and supposes that those win a tie with the asking room. It can't foresee ties exactly, so hours ahead on a crowded day it can be much too high, and rarely too low. It doesn't allow for cooling.
 - `late` supposes that rooms below their minimum share the heater in turns, although they're all told their minimum at once.
+- After SIGHUP, requests wait for the reload. If the file can't be read in five seconds, they're answered from the last good calendar.
 - A gap is only bridged while both meetings are in the calendar, so keep today's past bookings in it.
 - Each row is its own booking, so a canceled row doesn't cancel another row for the same time. Deleting a row cancels it too. A blank status means booked, and `cancelled` is accepted, in any case. A canceled row may name a room that no longer exists.
 - Around a change of the clocks, a booking covers all that its times could mean. A date with no time means the start of that day. Time zones' rules are built in, so a change in the law needs a new build.

@@ -9,6 +9,7 @@ import ./calendar_file
 import ./controller { Controller }
 
 const check_interval = 2s
+const hangup_time_limit = 5s  // Requests wait for that reload, while their last answers run out.
 const hangup_handled = tasks.Notify.new()
 
 pub shared port Shared = SharedState<Controller>
@@ -44,7 +45,9 @@ fn install(version: Version) {
 fn reload_on_hangups(path: Path, church: Building) {
   var handled = 0
   while Reload.wait(handled) is :again(sent) {
-    install(read_version(path, church)) catch e { Log.line("kept the last good calendar: {e}") }
+    install(tasks.limit_waits(hangup_time_limit, () => read_version(path, church))) catch e {
+      Log.line("kept the last good calendar: {e}")
+    }
 
     handled = sent
     shared_state.change(Reloads, (progress, _) => progress.hangups_handled = sent)
