@@ -192,3 +192,11 @@ test "the server stops cleanly" {
     expect since.exit_codes() == [0]
   })
 }
+
+test "a booking is canceled even if its cells were cleared in the spreadsheet" {
+  row = each("hall,,,canceled\n", ",,,\n")
+  with_server(meeting("hall"), () => {
+    reload_config([("bookings.csv", header + row)])
+    expect ask("hall", "14").contains("state=idle")
+  })
+}
