@@ -62,3 +62,16 @@ test "a mistake is reported with its line" {
 
   expect hall_times("{header}hall,Sunday,2027-01-10 10:00,") fails csv.RecordError { line: 2, .. }
 }
+
+test "whatever its cells hold, a canceled row changes nothing" (junk: Text) {
+  quoted = "\"" + junk.replace("\"", "\"\"") + "\""
+  cells: List<Text> = ["", "hall", "2027-01-10 09:00", "2027-01-10 12:00", quoted]
+  canceled = "{each(cells)},{each(cells)},{each(cells)},canceled\n"
+  kept = "hall,2027-01-10 10:00,2027-01-10 11:00,\n"
+  expect hall_times("{header}{canceled}{kept}") == hall_times("{header}{kept}")
+}
+
+test "a row is only skipped as blank if all its cells are" {
+  expect hall_times("{header},,,\n , ,\"\", \n").is_empty()
+  expect hall_times("room,start,end,status,title\n,,,,Choir") fails csv.RecordError { line: 2, .. }
+}
