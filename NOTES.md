@@ -28,7 +28,7 @@
 - `late` supposes that rooms below their minimum share the heater in turns, although they're all told their minimum at once.
 - After SIGHUP, requests wait for the reload. If the file can't be read in five seconds, they're answered from the last good calendar.
 - A gap is only bridged while both meetings are in the calendar, so keep today's past bookings in it.
-- Each row is its own booking, so a canceled row doesn't cancel another row for the same time. Deleting a row cancels it too. A blank status means booked, and `cancelled` is accepted, in any case. A canceled row may name a room that no longer exists.
+- Each row is its own booking, so a canceled row doesn't cancel another row for the same time. Deleting a row cancels it too. A blank status means booked, and `cancelled` is accepted, in any case. A canceled row's room and times may be anything, and a row of blank cells is skipped.
 - Around a change of the clocks, a booking covers all that its times could mean. A date with no time means the start of that day. Time zones' rules are built in, so a change in the law needs a new build.
 - A reading is rounded to a tenth of a degree, and refused outside -100 to 200.
 - Room names and tags are 1 to 64 letters, digits, dots, hyphens or underscores, and their case matters.

@@ -35,17 +35,21 @@ fn meanings(time_zone: zone.Zone, local: zone.LocalTime) -> (Moment, Moment) {
   }
 }
 
-fn read_booking(reader: csv.Reader, time_zone: zone.Zone) -> Booking {
+fn is_canceled_row(reader: csv.Reader) -> Bool {
+  status = reader.get("status") else panic("the header was checked")
+  is_canceled_status(status.trim().lower_ascii())
+    else fail BadLine { line: reader.line, problem: :unknown_status }
+}
+
+fn read_booking(reader: csv.Reader, church: Building, time_zone: zone.Zone) -> Booking {
   line = reader.line
   row = reader.decode<Row>(csv.RecordOptions { trim_cells: true })
-  status = reader.get("status") else panic("the header was checked")
-  is_canceled = is_canceled_status(status.trim().lower_ascii())
-    else fail BadLine { line, problem: :unknown_status }
+  if not church.rooms.has(row.room) { fail BadLine { line, problem: :unknown_room } }
 
   (start, _) = meanings(time_zone, row.start)
   (_, end) = meanings(time_zone, row.end)
   if end <= start { fail BadLine { line, problem: :backward } }
-  Booking { room: row.room, spell: Spell { start, end }, is_canceled }
+  Booking { room: row.room, spell: Spell { start, end }, is_canceled: is_canceled_row(reader) }
 }
 
 pub fn parse(source: [u8], church: Building) -> Calendar {
@@ -60,9 +64,11 @@ pub fn parse(source: [u8], church: Building) -> Calendar {
   time_zone = tzdata.load(church.time_zone) else panic("the zone was checked with the building")
   var bookings = List<Booking>()
   while reader.next() {
-    booking = read_booking(reader, time_zone)
-    if not booking.is_canceled and not church.rooms.has(booking.room) {
-      fail BadLine { line: reader.line, problem: :unknown_room }
+    if reader.row.all(cell => cell.is_blank()) { continue }
+    booking = read_booking(reader, church, time_zone) catch e {
+      // Refusing the file would keep the last one in use, and this booking with it.
+      if is_canceled_row(reader) { continue }
+      fail e
     }
 
     bookings.push(booking)
