@@ -110,3 +110,11 @@ test "a room is warned on account of one that will still be cold for its second 
   expect server.ask(0s, "hall", 9.5).state == :warming
   expect server.ask(0s, "library", 14.5).late == 92m
 }
+
+test "one wild reading from another room doesn't start a warm-up most of a day early" {
+  var server = serving([booked("hall", 1200, 1260)])
+  expect server.ask(0s, "library", -100).state == :protecting
+  expect server.ask(30s, "hall", 15).state == :waiting
+  expect server.ask(1m, "library", 15).state == :idle
+  expect server.ask(1m, "hall", 15).state == :idle
+}
