@@ -118,3 +118,17 @@ test "one wild reading from another room doesn't start a warm-up most of a day e
   expect server.ask(1m, "library", 15).state == :idle
   expect server.ask(1m, "hall", 15).state == :idle
 }
+
+test "a room that only waited is answered as if its neighbor's passing reading hadn't come" (
+  wild: Temperature,
+  hours: u8,
+) {
+  start = 180 + Int(hours) % 24 * 60
+  var server = serving([booked("hall", start, start + 60)])
+  var undisturbed = copy server
+  _ = server.ask(0s, "library", wild)
+  expect server.ask(30s, "hall", 15).state != :warming
+
+  expect server.ask(1m, "library", 15) == undisturbed.ask(1m, "library", 15)
+  expect server.ask(1m, "hall", 15) == undisturbed.ask(1m, "hall", 15)
+}
