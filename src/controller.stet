@@ -25,7 +25,7 @@ pub type Controller {
   calendar: Frozen<Calendar>,
   places: Map<Text, Places>,  // by heater
   exchanges: Map<Text, Exchange> = Map(),
-  // The spell that each room has been due for. It isn't let go cold for getting ahead of its plan.
+  // The spell that each room has been warmed or held for. It isn't let go cold for getting ahead.
   begun: Map<Text, Spell> = Map(),
 }
   claim every heater, own in @places { @church.heaters.get(heater)?.rooms_at_once == own.capacity }
@@ -348,17 +348,17 @@ pub fn Controller.answer(edit self, name: Str, reading: Temperature, now: Now) -
   proof @demands_show_neighbors(question, demands)
   outlook = @outlook(question, demands)
 
+  is_warm = reading + @church.tolerance >= room.comfort
   var is_due = false, has_place = false
   if outlook is some(planned) and planned.due <= now.wall {
     is_due = true
     has_place = planned.has_turn and @request_place(question, demands)
-    @begun[name] = planned.spell
+    if has_place or is_warm { @begun[name] = planned.spell }
   }
 
   // The plan goes by each room's latest reading, so a room may only cool while there's time to make
   // that up. Otherwise the rooms ahead of it would turn out to have started too late.
   keeps_warmth = is_due or outlook?.is_queued == true
-  is_warm = reading + @church.tolerance >= room.comfort
   is_freezing = reading + @church.tolerance < room.minimum
   state = choose_state(keeps_warmth, is_warm, has_place, is_freezing)
   target = state.target(room, @warmth_to_keep(question))

@@ -15,7 +15,7 @@ pub data Demand {
   rewarming_time: Duration,      // from its minimum to comfort
   recovery_time: Duration = 0s,  // from its latest reading to its minimum
   is_warming: Bool = false,
-  has_begun: Bool = false,   // whether its first spell has already been due
+  has_begun: Bool = false,   // whether it has been warmed or held for its first spell
   is_stalled: Bool = false,  // whether it's taking much longer to warm than its rate says
 }
 
