@@ -132,3 +132,21 @@ test "a room that only waited is answered as if its neighbor's passing reading h
   expect server.ask(1m, "library", 15) == undisturbed.ask(1m, "library", 15)
   expect server.ask(1m, "hall", 15) == undisturbed.ask(1m, "hall", 15)
 }
+
+// The hall has the boiler for two hours, and the library is due 15 minutes before its meeting.
+test "a warm room is held only while less than a fifth of its heater's time is free" {
+  (start, state) = each((164, State.holding), (165, State.idle))
+  var server = serving([booked("hall", 0, 300), booked("library", start, 300)])
+  expect server.ask(0s, "hall", 9.5).state == :warming
+  expect server.ask(0s, "library", 20).state == state
+}
+
+test "a room that was held for a canceled booking's sake is let go at once" {
+  kept = booked("library", 120, 300)
+  var server = serving([booked("hall", 0, 300), kept])
+  expect server.ask(0s, "hall", 9.5).state == :warming
+  expect server.ask(0s, "library", 20).state == :holding
+
+  server.reload(Calendar([kept], 1h))
+  expect server.ask(1s, "library", 20).state == :idle
+}
