@@ -438,15 +438,14 @@ pub fn Plan.new(demands: [Demand], capacity: Int, margin: Duration, now: Moment)
 // True if less than a fifth of the lanes' time is free from now until `end`. That fifth allows for
 // the cooling that goes unseen between two readings, and for gaps that no turn fits.
 fn Plan.is_busy_until(self, end: Moment) -> Bool {
-  var used = 0s, free = 0s
+  now = @stages.first()?.start else return false
+  var used = 0s
   for stage in @stages {
     if stage.start >= end { break }
-    length = min(stage.end, end) - stage.start
-    used += length * stage.rooms.size
-    free += length * (@capacity - stage.rooms.size)
+    used += (min(stage.end, end) - stage.start) * stage.rooms.size
   }
 
-  free * 4 < used
+  used * 5 > (end - now) * @capacity * 4
 }
 
 // What a plan has for one room.
