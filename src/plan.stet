@@ -325,10 +325,12 @@ fn next_stage(edit line: List<Entry>, capacity: Int, start: Moment) -> Stage? {
   for entry in line {
     invariant rooms.is_empty() or length is not none
 
+    // Nothing further back can take one of these lanes, even once it's due.
+    if rooms.size == capacity { break }
     if entry.is_finished(start) { continue }
     if entry.due > start {
       length = shorter(length, entry.due - start)
-    } else if rooms.size < capacity and not rooms.has(entry.room) {
+    } else if not rooms.has(entry.room) {
       rooms.push(entry.room)
       length = shorter(length, entry.left)
       if entry.until is some(until) { length = shorter(length, until - start) }
