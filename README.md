@@ -22,10 +22,10 @@ Leave out `--first-start` in a real service. The server then warms no room for a
 | `bridge_minutes` | 60 | The longest gap between meetings in which a room stays warm |
 | `ready_minutes` | 15 | How long before its meeting a room should be warm |
 | `lookahead_hours` | 72 | How far ahead bookings count, which should exceed the longest warm-up |
-| `tolerance` | 0.5 | How many degrees short of a temperature counts as being there |
+| `tolerance` | 0.5 | How many degrees short of a temperature counts as being there. It should exceed the sensors' noise |
 
 ## The calendar
-[The calendar](example/bookings.csv) is CSV with the columns `room`, `start`, `end` and `status`, and any others are ignored. Times are local, and the status is `booked` or `canceled`.
+[The calendar](example/bookings.csv) is CSV with the columns `room`, `start`, `end` and `status`, and any others are ignored, though no two may have the same name. Times are local, as in `2027-01-03 09:00`, and the status is `booked` or `canceled`.
 
 It's reloaded within five seconds of a change, or at once on SIGHUP. Replace it by renaming a new file over it, so that it's never read half written. If it has a mistake, the server logs the line and keeps the last good calendar.
 
@@ -44,7 +44,7 @@ A request is one datagram of at most 512 bytes, and gets one of these replies. A
 |-|-|-|
 | `idle` | Nothing is due yet | The minimum |
 | `protecting` | It's below its minimum | The minimum |
-| `waiting` | It's booked, and its heater is busy until its turn | Its reading when it began to wait, or the minimum if that's higher |
+| `waiting` | It's booked, and its heater is busy until its turn | Its reading when it began to wait, or less if it has read lower since, but at least the minimum |
 | `warming` | It has its turn on the heater | Comfort |
 | `holding` | It's warm, and is being kept so | Comfort |
 
@@ -64,7 +64,7 @@ The proofs start from the building, the list of bookings, and each request's rea
 - Its target is never below the room's minimum or above its comfort temperature. A room with no booking ahead is told its minimum.
 - A booked room is due from when it has to start warming, by its rate and `ready_minutes`, until its spell ends. If it's warm then, it's told comfort.
 - If it's cold then, it's warmed, unless its heater has no place to spare, or enough other rooms on that heater are freezing, or booked and cold, to fill it. Which of those rooms goes first is only tested.
-- During its spell, a room is never told to aim below both its reading and comfort, except that a waiting room's target doesn't rise.
+- During its spell, a room is never told to aim below both its reading and comfort, except that a waiting room's target doesn't rise. So one low reading can lower it until the room's turn.
 - If a booked room is cold, its `late` is at least what it would be with the heater to itself. A warm room's is 0. Any answer that's in force during a spell either tells a warm room comfort, or tells a cold one that it's late. That holds however slowly the room really warms.
 - `again` is between a second and five minutes.
 
@@ -77,9 +77,11 @@ The proofs start from the building, the list of bookings, and each request's rea
 **Checked at run time:** the ranges of the settings and readings, and that each room's comfort is at least its minimum, as they're read.
 
 **Only tested,** on simulated days (src/winter.tests):
-- Staggering starts early enough for every room to be warm in time, and no earlier than it needs to.
+- Given enough notice, staggering has every room warm in time, including rooms that are still cooling from earlier use. It doesn't find every timetable that would work.
+- No place stands free for long while a room is told that it will be late.
+- Rooms aren't warmed or held much earlier than they need to be. No proof limits that, within `lookahead_hours`.
 - Each cold meeting is warned of before it starts. That's at least 25 minutes before, in the days on which sensors and rates are exact and nothing fails.
-- On crowded days of that kind, from half an hour before a meeting, the room is warm between 7 minutes sooner and 1 minute later than `late` says. [NOTES.md](NOTES.md) says when it's further off.
+- On crowded days of that kind, from half an hour before a meeting, the room is warm between 7 minutes sooner and 1 minute later than `late` says. Further ahead, it's at most 2 minutes later on those days. [NOTES.md](NOTES.md) says when it can be further off.
 - Other days have slow rooms, noisy sensors, five heaters, lost replies, restarts or freezing rooms. The heaters' limits are checked throughout all of them. No real thermostat has been tried.
 
 Other tests cover the datagrams, the files, time zones, and noticing and ordering reloads. test/load.py runs the built server with 60 rooms and three years of bookings, and with 600 rooms on one heater.
