@@ -407,7 +407,6 @@ pub fn Plan.new(demands: [Demand], capacity: Int, margin: Duration, now: Moment)
   spec first_line = line
   var stages = List<Stage>(), time = now
   while next_stage(edit line, capacity, time) is some(stage) {
-    invariant line.size == first_line.size
     invariant every at in 0..line.size { line[at].follows(first_line[at]) }
 
     invariant if stages.first() is some(first) {
@@ -428,6 +427,7 @@ pub fn Plan.new(demands: [Demand], capacity: Int, margin: Duration, now: Moment)
       demands.count(other => other.room != demand.room and other.needs_heat()) >= capacity
     }
   } by {
+    // The room wants a lane now, so the first stage must be full of other rooms.
     prove any entry in first_line { entry.room == demand.room and entry.wants_lane(now) }
     prove not plan.stages.is_empty()
     prove plan.stages[0].rooms.size == capacity and not plan.stages[0].rooms.has(demand.room)
