@@ -40,6 +40,11 @@ fn next_spell(bookings: [Booking], room: Str, now: Moment) -> Spell? {
   if found is some(run) and now < run.end { run } else { none }
 }
 
+// An answer that reached its thermostat, and the reading that it was for.
+pub data Heard { time: Duration, reading: Temperature, told: Answer }
+
+fn to_float(degrees: Temperature) -> F64 { F64(degrees.units) / 10.0 }
+
 pub data Thermostat {
   name: Text,
   room: Room,
@@ -47,10 +52,12 @@ pub data Thermostat {
   real_rate: F64,  // in degrees an hour
   target: Temperature,
   ceiling: F64 = 100.0,  // the warmest that its radiators can get it
+  misreading: F64? = none,  // what its sensor says, whatever the truth
   is_warming: Bool = false,
   is_late: Bool = false,
   next_ask: Duration = 0s,
   expiry: Duration = 0s,
+  answers: List<Heard> = [],
   forecasts: List<Forecast> = [],
   history: List<F64> = [],  // its true temperature at each tick
   time_above_minimum: Duration = 0s,
@@ -60,6 +67,7 @@ pub data Thermostat {
 
 fn Thermostat.hear(edit self, told: Answer, reading: Temperature, time: Duration, next: Spell?) {
   expect @room.minimum <= told.target <= @room.comfort and 1s <= told.again <= 5m
+  @answers.push(Heard { time, reading, told })
   @target = told.target
   @is_warming = told.target > @room.minimum and told.target > reading + 0.5
   @is_late = told.late > 0s
@@ -81,7 +89,7 @@ fn Thermostat.run(edit self, time: Duration) {
 
   @history.push(@temperature)
   hours = tick.float_seconds() / 3600.0
-  goal = min(F64(@target.units) / 10.0, @ceiling)
+  goal = min(to_float(@target), @ceiling)
   @temperature = goal.clamp(@temperature - hours, @temperature + @real_rate * hours)
   if @target > @room.minimum { @time_above_minimum += tick }
 }
@@ -94,6 +102,12 @@ fn Thermostat.count_wait(edit self, has_free_place: Bool) {
   }
 
   @longest_passed_over = max(@longest_passed_over, @time_passed_over)
+}
+
+pub fn Thermostat.heard(self, start: Duration, end: Duration) -> List<Heard> {
+  found = @answers.filter(heard => start <= heard.time < end)
+  expect not found.is_empty()
+  found
 }
 
 // Returns the temperatures at each tick from `start` until `end`, as far as the day has run.
@@ -125,18 +139,18 @@ pub data Wing {
   time_overloaded: Duration = 0s,
 }
 
-pub fn Wing.new(rates: [Int], capacities: [Int], bookings: [Booking]) -> Wing {
+pub fn Wing.new(rates: [Int], capacities: [Int], bookings: [Booking], minimum: Temperature = 10) -> Wing {
   thermostats = List.filled_by(rates.size, at => Thermostat {
     name: "{at}",
     room: Room {
       heater: "{at % capacities.size}",
-      minimum: 10,
+      minimum,
       comfort: 20,
       degrees_per_hour: FineDegrees.units(rates[at] * 100),
     },
-    temperature: 10.0,
+    temperature: to_float(minimum),
     real_rate: F64(rates[at]),
-    target: 10,
+    target: minimum,
   })
 
   church = Building {
@@ -157,8 +171,8 @@ pub fn Wing.run_for(edit self, length: Duration) {
     for edit thermostat in @thermostats {
       if @time >= thermostat.next_ask {
         error = if @noise > 0.0 { @noise * (@rng.float() * 2.0 - 1.0) } else { 0.0 }
-        reading =
-          Degrees.from_float(thermostat.temperature + error, :half_up) else panic("it's a number")
+        sensed = thermostat.misreading else (thermostat.temperature + error)
+        reading = Degrees.from_float(sensed, :half_up) else panic("it's a number")
         told = @server.answer(thermostat.name, reading, now) else panic("the room exists")
         if @rng.below(100) >= @loss_percent {
           thermostat.hear(told, reading, @time, next_spell(@bookings, thermostat.name, now.wall))
@@ -173,6 +187,14 @@ pub fn Wing.run_for(edit self, length: Duration) {
   }
 }
 
+// Runs until the room has sent one request, in which its sensor says `reading`.
+pub fn Wing.misread_once(edit self, room: Int, reading: F64) {
+  @run_for(max(@thermostats[room].next_ask - @time, 0s).round_up(tick))
+  usual = replace(edit @thermostats[room].misreading, reading)
+  @run_for(tick)
+  @thermostats[room].misreading = usual
+}
+
 pub fn Wing.run_to_end(edit self) {
   end = @bookings.map(meeting => meeting.spell.end).max() else panic("something is booked")
   @run_for(end - minute(0) - @time)
@@ -184,7 +206,9 @@ fn Wing.check_heaters(edit self) {
     expect warming <= heater.rooms_at_once
 
     freezing = @thermostats.count(
-      own => own.room.heater == name and not own.is_warming and own.temperature < 9.4
+      own => own.room.heater == name
+        and not own.is_warming
+        and own.temperature < to_float(own.room.minimum) - 0.6
     )
     if warming > 0 and warming + freezing > heater.rooms_at_once { @time_overloaded += tick }
 
