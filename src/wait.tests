@@ -1,8 +1,8 @@
 // What a room is told while it waits for its heater.
 import random
 import ./answer { Answer }
-import ./building { Temperature }
-import ./fixtures { booked }
+import ./building { Degrees, Temperature }
+import ./fixtures { after, booked }
 import ./wing { Wing }
 
 // Room 0 needs the heater all day, so room 1 waits at 18 from the start.
@@ -54,4 +54,60 @@ test "a reading below the minimum doesn't cost a waiting room its level" {
   wing.misread_once(1, 17.7)
   expect wing.thermostats[1].heard(1h + 30s, 2h).map(heard => (heard.told.state, heard.told.target))
     == [(:protecting, 8), (:waiting, 18)]
+}
+
+// The ticket's rule, worked out from all of a wait's readings.
+fn plain_target(readings: [(Duration, Temperature)]) -> Degrees {
+  (began, first) = readings[0]
+  var level: Degrees = first
+  for at, (time, _) in readings {
+    if time - began < 5m { continue }
+    recent = readings[..=at].filter(((earlier, _)) => time - earlier < 5m)
+    highest = recent.map(((_, reading)) => reading).max() else panic("this one is recent")
+    level = min(level, highest + 0.5)
+  }
+
+  (_, present) = readings[readings.size - 1]
+  min(max(min(level, present + 0.5), 8), 20)
+}
+
+test "a waiting room is told what the plain rule says, however its readings wander" (seed: Int) {
+  var rng = random.new(seed), server = waiting_pair().server
+  var readings = List<(Duration, Temperature)>(), time = 0s, tenths = 75 + rng.below(120)
+  for _ in 0..100 {
+    reading = Degrees.units(tenths)
+    readings.push((time, reading))
+    expect server.answer("0", 8, after(time))?.state == :warming
+    told = server.answer("1", reading, after(time)) else panic("the room exists")
+    expect told.state == :waiting and told.target == plain_target(readings)
+    expect told.target <= max(min(readings[0].1, reading + 0.5), 8)
+
+    time += [0s, 1s, 30s, 30s, 30s, 59s][rng.below(6)]
+    tenths = (tenths + rng.below(21) - 11).clamp(75, 194)
+  }
+}
+
+// Rooms that are cooling from earlier use, so that they have warmth to lose.
+fn busy_wing(seed: Int) -> Wing {
+  var rng = random.new(seed)
+  rates = List.filled_by(6, _ => 1 + rng.below(5))
+  bookings = List.filled_by(6, at => booked("{at}", 60 + 60 * rng.below(8), 600))
+  var wing = Wing { ..Wing(rates, [1 + rng.below(2)], bookings), rng }
+  for edit own in wing.thermostats { own.temperature = F64(11 + wing.rng.below(9)) }
+  wing
+}
+
+test "whatever a low reading is answered with, a room that waits on is told as much as before" {
+  var wing = busy_wing(each(0..40))
+  while wing.time < 8h {
+    wing.run_for(6m)
+    room = wing.rng.below(6)
+    if wing.thermostats[room].answers.last()?.told.state != :waiting { continue }
+    before = wing.thermostats[room].target
+    wing.misread_once(room, wing.thermostats[room].temperature - F64(1 + wing.rng.below(12)))
+    wing.misread_once(room, wing.thermostats[room].temperature)
+    if wing.thermostats[room].answers.last()?.told.state == :waiting {
+      expect wing.thermostats[room].target >= before
+    }
+  }
 }
