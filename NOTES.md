@@ -4,7 +4,6 @@
 - **Does keeping a warm room warm count against its heater?** We assume not, since staggering is no use unless the first room stays warm while the second has its turn. A room is being *warmed* when its target is more than the building's `tolerance` above its reading. A heater that can't even hold all its booked rooms at temperature would need another design.
 - **Which rule gives way when more rooms are below their minimum than the heater allows?** The heater's limit. Each of those rooms is still told its minimum, and no room on that heater is warmed for a booking until there's a place to spare. That has no time limit, so one open window or stuck sensor can keep a one-room heater from every booking. The alternative is to stop counting a room that isn't recovering.
 - **May another room take a canceled booking's place on the heater at once?** We assume not. The canceled room's next answer is its minimum, but its thermostat may act on the last one for up to 90 seconds, so the place stays taken until then.
-- **May a waiting room regain warmth that it seems to have lost?** We assume not, since that could warm it without a place. But a sensor whose noise exceeds the `tolerance` then walks its room down while it waits, even during a meeting. The alternative is to let the target return to where the wait began.
 - **How long may a room that can't get warm keep its heater?** Until it goes to the back of the line (see below). But a single warm reading gives it a fresh turn, and among rooms at the back, the earliest meeting keeps the heater. The alternative is to have such rooms take turns.
 
 ## Rules that must always hold
@@ -14,13 +13,15 @@
 4. A booked room is warm when its meeting starts, or else its thermostat was told that it would be late.
 5. A warm room isn't left to go cold during a meeting, or in a short gap between two.
 6. A room with no booking ahead is only kept at its minimum.
+7. Apart from its minimum, a waiting room is never told more than it read when its wait began, or more than the tolerance above its present reading.
+8. One low reading in mid-wait never lowers the targets after it.
 
 ## Other rules
 - When too many rooms are due, those below their minimum go first, and then the one whose meeting starts first, even if that interrupts another. On a tie, the room that's being warmed carries on.
 - A room that has been warmed for half as long again as its rate says, plus 15 minutes, goes to the back of the line until it's warm or idle.
 - If waiting for its turn would make a room late, it's due at once, and so is every room on its heater whose meeting starts at the same time.
 - A booked room is only left to cool while at least a fifth of its heater's time is free before its turn. After that it keeps the warmth that it has.
-- A waiting room's target never rises, so that a noisy sensor can't warm it without a place. If the room cools anyway, the target drops to stay within the tolerance of its reading.
+- A wait ends when the room is told anything but `waiting`, or its answer expires. But it carries on through one low reading that gets the room told `protecting` or `idle`. A reading that's exactly five minutes old no longer keeps the level up.
 - A room that's warmed early to make way for another is held warm until its meeting. Any change to the calendar has that decided afresh.
 - After a restart, the plan knows only the rooms that have asked since. So a heater can lose several minutes, and on a tight day a room can be late for it.
 - A thermostat whose answer has expired is left out of the plan until it asks again. A refused request doesn't count as asking.

@@ -44,9 +44,11 @@ A request is one datagram of at most 512 bytes, and gets one of these replies. A
 |-|-|-|
 | `idle` | Nothing is due yet | The minimum |
 | `protecting` | It's below its minimum | The minimum |
-| `waiting` | It's booked, and its heater is busy until its turn | Its reading when it began to wait, or less if it has read lower since, but at least the minimum |
+| `waiting` | It's booked, and its heater is busy until its turn | Its level, or its reading plus the `tolerance` if that's lower, but between the minimum and comfort |
 | `warming` | It has its turn on the heater | Comfort |
 | `holding` | It's warm, and is being kept so | Comfort |
+
+A waiting room's *level* starts as its reading when the wait began, and never rises. Once it has waited five minutes, each request lowers the level to its highest reading of the last five minutes plus the `tolerance`, if that's lower. So a passing low reading is forgotten, but one still sticks until the room's turn if it begins the wait, or lasts five minutes.
 
 The heater's limit relies on each thermostat doing its part:
 - Ask again after `again` seconds. Retry every few seconds with a new tag, and take only the reply that has the latest tag.
@@ -64,7 +66,8 @@ The proofs start from the building, the list of bookings, and each request's rea
 - Its target is never below the room's minimum or above its comfort temperature. A room with no booking ahead is told its minimum.
 - A booked room is due from when it has to start warming, by its rate and `ready_minutes`, until its spell ends. If it's warm then, it's told comfort.
 - If it's cold then, it's warmed, unless its heater has no place to spare, or enough other rooms on that heater are freezing, or booked and cold, to fill it. Which of those rooms goes first is only tested.
-- During its spell, a room is never told to aim below both its reading and comfort, except that a waiting room's target doesn't rise. So one low reading can lower it until the room's turn.
+- During its spell, a room is never told to aim below both its reading and comfort, except that a waiting room may be told its level.
+- A waiting room is told the target in the table above. Its level starts as the reading that began the wait, and never rises. It takes at least two low readings in a row to lower it, and one doesn't end the wait unless it brings the room's turn. That it takes just five minutes of them is only tested.
 - If a booked room is cold, its `late` is at least what it would be with the heater to itself. A warm room's is 0. Any answer that's in force during a spell either tells a warm room comfort, or tells a cold one that it's late. That holds however slowly the room really warms.
 - `again` is between a second and five minutes.
 
@@ -72,7 +75,7 @@ The proofs start from the building, the list of bookings, and each request's rea
 - No plan warms more rooms at once than the limit that it was made for.
 - The limit also holds from one plan to the next. A room that's told to aim above its minimum, and more than the tolerance above its reading, holds one of its heater's places until that answer expires. A heater never has more places than `rooms_at_once`. Holding a room's temperature and protecting its minimum are outside this limit (see [NOTES.md](NOTES.md)).
 - No place is given before the heater opens, or while freezing rooms leave none to spare. That it opens 90 seconds after a restart is only tested.
-- A place is only taken by a room that's told to warm, for 90 seconds at a time. A waiting room's target never rises while it waits.
+- A place is only taken by a room that's told to warm, for 90 seconds at a time.
 
 **Checked at run time:** the ranges of the settings and readings, and that each room's comfort is at least its minimum, as they're read.
 

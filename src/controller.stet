@@ -6,19 +6,26 @@ import ./building { Building, Room, Temperature }
 import ./calendar { Calendar, Spell }
 import ./places { Places }
 import ./plan { Demand, Outlook, Plan, are_current, are_for_different_rooms }
+import ./wait { Sample, Wait }
 
 // Bookings go by the wall clock. Answers expire by the steady one, which can't jump.
 pub data Now { wall: Moment, steady: MonotonicTime }
 
 // A room's latest reading, and the answer that it got.
-data Exchange {
+type Exchange {
   reading: Temperature,
   state: State,
   target: Temperature,
   asked_at: MonotonicTime,
   expiry: MonotonicTime,
   allowance: Duration,  // how much more warming it can have before it counts as stalled
+  wait: Wait?,
 }
+  claim if @state is :waiting {
+    @wait is some(wait)
+      and wait.remembers(Sample { reading: @reading, time: @asked_at })
+      and @expiry <= @asked_at + 1m
+  }
 
 pub type Controller {
   church: Frozen<Building>,
@@ -193,14 +200,22 @@ fn Controller.allowance(self, question: Question) -> Duration {
   @church.warming_time(question.room, question.reading, question.room.comfort) * 3 / 2 + 15m
 }
 
-// A waiting room's target never rises. If it followed the readings, each high one from a noisy
-// sensor would be kept, and the room would creep up to comfort without a place on its heater.
-fn Controller.warmth_to_keep(self, question: Question) -> Temperature {
-  if @live_exchange(question.name, question.now) is some(last) and last.state is :waiting {
-    return min(last.target, question.reading + @church.tolerance)
-  }
+// Returns the room's wait with this reading in it, which begins one if there's none yet.
+fn Controller.wait(self, question: Question) -> Wait {
+  sample = Sample { reading: question.reading, time: question.now.steady }
+  earlier = @live_exchange(question.name, question.now)?.wait else return Wait(sample)
+  earlier.after(sample, @church.tolerance)
+}
 
-  question.reading
+// One low reading can get a waiting room told its minimum, and that mustn't cost it its level.
+fn Controller.is_in_wait(self, question: Question, state: State) -> Bool {
+  match state {
+    :waiting => true
+    :warming | :holding => false
+    :idle | :protecting => @live_exchange(question.name, question.now) is some(last)
+      and last.state is :waiting
+      and question.reading + @church.tolerance < last.target
+  }
 }
 
 table choose_state(keeps_warmth: Bool, is_warm: Bool, has_place: Bool, is_freezing: Bool) -> State {
@@ -316,17 +331,37 @@ pub fn Controller.answer(edit self, name: Str, reading: Temperature, now: Now) -
       and @upcoming(name, now).first() is some(next)
       and next.start <= now.wall
       and told.target < min(reading, room.comfort) {
-    (old self).live_exchange(name, now) is some(last)
-      and last.state is :waiting
-      and told.target >= last.target
+    (old self).live_exchange(name, now)?.wait?.level is some(level) and told.target >= level
   }
 
-  // While a room waits, its target doesn't rise, however its readings wander.
+  // A waiting room is told its level, or its reading plus the tolerance if that's lower.
   claim if result is some(told)
       and told.state is :waiting
+      and @church.rooms.get(name) is some(room) {
+    @exchanges.get(name)?.wait?.level is some(level)
+      and told.target
+        == min(max(min(level, reading + @church.tolerance), room.minimum), room.comfort)
+  }
+
+  // The level starts as the reading that began the wait, and never rises.
+  claim if result is some(told) and @exchanges.get(name)?.wait?.level is some(level) {
+    if (old self).live_exchange(name, now)?.wait?.level is some(earlier) {
+      min(earlier, reading + @church.tolerance) <= level <= earlier
+    } else {
+      told.state is :waiting and level == reading
+    }
+  }
+
+  // However low a waiting room reads, it keeps the level that its last reading supports, unless its
+  // turn has come.
+  claim if result is some(told)
+      and told.state is not :warming | :holding
       and (old self).live_exchange(name, now) is some(last)
-      and last.state is :waiting {
-    told.target <= max(last.target, told.minimum)
+      and last.state is :waiting
+      and (told.state is :waiting or reading + @church.tolerance < last.target) {
+    last.wait?.level is some(earlier)
+      and @exchanges.get(name)?.wait?.level is some(level)
+      and level >= min(earlier, last.reading + @church.tolerance)
   }
 
   // The other rooms' plans go by this reading and answer, until the answer expires.
@@ -361,7 +396,8 @@ pub fn Controller.answer(edit self, name: Str, reading: Temperature, now: Now) -
   keeps_warmth = is_due or outlook?.is_queued == true
   is_freezing = reading + @church.tolerance < room.minimum
   state = choose_state(keeps_warmth, is_warm, has_place, is_freezing)
-  target = state.target(room, @warmth_to_keep(question))
+  wait = @wait(question)
+  target = state.target(room, min(wait.level, reading + @church.tolerance))
   again = min(state.interval, outlook?.time_to_change(now.wall) else state.interval)
   @exchanges[name] = Exchange {
     reading,
@@ -370,6 +406,7 @@ pub fn Controller.answer(edit self, name: Str, reading: Temperature, now: Now) -
     asked_at: now.steady,
     expiry: now.steady + again + grace,
     allowance: @allowance(question),
+    wait: if @is_in_wait(question, state) { wait } else { none },
   }
 
   Answer {

@@ -56,7 +56,20 @@ test "a reading below the minimum doesn't cost a waiting room its level" {
     == [(:protecting, 8), (:waiting, 18)]
 }
 
-// The ticket's rule, worked out from all of a wait's readings.
+// With the low reading, room 0 would be due so soon that its heater isn't busy until then.
+test "a low reading that sends a waiting room idle doesn't cost it its level" {
+  bookings = List.filled_by(4, at => booked("{at}", [240, 240, 540, 120][at], 900))
+  var server = Wing([4, 3, 1, 1], [3], bookings).server
+  for (room, reading) in [("3", 11), ("2", 11), ("1", 12)] {
+    _ = server.answer(room, Degrees.units(reading * 10), after(0s))
+  }
+
+  expect server.answer("0", 18, after(0s)) is some(Answer { state: :waiting, target: 18, .. })
+  expect server.answer("0", 10, after(1s))?.state == :idle
+  expect server.answer("0", 17.7, after(2s)) is some(Answer { state: :waiting, target: 18, .. })
+}
+
+// README.md's rule, worked out from all of a wait's readings.
 fn plain_target(readings: [(Duration, Temperature)]) -> Degrees {
   (began, first) = readings[0]
   var level: Degrees = first

@@ -51,7 +51,7 @@ pub data Thermostat {
   temperature: F64,
   real_rate: F64,  // in degrees an hour
   target: Temperature,
-  ceiling: F64 = 100.0,  // the warmest that its radiators can get it
+  ceiling: F64 = 100.0,     // the warmest that its radiators can get it
   misreading: F64? = none,  // what its sensor says, whatever the truth
   is_warming: Bool = false,
   is_late: Bool = false,
@@ -139,7 +139,12 @@ pub data Wing {
   time_overloaded: Duration = 0s,
 }
 
-pub fn Wing.new(rates: [Int], capacities: [Int], bookings: [Booking], minimum: Temperature = 10) -> Wing {
+pub fn Wing.new(
+  rates: [Int],
+  capacities: [Int],
+  bookings: [Booking],
+  minimum: Temperature = 10,
+) -> Wing {
   thermostats = List.filled_by(rates.size, at => Thermostat {
     name: "{at}",
     room: Room {
