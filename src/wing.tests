@@ -110,6 +110,25 @@ pub fn Thermostat.heard(self, start: Duration, end: Duration) -> List<Heard> {
   found
 }
 
+// A run of answers that told a room to warm. It ends at the next answer, or else at the last.
+pub data Turn { start: Duration, end: Duration }
+
+pub fn Thermostat.turns(self) -> List<Turn> {
+  var turns = List<Turn>(), was_warming = false
+  for heard in @answers {
+    is_warming = heard.told.state is :warming
+    if was_warming {
+      turns[turns.size - 1].end = heard.time
+    } else if is_warming {
+      turns.push(Turn { start: heard.time, end: heard.time })
+    }
+
+    was_warming = is_warming
+  }
+
+  turns
+}
+
 // Returns the temperatures at each tick from `start` until `end`, as far as the day has run.
 fn Thermostat.temperatures(self, start: Moment, end: Moment) -> [F64] {
   @history.first_items((end - minute(0)) / tick)[min((start - minute(0)) / tick, @history.size)..]
