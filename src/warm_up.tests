@@ -1,6 +1,7 @@
 // What becomes of rooms that take much longer to warm than their rates say.
+import random
 import ./fixtures { booked }
-import ./wing { Wing }
+import ./wing { Thermostat, Wing }
 
 // Room 0 has a window open, and stays at 17. Room 1 warms at a third of its stated rate. They go to
 // the back of the line at about 01:30 and 04:35.
@@ -28,4 +29,58 @@ test "a room that can't get warm takes turns with a slow one, until that's warm"
 
   expect wing.thermostats[1].heard(11h + 30m, 15h).all(heard => heard.told.state is :holding)
   expect wing.thermostats[0].heard(11h + 30m, 15h).all(heard => heard.told.state is :warming)
+}
+
+// Room 0 is sound. The others never get warm, and are more than the heater has places for.
+fn stuck_wing(seed: Int) -> Wing {
+  var rng = random.new(seed)
+  stuck = 2 + rng.below(4)
+  rates = List.filled_by(1 + stuck, _ => 10 + rng.below(10))
+  bookings = List.filled_by(1 + stuck, at => booked("{at}", 30 * rng.below(3), 1080))
+  var wing = Wing { ..Wing(rates, [1 + rng.below(stuck - 1)], bookings), rng }
+  for edit own in wing.thermostats[1..] { own.misreading = 17.0 }
+  wing
+}
+
+// By then, each stuck room has used up its time.
+const settled = 6h
+
+fn Thermostat.warming_since(self, time: Duration) -> Duration {
+  var total = 0s
+  for turn in @turns() { total += max(turn.end - max(turn.start, time), 0s) }
+  total
+}
+
+test "rooms at the back each get half an hour at a time, and none is passed over" {
+  var wing = stuck_wing(each(0..30))
+  wing.run_for(17h)
+  stuck = wing.thermostats[1..]
+  places = wing.church.heaters["0"].rooms_at_once
+  longest_wait = (stuck.size - 1) / places * 32m + 2m
+  for own in stuck {
+    turns = own.turns().filter(turn => turn.start >= settled)
+    expect turns.last() is some(last) and 17h - last.end <= longest_wait
+    for at in 1..turns.size {
+      expect 30m <= turns[at - 1].end - turns[at - 1].start <= 32m
+      expect turns[at].start - turns[at - 1].end <= longest_wait
+    }
+  }
+}
+
+// If an interruption ended a turn, one room could get just the scraps, time after time.
+test "rooms at the back give way to a sound one, and share what it leaves" {
+  var wing = stuck_wing(each(0..30))
+  wing.run_for(settled)
+  period = (35 + wing.rng.below(60)) * 1m
+  while wing.time < 16h {
+    wing.thermostats[0].temperature = 16.0  // Someone has had the door open.
+    wing.run_for(period)
+    expect wing.thermostats[0].temperature == 20.0
+  }
+
+  for own in wing.thermostats[1..] {
+    for other in wing.thermostats[1..] {
+      expect own.warming_since(settled) <= other.warming_since(settled) + 1h
+    }
+  }
 }
