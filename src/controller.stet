@@ -7,6 +7,7 @@ import ./calendar { Calendar, Spell }
 import ./places { Places }
 import ./plan { Demand, Outlook, Plan, are_current, are_for_different_rooms }
 import ./wait { Sample, Wait }
+import ./warm_up { Standing, WarmUp }
 
 // Bookings go by the wall clock. Answers expire by the steady one, which can't jump.
 pub data Now { wall: Moment, steady: MonotonicTime }
@@ -18,7 +19,7 @@ type Exchange {
   target: Temperature,
   asked_at: MonotonicTime,
   expiry: MonotonicTime,
-  allowance: Duration,  // how much more warming it can have before it counts as stalled
+  warm_up: WarmUp,
   wait: Wait?,
 }
   claim if @state is :waiting {
@@ -165,7 +166,7 @@ fn Controller.demands(self, question: Question) -> List<Demand> {
       recovery_time: @church.warming_time(room, reading, room.minimum),
       is_warming: exchange?.state == :warming and not turn_is_over,
       has_begun: spells.first() is some(spell) and @begun.get(name) == spell,
-      is_stalled: exchange is some(last) and last.allowance <= 0s,
+      standing: exchange?.warm_up.standing(question.now.steady) else Standing {},
     })
   }
 
@@ -186,18 +187,15 @@ fn Controller.request_place(edit self, question: Question, demands: [Demand]) ->
   own.request(question.name, freezing, now, now + warming_lifetime)
 }
 
-// A room with an open window may never get warm, and mustn't keep the heater from the others. So
-// each warm-up is allowed half as long again as it should take, and a little for a slow sensor.
-fn Controller.allowance(self, question: Question) -> Duration {
-  if @live_exchange(question.name, question.now) is some(last) {
-    if last.state is :warming {
-      return last.allowance - (question.now.steady - last.asked_at)
-    }
-
-    if last.state is :waiting { return last.allowance }
+fn Controller.warm_up(self, question: Question, state: State) -> WarmUp {
+  earlier = if @live_exchange(question.name, question.now) is some(last)
+      and last.state is :warming | :waiting {
+    last.warm_up
+  } else {
+    WarmUp(@church.warming_time(question.room, question.reading, question.room.comfort))
   }
 
-  @church.warming_time(question.room, question.reading, question.room.comfort) * 3 / 2 + 15m
+  earlier.after(state is :warming, question.now.steady)
 }
 
 // Returns the room's wait with this reading in it, which begins one if there's none yet.
@@ -405,7 +403,7 @@ pub fn Controller.answer(edit self, name: Str, reading: Temperature, now: Now) -
     target,
     asked_at: now.steady,
     expiry: now.steady + again + grace,
-    allowance: @allowance(question),
+    warm_up: @warm_up(question, state),
     wait: if @is_in_wait(question, state) { wait } else { none },
   }
 

@@ -3,6 +3,7 @@
 part proofs/plan
 
 import ./calendar { Spell }
+import ./warm_up { Standing }
 
 // Allows for one thermostat to hear that its turn is over, and the next that its turn has come.
 const handover = 2m
@@ -15,8 +16,8 @@ pub data Demand {
   rewarming_time: Duration,      // from its minimum to comfort
   recovery_time: Duration = 0s,  // from its latest reading to its minimum
   is_warming: Bool = false,
-  has_begun: Bool = false,   // whether it has been warmed or held for its first spell
-  is_stalled: Bool = false,  // whether it's taking much longer to warm than its rate says
+  has_begun: Bool = false,  // whether it has been warmed or held for its first spell
+  standing: Standing = Standing {},
 }
 
 pub spec fn are_for_different_rooms(demands: [Demand]) -> Bool {
@@ -148,11 +149,11 @@ spec fn Demand.allows_warm_at(self, warm_at: Moment?, now: Moment) -> Bool {
   }
 }
 
-// Stalled rooms go last, and the rest go by when their meetings start. On a tie a room that's being
-// warmed carries on, so that the heater doesn't switch back and forth. A tie with a later spell
-// could go either way, so the first spell's room allows for losing it.
+// Stalled rooms go last, by whose turn it is now, and the rest go by when their meetings start. On
+// a tie a room that's being warmed carries on, so that the heater doesn't switch back and forth. A
+// tie with a later spell could go either way, so the first spell's room allows for losing it.
 data Rank is Ordered {
-  is_stalled: Bool,
+  standing: Standing,
   spell_start: Moment,
   needs_handover: Bool,
   is_first_spell: Bool,
@@ -175,7 +176,7 @@ fn later_entries(demand: Demand, horizon: Moment) -> List<(Rank, Entry)> {
     due = demand.spells.get(at - 1)?.end else continue
     left = demand.turn_length()
     rank = Rank {
-      is_stalled: demand.is_stalled,
+      standing: demand.standing,
       spell_start: spell.start,
       needs_handover: true,
       is_first_spell: false,
@@ -272,7 +273,7 @@ fn waiting_line(
     }
 
     rank = Rank {
-      is_stalled: demand.is_stalled,
+      standing: demand.standing,
       spell_start: spell.start,
       needs_handover: not demand.is_warming,
       is_first_spell: true,

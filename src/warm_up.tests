@@ -84,3 +84,19 @@ test "rooms at the back give way to a sound one, and share what it leaves" {
     }
   }
 }
+
+test "an interrupted turn is finished before the next begins" {
+  var wing =
+    Wing([10, 10, 10], [1], [booked("0", 0, 600), booked("1", 0, 600), booked("2", 0, 600)])
+  wing.thermostats[0].temperature = 20.0
+  for edit own in wing.thermostats[1..] { own.misreading = 17.0 }
+  wing.run_for(85m)
+  wing.thermostats[0].temperature = 16.0
+  wing.run_for(2h)
+
+  sound = wing.thermostats[0].turns()[0]
+  [_, before, afterward, ..] = wing.thermostats[1].turns() else panic("it had three runs")
+  expect before.end < sound.start <= 88m and sound.end < afterward.start
+  expect 30m <= (before.end - before.start) + (afterward.end - afterward.start) <= 31m
+  expect wing.thermostats[2].turns()[1].start > afterward.end
+}
