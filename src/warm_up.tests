@@ -1,5 +1,6 @@
 // What becomes of rooms that take much longer to warm than their rates say.
 import random
+import ./answer { Answer }
 import ./fixtures { booked }
 import ./wing { Thermostat, Wing }
 
@@ -99,4 +100,33 @@ test "an interrupted turn is finished before the next begins" {
   expect before.end < sound.start <= 88m and sound.end < afterward.start
   expect 30m <= (before.end - before.start) + (afterward.end - afterward.start) <= 31m
   expect wing.thermostats[2].turns()[1].start > afterward.end
+}
+
+test "one warm reading is told comfort, but doesn't bring a room from the back of the line" {
+  var wing = open_and_slow()
+  wing.run_for(2h)
+  wing.misread_once(0, 20.0)
+  wing.run_for(3h)
+  [warm, next, ..] = wing.thermostats[0].heard(2h, 3h) else panic("it asked twice")
+  expect warm.told is Answer { state: :holding, target: 20, .. } and next.told.state == :waiting
+  expect 4h + 30m <= wing.thermostats[1].turns()[0].end <= 4h + 36m
+}
+
+test "a reading below its minimum doesn't bring a room from the back of the line" {
+  var wing = open_and_slow()
+  wing.run_for(2h)
+  wing.misread_once(0, -40.0)
+  expect wing.thermostats[0].answers.last()?.told.state == :protecting
+
+  wing.run_for(3h)
+  expect wing.thermostats[1].heard(2h + 5m, 4h + 30m).all(heard => heard.told.state is :warming)
+}
+
+test "two warm readings in a row renew a room's time" {
+  var wing = open_and_slow()
+  wing.run_for(2h)
+  for _ in 0..2 { wing.misread_once(0, 20.0) }
+  wing.run_for(3h)
+  expect wing.thermostats[0].heard(2h + 15m, 3h + 40m).all(heard => heard.told.state is :warming)
+  expect wing.thermostats[1].heard(2h + 15m, 3h + 40m).all(heard => heard.told.state is :waiting)
 }
