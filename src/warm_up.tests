@@ -130,3 +130,19 @@ test "two warm readings in a row renew a room's time" {
   expect wing.thermostats[0].heard(2h + 15m, 3h + 40m).all(heard => heard.told.state is :warming)
   expect wing.thermostats[1].heard(2h + 15m, 3h + 40m).all(heard => heard.told.state is :waiting)
 }
+
+// Room 0 is allowed 90 minutes, and room 1 needs the heater all day. A reading below the minimum
+// rightly wins room 0 a minute of it.
+test "however many lone wild readings a stuck room sends, it only has the time that it's allowed" {
+  var wing = Wing([3, 1], [1], [booked("0", 0, 900), booked("1", 30, 900)], minimum: 8)
+  var rng = random.new(each(0..30)), freezing = 0
+  wing.thermostats[0].misreading = 17.0
+  while wing.time < 9h {
+    wing.run_for((6 + rng.below(60)) * 1m)
+    wild = [19.5, 20.0, 200.0, 7.4, -100.0][rng.below(5)]
+    if wild < 8.0 { freezing += 1 }
+    wing.misread_once(0, wild)
+  }
+
+  expect 90m <= wing.thermostats[0].warming_since(0s) <= 91m + freezing * 1m
+}
