@@ -4,7 +4,6 @@
 - **Does keeping a warm room warm count against its heater?** We assume not, since staggering is no use unless the first room stays warm while the second has its turn. A room is being *warmed* when its target is more than the building's `tolerance` above its reading. A heater that can't even hold all its booked rooms at temperature would need another design.
 - **Which rule gives way when more rooms are below their minimum than the heater allows?** The heater's limit. Each of those rooms is still told its minimum, and no room on that heater is warmed for a booking until there's a place to spare. That has no time limit, so one open window or stuck sensor can keep a one-room heater from every booking. The alternative is to stop counting a room that isn't recovering.
 - **May another room take a canceled booking's place on the heater at once?** We assume not. The canceled room's next answer is its minimum, but its thermostat may act on the last one for up to 90 seconds, so the place stays taken until then.
-- **How long may a room that can't get warm keep its heater?** Until it goes to the back of the line (see below). But a single warm reading gives it a fresh turn.
 
 ## Rules that must always hold
 1. No more rooms are warmed for bookings at once than their heater allows, even if replies are lost or the server restarts.
@@ -18,7 +17,7 @@
 
 ## Other rules
 - When too many rooms are due, those below their minimum go first, and then the one whose meeting starts first, even if that interrupts another. On a tie, the room that's being warmed carries on.
-- A room that has been warmed for half as long again as its rate says, plus 15 minutes, goes to the back of the line until it's warm or idle.
+- A room that has been warmed for half as long again as its rate says, plus 15 minutes, goes to the back of the line. That time goes by the cold reading with which it began to wait or warm. It's only renewed, which also brings the room from the back, by two warm readings in a row, by having nothing due, or by its answer expiring. After one warm reading, it's still told comfort. Each request counts as a reading, even a retry.
 - Rooms at the back take turns of 30 minutes' warming, and the one that has gone longest without being warmed goes next. A room whose turn is up carries on until another wants its place, and so does one that has just gone to the back. `late` doesn't foresee these turns.
 - Rooms at the back give way to all the others, the newest turn first. An interrupted turn is finished before a new one begins.
 - If waiting for its turn would make a room late, it's due at once, and so is every room on its heater whose meeting starts at the same time.

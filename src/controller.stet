@@ -19,7 +19,7 @@ type Exchange {
   target: Temperature,
   asked_at: MonotonicTime,
   expiry: MonotonicTime,
-  warm_up: WarmUp,
+  warm_up: WarmUp?,
   wait: Wait?,
 }
   claim if @state is :waiting {
@@ -166,7 +166,7 @@ fn Controller.demands(self, question: Question) -> List<Demand> {
       recovery_time: @church.warming_time(room, reading, room.minimum),
       is_warming: exchange?.state == :warming and not turn_is_over,
       has_begun: spells.first() is some(spell) and @begun.get(name) == spell,
-      standing: exchange?.warm_up.standing(question.now.steady) else Standing {},
+      standing: exchange?.warm_up?.standing(question.now.steady) else Standing {},
     })
   }
 
@@ -187,15 +187,16 @@ fn Controller.request_place(edit self, question: Question, demands: [Demand]) ->
   own.request(question.name, freezing, now, now + warming_lifetime)
 }
 
-fn Controller.warm_up(self, question: Question, state: State) -> WarmUp {
-  earlier = if @live_exchange(question.name, question.now) is some(last)
-      and last.state is :warming | :waiting {
-    last.warm_up
-  } else {
-    WarmUp(@church.warming_time(question.room, question.reading, question.room.comfort))
-  }
+// A warm-up begins with a cold reading, and lasts until the room has read warm twice in a row or
+// has nothing to keep warm for. One wild reading mustn't renew its allowance.
+fn Controller.warm_up(self, question: Question, state: State, keeps_warmth: Bool) -> WarmUp? {
+  last = @live_exchange(question.name, question.now)
+  if not keeps_warmth or (state is :holding and last?.state == :holding) { return none }
+  if last?.warm_up is some(earlier) { return earlier.after(state is :warming, question.now.steady) }
+  if state is not :waiting | :warming { return none }
 
-  earlier.after(state is :warming, question.now.steady)
+  needed = @church.warming_time(question.room, question.reading, question.room.comfort)
+  WarmUp(needed).after(state is :warming, question.now.steady)
 }
 
 // Returns the room's wait with this reading in it, which begins one if there's none yet.
@@ -403,7 +404,7 @@ pub fn Controller.answer(edit self, name: Str, reading: Temperature, now: Now) -
     target,
     asked_at: now.steady,
     expiry: now.steady + again + grace,
-    warm_up: @warm_up(question, state),
+    warm_up: @warm_up(question, state, keeps_warmth),
     wait: if @is_in_wait(question, state) { wait } else { none },
   }
 

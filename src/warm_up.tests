@@ -146,3 +146,25 @@ test "however many lone wild readings a stuck room sends, it only has the time t
 
   expect 90m <= wing.thermostats[0].warming_since(0s) <= 91m + freezing * 1m
 }
+
+test "a wild warm reading before a warm-up doesn't shorten its time" {
+  var wing = open_and_slow()
+  wing.misread_once(0, 20.0)
+  wing.run_for(3h)
+  first = wing.thermostats[0].turns()[0]
+  expect 90m <= first.end - first.start <= 91m
+}
+
+// The later meetings are far enough off for room 0 to go idle, or to be only kept from freezing.
+test "a room that has had nothing due starts its next warm-up afresh" {
+  bookings = [booked("0", 0, 180), booked("0", 900, 1200), booked("1", 930, 1200)]
+  var wing = Wing([3, 3], [1], bookings, minimum: 8)
+  wing.thermostats[0].misreading = 17.0
+  wing.run_for(3h)
+  wing.thermostats[0].misreading = each(17.0, 7.0)
+  wing.run_for(2h)
+  wing.thermostats[0].misreading = 17.0
+  wing.run_for(12h)
+  second = wing.thermostats[0].turns()[1]
+  expect 90m <= second.end - second.start <= 91m
+}
