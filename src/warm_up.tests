@@ -168,3 +168,10 @@ test "a room that has had nothing due starts its next warm-up afresh" {
   second = wing.thermostats[0].turns()[1]
   expect 90m <= second.end - second.start <= 91m
 }
+
+// The wing checks the limit at every tick.
+test "the heater's limit holds as turns change, while replies are lost" {
+  var wing = Wing { ..stuck_wing(each(0..20)), loss_percent: 40 }
+  wing.run_for(12h)
+  for own in wing.thermostats[1..] { expect own.warming_since(settled) >= 30m }
+}
