@@ -79,14 +79,13 @@ test "late is within minutes of the truth, from half an hour before a meeting" {
   expect errors.size > 100 and errors.all(error => -7m <= error <= 1m)
 }
 
-// The last room is behind six handovers, so that's twelve minutes that may not be needed.
 test "if each room has one meeting, late is within minutes of the truth all day" {
   var wing = crowded_wing(each(0..60))
   wing.bookings.truncate(6)
   wing.reload()
   wing.run_for(12h)
   errors = wing.errors(12h)
-  expect errors.size > 100 and errors.all(error => -12m <= error <= 1m)
+  expect errors.size > 100 and errors.all(error => -10m <= error <= 1m)
 }
 
 test "a warning about one meeting doesn't count for the next" {
