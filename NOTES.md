@@ -1,14 +1,13 @@
 # Notes
 
 ## Open questions
-- **Does keeping a warm room warm count against its heater?** We assume not, since staggering is no use unless the first room stays warm while the second has its turn. A room is being *warmed* when its target is more than the building's `tolerance` above its reading. A heater that can't even hold all its booked rooms at temperature would need another design.
-- **Which rule gives way when more rooms are below their minimum than the heater allows?** The heater's limit. Each of those rooms is still told its minimum, and no room on that heater is warmed for a booking until there's a place to spare. That has no time limit, so one open window or stuck sensor can keep a one-room heater from every booking. The alternative is to stop counting a room that isn't recovering.
-- **May another room take a canceled booking's place on the heater at once?** We assume not. The canceled room's next answer is its minimum, but its thermostat may act on the last one for up to 90 seconds, so the place stays taken until then.
+- **Should a room whose answer expires get a fresh time on its heater?** We assume so, as before, since its thermostat has then fallen back to its minimum, like an idle room's. But a room at the back of the line can so regain the front by asking 30 seconds late.
+- **Should a low reading that begins a warm-up be corrected later?** We assume not, as before. A room's time on its heater goes by that one reading, so a wild one can give a room with an open window many hours before it goes to the back of the line.
 
 ## Rules that must always hold
-1. No more rooms are warmed for bookings at once than their heater allows, even if replies are lost or the server restarts.
+1. No more rooms are warmed for bookings at once than their heater allows, even as turns change, if replies are lost or if the server restarts.
 2. No room, the organ's included, is ever told to aim below its protective minimum, or above its comfort temperature.
-3. A canceled booking stops affecting answers as soon as the calendar is reloaded, apart from a place that its room already has.
+3. A canceled booking stops affecting answers as soon as the calendar is reloaded, except that its place on the heater may stay taken for up to 90 seconds.
 4. A booked room is warm when its meeting starts, or else its thermostat was told that it would be late.
 5. A warm room isn't left to go cold during a meeting, or in a short gap between two.
 6. A room with no booking ahead is only kept at its minimum.
@@ -16,6 +15,9 @@
 8. One low reading in mid-wait never lowers the targets after it.
 
 ## Other rules
+- Holding a warm room doesn't count against its heater. A room is being *warmed* when its target is more than the building's `tolerance` above its reading.
+- The minimum outranks the heater's limit. However many rooms are below their minimum, each is told it.
+- A room below its minimum counts against its heater for as long as it stays there, since its thermostat really is calling for heat. No room is warmed for a booking until there's a place to spare.
 - When too many rooms are due, those below their minimum go first, and then the one whose meeting starts first, even if that interrupts another. On a tie, the room that's being warmed carries on.
 - A room that has been warmed for half as long again as its rate says, plus 15 minutes, goes to the back of the line. That time goes by the cold reading with which it began to wait or warm. It's only renewed, which also brings the room from the back, by two warm readings in a row, by having nothing due, or by its answer expiring. After one warm reading, it's still told comfort. Each request counts as a reading, even a retry.
 - Rooms at the back take turns of 30 minutes' warming, and the one that has gone longest without being warmed goes next. A room whose turn is up carries on until another wants its place, and so does one that has just gone to the back. `late` doesn't foresee these turns.

@@ -24,6 +24,12 @@ Leave out `--first-start` in a real service. The server then warms no room for a
 | `lookahead_hours` | 72 | How far ahead bookings count, which should exceed the longest warm-up |
 | `tolerance` | 0.5 | How many degrees short of a temperature counts as being there. It should exceed the sensors' noise |
 
+A plan allows two minutes for each handover between rooms on a heater. Most take less, so `late` can be several minutes too high for a room that's far down the line. Rooms that take much longer to warm than their rates say go to the back of the line, and take turns of 30 minutes there ([NOTES.md](NOTES.md) has the rules).
+
+Mind these limits:
+- A room below its minimum counts against its heater for as long as it stays there. So one open window or stuck sensor can keep a small heater from every booking.
+- Hundreds of rooms on one overloaded heater are more than the server keeps up with, since it plans the whole heater for each request.
+
 ## The calendar
 [The calendar](example/bookings.csv) is CSV with the columns `room`, `start`, `end` and `status`, and any others are ignored, though no two may have the same name. Times are local, as in `2027-01-03 09:00`, and the status is `booked` or `canceled`.
 
@@ -84,7 +90,8 @@ The proofs start from the building, the list of bookings, and each request's rea
 - No place stands free for long while a room is told that it will be late.
 - Rooms aren't warmed or held much earlier than they need to be. No proof limits that, within `lookahead_hours`.
 - Each cold meeting is warned of before it starts. That's at least 25 minutes before, in the days on which sensors and rates are exact and nothing fails.
-- On crowded days of that kind, from half an hour before a meeting, the room is warm between 7 minutes sooner and 1 minute later than `late` says. Further ahead, it's at most 2 minutes later on those days. [NOTES.md](NOTES.md) says when it can be further off.
+- On crowded days of that kind, from half an hour before a meeting, the room is warm between 7 minutes sooner and 1 minute later than `late` says. Further ahead, it's at most 2 minutes later on those days. If each room has one meeting, `late` is between 10 minutes too high and 1 minute too low all day, once every room has been heard from. [NOTES.md](NOTES.md) says when it can be further off.
+- Rooms at the back of the line take their turns, and give way to the others. One wild reading doesn't bring a room from the back, or renew its time, but two warm ones in a row do.
 - Other days have slow rooms, noisy sensors, five heaters, lost replies, restarts or freezing rooms. The heaters' limits are checked throughout all of them. No real thermostat has been tried.
 
 Other tests cover the datagrams, the files, time zones, and noticing and ordering reloads. test/load.py runs the built server with 60 rooms and three years of bookings, and with 600 rooms on one heater.
