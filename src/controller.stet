@@ -351,6 +351,16 @@ pub fn Controller.answer(edit self, name: Str, reading: Temperature, now: Now) -
     }
   }
 
+  // A wait ends with any other answer, unless that's the minimum, for one low reading.
+  claim if result is some(told)
+      and told.state is not :waiting
+      and @exchanges.get(name)?.wait is not none {
+    told.state is :idle | :protecting
+      and (old self).live_exchange(name, now) is some(last)
+      and last.state is :waiting
+      and reading + @church.tolerance < last.target
+  }
+
   // However low a waiting room reads, it keeps the level that its last reading supports, unless its
   // turn has come.
   claim if result is some(told)
