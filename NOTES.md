@@ -1,11 +1,10 @@
 # Notes
 
 ## Open questions
-- **Should a room whose answer expires get a fresh time on its heater?** We assume so, as before, since its thermostat has then fallen back to its minimum, like an idle room's. But a room at the back of the line can so regain the front by asking 30 seconds late.
-- **Should a low reading that begins a warm-up be corrected later?** We assume not, as before. A room's time on its heater goes by that one reading, so a wild one can give a room with an open window many hours before it goes to the back of the line.
+- **Should a restart remember which rooms had begun warming?** We assume not, since the ticket only has measurements saved. So after a restart, a room whose rate rose in mid-warm-up is due by its new rate, and may cool until then. It's still warmed in time.
 
 ## Rules that must always hold
-1. No more rooms are warmed for bookings at once than their heater allows, even as turns change, if replies are lost or if the server restarts.
+1. No more rooms are warmed for bookings at once than their heater allows, even as turns change, if replies are lost or if the server restarts, and whatever is learned, saved or lost.
 2. No room, the organ's included, is ever told to aim below its protective minimum, or above its comfort temperature.
 3. A canceled booking stops affecting answers as soon as the calendar is reloaded, except that its place on the heater may stay taken for up to 90 seconds.
 4. A booked room is warm when its meeting starts, or else its thermostat was told that it would be late.
@@ -13,19 +12,24 @@
 6. A room with no booking ahead is only kept at its minimum.
 7. Apart from its minimum, a waiting room is never told more than it read when its wait began, or more than the tolerance above its present reading.
 8. One low reading in mid-wait never lowers the targets after it.
+9. A room's rate in use is always between a quarter of its stated rate and four times it, whatever the sensors or the file of rates say.
+10. Apart from rounding, one wild reading never gives a room a learned rate slower than its slowest real hour, or faster than its fastest.
 
 ## Other rules
 - Holding a warm room doesn't count against its heater. A room is being *warmed* when its target is more than the building's `tolerance` above its reading.
 - The minimum outranks the heater's limit. However many rooms are below their minimum, each is told it.
 - A room below its minimum counts against its heater for as long as it stays there, since its thermostat really is calling for heat. No room is warmed for a booking until there's a place to spare.
 - When too many rooms are due, those below their minimum go first, and then the one whose meeting starts first, even if that interrupts another. On a tie, the room that's being warmed carries on.
-- A room that has been warmed for half as long again as its rate says, plus 15 minutes, goes to the back of the line. That time goes by the cold reading with which it began to wait or warm. It's only renewed, which also brings the room from the back, by two warm readings in a row, by having nothing due, or by its answer expiring. After one warm reading, it's still told comfort. Each request counts as a reading, even a retry.
+- A room that has been warmed for half as long again as its rate says, plus 15 minutes, goes to the back of the line. That time goes by the cold reading with which it began to wait or warm, and by its rate in use then. It's only renewed, which also brings the room from the back, by two warm readings in a row, by having nothing due, or by its answer expiring. After one warm reading, it's still told comfort. Each request counts as a reading, even a retry.
+- A room whose answer expires gets a fresh time on its heater, even if it was at the back of the line.
+- A low reading that begins a warm-up isn't corrected later, however much time it gives the room.
 - Rooms at the back take turns of 30 minutes' warming, and the one that has gone longest without being warmed goes next. A room whose turn is up carries on until another wants its place, and so does one that has just gone to the back. `late` doesn't foresee these turns.
 - Rooms at the back give way to all the others, the newest turn first. An interrupted turn is finished before a new one begins.
 - If waiting for its turn would make a room late, it's due at once, and so is every room on its heater whose meeting starts at the same time.
 - A booked room is only left to cool while at least a fifth of its heater's time is free before its turn. After that it keeps the warmth that it has.
 - A wait ends when the room is told anything but `waiting`, or its answer expires. But it carries on through one low reading that gets the room told `protecting` or `idle`. A reading that's exactly five minutes old no longer keeps the level up.
 - A room that's warmed early to make way for another is held warm until its meeting. Any change to the calendar has that decided afresh.
+- A room that has begun warming for a meeting isn't left to cool because its rate rose. If the calendar changes, it carries on if it's due by the slowest rate that it has had since it began.
 - After a restart, the plan knows only the rooms that have asked since. So a heater can lose several minutes, and on a tight day a room can be late for it.
 - A thermostat whose answer has expired is left out of the plan until it asks again. A refused request doesn't count as asking.
 - Bridged or overlapping meetings count as one. `late` is about a room's current or next meeting only, and for later ones the plan assumes that the room will have cooled to its minimum.
@@ -39,4 +43,8 @@
 - Around a change of the clocks, a booking covers all that its times could mean. A date with no time means the start of that day. Time zones' rules are built in, so a change in the law needs a new build.
 - A reading is rounded to a tenth of a degree, and refused outside -100 to 200.
 - Room names and tags are 1 to 64 letters, digits, dots, hyphens or underscores, and their case matters.
+- A measurement's hour goes by the steady clock. One that's under way carries on through a reload, but not through a restart.
+- Measurements in the file of rates go by the same rules as new ones, so those out of bounds are ignored, and only the latest ten are kept. An empty file isn't a file of rates.
+- The file of rates is written at each start, so a room that has lost its measurements doesn't get them back with its old stated rate.
+- If the save at a stop fails, it's tried once more. The exit code is 0 either way.
 - A bad option or file at the start gives exit code 2.
