@@ -4,6 +4,8 @@ part proofs/controller
 import ./answer { Answer, State, grace, warming_lifetime }
 import ./building { Building, Room, Temperature }
 import ./calendar { Calendar, Spell }
+import ./history { History }
+import ./measurement { Measurement }
 import ./places { Places }
 import ./plan { Demand, Outlook, Plan, are_current, are_for_different_rooms }
 import ./wait { Sample, Wait }
@@ -21,6 +23,7 @@ type Exchange {
   expiry: MonotonicTime,
   warm_up: WarmUp?,
   wait: Wait?,
+  measurement: Measurement?,
 }
   claim if @state is :waiting {
     @wait is some(wait)
@@ -35,19 +38,33 @@ pub type Controller {
   exchanges: Map<Text, Exchange> = Map(),
   // The spell that each room has been warmed or held for. It isn't let go cold for getting ahead.
   begun: Map<Text, Spell> = Map(),
+  // Each room has one if rates are being learned, and otherwise none does.
+  pub readonly histories: Frozen<Map<Text, History>>,
 }
   claim every heater, own in @places { @church.heaters.get(heater)?.rooms_at_once == own.capacity }
   claim every heater, _ in @church.heaters { @places.has(heater) }
 
-// No room is warmed for a booking before `opens_at`.
-pub fn Controller.new(church: Building, calendar: Calendar, opens_at: MonotonicTime) -> Controller {
+// No room is warmed for a booking before `opens_at`. `learned` is what earlier runs have learned,
+// or none if rates aren't to be learned.
+pub fn Controller.new(
+  church: Building,
+  calendar: Calendar,
+  opens_at: MonotonicTime,
+  learned: Map<Text, History>? = none,
+) -> Controller {
   claim result.church.value == church and result.calendar.value == calendar
   claim every _, own in result.places { identical(own, Places(own.capacity, opens_at)) }
 
   var places = Map<Text, Places>()
   for name, heater in church.heaters { places[name] = Places(heater.rooms_at_once, opens_at) }
 
-  Controller { church: Frozen.of(church), calendar: Frozen.of(calendar), places }
+  histories = if learned is some(earlier) { history.carry_over(earlier, church) } else { Map() }
+  Controller {
+    church: Frozen.of(church),
+    calendar: Frozen.of(calendar),
+    places,
+    histories: Frozen.of(histories),
+  }
 }
 
 pub fn Controller.reload(edit self, calendar: Calendar) {
@@ -215,6 +232,20 @@ fn Controller.is_in_wait(self, question: Question, state: State) -> Bool {
       and last.state is :waiting
       and question.reading + @church.tolerance < last.target
   }
+}
+
+// Returns the measurement that's under way after this request, and records one that it ends.
+fn Controller.measure(edit self, question: Question, state: State) -> Measurement? {
+  if state is not :warming or not @histories.has(question.name) { return none }
+  sample = Sample { reading: question.reading, time: question.now.steady }
+  if @live_exchange(question.name, question.now)?.measurement is some(earlier) {
+    if not earlier.is_over(sample.time) { return earlier }
+    if earlier.value(sample) is some(value) {
+      @histories.edit_value(histories => histories[question.name].record(value))
+    }
+  }
+
+  Measurement { first: sample }
 }
 
 table choose_state(keeps_warmth: Bool, is_warm: Bool, has_place: Bool, is_freezing: Bool) -> State {
@@ -408,14 +439,19 @@ pub fn Controller.answer(edit self, name: Str, reading: Temperature, now: Now) -
   wait = @wait(question)
   target = state.target(room, min(wait.level, reading + @church.tolerance))
   again = min(state.interval, outlook?.time_to_change(now.wall) else state.interval)
+  warm_up = @warm_up(question, state, keeps_warmth)
+
+  // This comes last, since a new rate only applies from the next request on.
+  measurement = @measure(question, state)
   @exchanges[name] = Exchange {
     reading,
     state,
     target,
     asked_at: now.steady,
     expiry: now.steady + again + grace,
-    warm_up: @warm_up(question, state, keeps_warmth),
+    warm_up,
     wait: if @is_in_wait(question, state) { wait } else { none },
+    measurement,
   }
 
   Answer {

@@ -1,5 +1,5 @@
 // What's been learned of how fast one room warms.
-import ./building { Rate }
+import ./building { Building, Rate }
 
 const max_measurements = 10
 const measurements_needed = 3
@@ -22,4 +22,20 @@ pub fn History.record(edit self, value: Rate) {
 // other too fast. The second slowest of three or more is neither of those extremes.
 pub fn History.rate_in_use(self) -> Rate {
   if @measurements.size < measurements_needed { @stated } else { @measurements.sorted()[1] }
+}
+
+// Returns a history for each of the building's rooms. One whose stated rate has changed starts
+// afresh.
+pub fn carry_over(earlier: Map<Text, History>, church: Building) -> Map<Text, History> {
+  var histories = Map<Text, History>()
+  for name, room in church.rooms {
+    stated = room.degrees_per_hour
+    histories[name] = if earlier.get(name) is some(kept) and kept.stated == stated {
+      kept
+    } else {
+      History(stated)
+    }
+  }
+
+  histories
 }

@@ -1,3 +1,5 @@
+import ./fixtures { sample_church }
+
 fn history_of(stated: Rate, values: [Rate]) -> History {
   var history = History(stated)
   for value in values { history.record(value) }
@@ -25,4 +27,15 @@ test "two slow hours set the rate, until one of them is no longer among the late
       expect history.rate_in_use() == expected and history.measurements.size == 10
     }
   }
+}
+
+test "a room loses its measurements if its stated rate has changed, or it has left the building" {
+  earlier = Map.of(["hall", "library", "crypt"], name => (copy name, history_of(5, [4, 4, 4])))
+  var church = sample_church()
+  church.rooms["library"].degrees_per_hour = 4.99
+  expect carry_over(earlier, church) == Map.of_pairs([
+    ("hall", history_of(5, [4, 4, 4])),
+    ("library", History(4.99)),
+    ("sanctuary", History(0.5)),
+  ])
 }

@@ -2,10 +2,11 @@
 // the rooms' side, with nothing but the answers and the list of bookings.
 import random
 import ./answer { Answer, warming_lifetime }
-import ./building { Building, Degrees, FineDegrees, Heater, Room, Temperature }
+import ./building { Building, Degrees, FineDegrees, Heater, Rate, Room, Temperature }
 import ./calendar { Booking, Calendar, Spell }
 import ./controller { Controller }
 import ./fixtures { after, minute }
+import ./history { History }
 
 const tick = 10s
 
@@ -189,6 +190,13 @@ pub fn Wing.new(
   Wing { thermostats, church, bookings, server }
 }
 
+// Replaces the server with one that learns rates. Call this before the day begins.
+pub fn Wing.start_learning(edit self, learned: Map<Text, History> = Map()) {
+  @server = Controller(@church, Calendar(@bookings, 1h), after(@time).steady, learned)
+}
+
+pub fn Wing.measurements(self, room: Int) -> [Rate] { @server.histories["{room}"].measurements }
+
 pub fn Wing.run_for(edit self, length: Duration) {
   for _ in 0..length / tick {
     now = after(@time)
@@ -242,9 +250,12 @@ fn Wing.check_heaters(edit self) {
   }
 }
 
-// The server forgets everything, and waits as main does. The thermostats know nothing of it.
+// The server forgets everything but its measurements, and waits as main does. The thermostats know
+// nothing of it.
 pub fn Wing.restart(edit self) {
-  @server = Controller(@church, Calendar(@bookings, 1h), after(@time).steady + warming_lifetime)
+  learned = if @server.histories.is_empty() { none } else { some(@server.histories.value) }
+  opens_at = after(@time).steady + warming_lifetime
+  @server = Controller(@church, Calendar(@bookings, 1h), opens_at, learned)
 }
 
 pub fn Wing.reload(edit self) { @server.reload(Calendar(@bookings, 1h)) }
