@@ -1,6 +1,7 @@
 # Notes
 
 ## Open questions
+- **Should case 1 of the ticket on learned rates say `late=99` at 10:54, and not 101?** We assume so, and answer 99. At 2.00 degrees an hour, the 5.5 degrees that are left take until 13:39, and a room whose stated rate is 2 is told 99 too. 101 includes the two minutes' handover for a room that isn't being warmed yet, but this one is, and the same case's 43 and 44 don't include it.
 - **Should a restart remember which rooms had begun warming?** We assume not, since the ticket only has measurements saved. So after a restart, a room whose rate rose in mid-warm-up is due by its new rate, and may cool until then. It's still warmed in time.
 
 ## Rules that must always hold

@@ -41,25 +41,24 @@ pub data Building {
   tolerance: Tolerance = 0.5,    // how close to a temperature counts as being there
 }
 
-// Returns how long the room takes to warm from `reading` to within the tolerance of `goal`.
+// Returns how long a room takes to warm from `reading` to within the tolerance of `goal`.
 pub fn Building.warming_time(
   self,
-  room: Room,
+  rate: Rate,
   reading: Temperature,
   goal: Temperature,
 ) -> Duration {
   claim (result > 0s) == (reading + @tolerance < goal)
   claim result >= 0s
 
-  // At the room's rate, that's long enough, and a second less wouldn't be.
+  // At that rate, that's long enough, and a second less wouldn't be.
   spec shortfall = (goal - @tolerance - reading).units * 10 * 3600
-  spec rate = room.degrees_per_hour.units
   claim if result > 0s {
-    (result.seconds() - 1) * rate < shortfall <= result.seconds() * rate
+    (result.seconds() - 1) * rate.units < shortfall <= result.seconds() * rate.units
   }
 
   hundredths = max((goal - @tolerance - reading).units * 10, 0)
-  (hundredths * 3600).ceil_div(room.degrees_per_hour.units) * 1s
+  (hundredths * 3600).ceil_div(rate.units) * 1s
 }
 
 pub Building is Json

@@ -25,7 +25,7 @@ test "a building that makes no sense is refused, with the reason" {
 
 test "warming time follows the room's rate" {
   church = parse(church_json)
-  expect church.warming_time(church.rooms["hall"], 9.5, 20) == 2h
-  expect church.warming_time(church.rooms["sanctuary"], 13, 19) == 11h
-  expect church.warming_time(church.rooms["hall"], 25, 20) == 0s
+  expect church.warming_time(church.rooms["hall"].degrees_per_hour, 9.5, 20) == 2h
+  expect church.warming_time(church.rooms["sanctuary"].degrees_per_hour, 13, 19) == 11h
+  expect church.warming_time(church.rooms["hall"].degrees_per_hour, 25, 20) == 0s
 }

@@ -2,7 +2,7 @@
 part proofs/controller
 
 import ./answer { Answer, State, grace, warming_lifetime }
-import ./building { Building, Room, Temperature }
+import ./building { Building, Rate, Room, Temperature }
 import ./calendar { Calendar, Spell }
 import ./history { History }
 import ./measurement { Measurement }
@@ -85,6 +85,10 @@ fn Controller.upcoming(self, name: Str, now: Now) -> [Spell] {
   @calendar.upcoming(name, now.wall, now.wall + @church.lookahead_hours * 1h)
 }
 
+fn Controller.rate_in_use(self, name: Str, room: Room) -> Rate {
+  @histories.get(name)?.rate_in_use else room.degrees_per_hour
+}
+
 // Returns none if the room's thermostat has gone silent, and so has fallen back to its minimum.
 fn Controller.live_exchange(self, name: Str, now: Now) -> Exchange? {
   claim result
@@ -129,8 +133,8 @@ spec fn Controller.has_rivals(self, name: Str, room: Room, now: Now) -> Bool {
   @church.heaters.get(room.heater) is some(heater) and rivals >= heater.rooms_at_once
 }
 
-// A room's question, with what the building file says about that room.
-data Question { name: Str, room: Room, reading: Temperature, now: Now }
+// A room's question, with what the building file says about that room, and the rate to plan it by.
+data Question { name: Str, room: Room, rate: Rate, reading: Temperature, now: Now }
 
 // Returns the needs of the rooms on the asking room's heater. A silent room couldn't take its turn,
 // so it's left out.
@@ -174,13 +178,14 @@ fn Controller.demands(self, question: Question) -> List<Demand> {
     exchange = @live_exchange(name, question.now)
     reading = if name == question.name { question.reading } else { exchange?.reading else continue }
     spells = @upcoming(name, question.now)
+    rate = if name == question.name { question.rate } else { @rate_in_use(name, room) }
     turn_is_over = @begun.get(name) is some(spell) and spell.end <= question.now.wall
     demands.push(Demand {
       room: name,
       spells,
-      warming_time: @church.warming_time(room, reading, room.comfort),
-      rewarming_time: @church.warming_time(room, room.minimum, room.comfort),
-      recovery_time: @church.warming_time(room, reading, room.minimum),
+      warming_time: @church.warming_time(rate, reading, room.comfort),
+      rewarming_time: @church.warming_time(rate, room.minimum, room.comfort),
+      recovery_time: @church.warming_time(rate, reading, room.minimum),
       is_warming: exchange?.state == :warming and not turn_is_over,
       has_begun: spells.first() is some(spell) and @begun.get(name) == spell,
       standing: exchange?.warm_up?.standing(question.now.steady) else Standing {},
@@ -212,7 +217,7 @@ fn Controller.warm_up(self, question: Question, state: State, keeps_warmth: Bool
   if last?.warm_up is some(earlier) { return earlier.after(state is :warming, question.now.steady) }
   if state is not :waiting | :warming { return none }
 
-  needed = @church.warming_time(question.room, question.reading, question.room.comfort)
+  needed = @church.warming_time(question.rate, question.reading, question.room.comfort)
   WarmUp(needed).after(state is :warming, question.now.steady)
 }
 
@@ -276,7 +281,7 @@ pub fn Controller.answer(edit self, name: Str, reading: Temperature, now: Now) -
   claim if result is some(told)
       and @church.rooms.get(name) is some(room)
       and @upcoming(name, now).first() is some(next) {
-    needed = @church.warming_time(room, reading, room.comfort)
+    needed = @church.warming_time((old self).rate_in_use(name, room), reading, room.comfort)
     if next.start - @church.ready_minutes * 1m - needed <= now.wall {
       told.state != :idle and (needed > 0s or told.target == room.comfort)
     }
@@ -286,7 +291,7 @@ pub fn Controller.answer(edit self, name: Str, reading: Temperature, now: Now) -
   claim if result is some(told)
       and @church.rooms.get(name) is some(room)
       and @upcoming(name, now).first() is some(next) {
-    needed = @church.warming_time(room, reading, room.comfort)
+    needed = @church.warming_time((old self).rate_in_use(name, room), reading, room.comfort)
     if needed > 0s
         and next.start - @church.ready_minutes * 1m - needed <= now.wall
         and (old self).has_spare_place(name, room, now)
@@ -308,7 +313,7 @@ pub fn Controller.answer(edit self, name: Str, reading: Temperature, now: Now) -
   claim if result is some(told)
       and @church.rooms.get(name) is some(room)
       and @upcoming(name, now).first() is some(next) {
-    needed = @church.warming_time(room, reading, room.comfort)
+    needed = @church.warming_time((old self).rate_in_use(name, room), reading, room.comfort)
     if needed > 0s {
       told.late >= now.wall + needed - max(next.start, now.wall)
     } else {
@@ -418,7 +423,7 @@ pub fn Controller.answer(edit self, name: Str, reading: Temperature, now: Now) -
   }
 
   room = copy try @church.rooms.get(name)
-  question = Question { name, room, reading, now }
+  question = Question { name, room, rate: @rate_in_use(name, room), reading, now }
   demands = @demands(question)
   proof @demands_show_neighbors(question, demands)
   outlook = @outlook(question, demands)

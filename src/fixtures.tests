@@ -1,6 +1,7 @@
-import ./building { Building }
+import ./building { Building, Rate }
 import ./calendar { Booking, Spell }
 import ./controller { Now }
+import ./history { History }
 
 // The hall and the library share a boiler that warms one of them at a time, and each takes two
 // hours to go from its minimum to within half a degree of comfort. The organ is in the sanctuary.
@@ -26,4 +27,10 @@ pub fn spell(start: Int, end: Int) -> Spell { Spell { start: minute(start), end:
 
 pub fn booked(room: Str, start: Int, end: Int) -> Booking {
   Booking { room, spell: spell(start, end), is_canceled: false }
+}
+
+pub fn history_of(stated: Rate, values: [Rate]) -> History {
+  var learned = History(stated)
+  for value in values { learned.record(value) }
+  learned
 }

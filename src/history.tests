@@ -1,16 +1,10 @@
-import ./fixtures { sample_church }
-
-fn history_of(stated: Rate, values: [Rate]) -> History {
-  var history = History(stated)
-  for value in values { history.record(value) }
-  history
-}
+import ./fixtures { history_of, sample_church }
 
 test "a room uses its stated rate until it has three measurements, and then the second slowest" {
-  expect history_of(3, []).rate_in_use() == 3
-  expect history_of(3, [2, 2]).rate_in_use() == 3
-  expect history_of(3, [3, 1, 2]).rate_in_use() == 2
-  expect history_of(3, [5, 1, 4, 1]).rate_in_use() == 1
+  expect history_of(3, []).rate_in_use == 3
+  expect history_of(3, [2, 2]).rate_in_use == 3
+  expect history_of(3, [3, 1, 2]).rate_in_use == 2
+  expect history_of(3, [5, 1, 4, 1]).rate_in_use == 1
 }
 
 test "a value below a quarter of the stated rate, or above four times it, is ignored" {
@@ -24,7 +18,7 @@ test "two slow hours set the rate, until one of them is no longer among the late
   for (count, value, expected) in steps {
     for _ in 0..count {
       history.record(value)
-      expect history.rate_in_use() == expected and history.measurements.size == 10
+      expect history.rate_in_use == expected and history.measurements.size == 10
     }
   }
 }

@@ -1,7 +1,7 @@
 // How the server measures rooms, from their requests and its own answers.
 import ./building { Temperature }
 import ./fixtures { after, booked }
-import ./wing { Wing }
+import ./wing { Wing, slow_room }
 
 fn value_of(first: Temperature, last: Temperature, elapsed: Duration) -> Rate? {
   Measurement { first: Sample { reading: first, time: after(0s).steady } }.value(Sample {
@@ -17,17 +17,6 @@ test "a value is the gain per hour, rounded down to a hundredth" {
   expect value_of(-100, 200, 1h) == 300
   expect value_of(8, each(8, 7.9, -100), 1h) is none
 }
-
-// Room 0 has a stated rate of 3, but warms by 2 degrees an hour. It's warmed from 07:53.
-fn slow_room() -> Wing {
-  var wing = Wing([3], [1], [booked("0", 720, 780)], minimum: 8)
-  wing.thermostats[0].real_rate = 2.0
-  wing.start_learning()
-  wing
-}
-
-// Runs until the requests that are due at `time` have been answered.
-fn Wing.run_through(edit self, time: Duration) { @run_for(time + 10s - @time) }
 
 test "each hour of warming is measured as it ends" {
   var wing = slow_room()
@@ -47,7 +36,7 @@ test "a wild reading ends one measurement and begins the next" {
   wing.run_through(8h + 52m)
   wing.misread_once(0, 11.0)
   wing.run_through(10h + 53m)
-  expect wing.measurements(0) == [3, 1, 2] and wing.server.histories["0"].rate_in_use() == 2
+  expect wing.measurements(0) == [3, 1, 2] and wing.server.histories["0"].rate_in_use == 2
 }
 
 test "a measurement is dropped if an answer expires on the way" {

@@ -5,7 +5,7 @@ import ./answer { Answer, warming_lifetime }
 import ./building { Building, Degrees, FineDegrees, Heater, Rate, Room, Temperature }
 import ./calendar { Booking, Calendar, Spell }
 import ./controller { Controller }
-import ./fixtures { after, minute }
+import ./fixtures { after, booked, minute }
 import ./history { History }
 
 const tick = 10s
@@ -195,6 +195,14 @@ pub fn Wing.start_learning(edit self, learned: Map<Text, History> = Map()) {
   @server = Controller(@church, Calendar(@bookings, 1h), after(@time).steady, learned)
 }
 
+// Room 0 has a stated rate of 3, but warms by 2 degrees an hour. It's warmed from 07:53.
+pub fn slow_room() -> Wing {
+  var wing = Wing([3], [1], [booked("0", 720, 780)], minimum: 8)
+  wing.thermostats[0].real_rate = 2.0
+  wing.start_learning()
+  wing
+}
+
 pub fn Wing.measurements(self, room: Int) -> [Rate] { @server.histories["{room}"].measurements }
 
 pub fn Wing.run_for(edit self, length: Duration) {
@@ -218,6 +226,9 @@ pub fn Wing.run_for(edit self, length: Duration) {
     @time += tick
   }
 }
+
+// Runs until the requests that are due at `time` have been answered.
+pub fn Wing.run_through(edit self, time: Duration) { @run_for(time + tick - @time) }
 
 // Runs until the room has sent one request, in which its sensor says `reading`.
 pub fn Wing.misread_once(edit self, room: Int, reading: F64) {

@@ -5,7 +5,7 @@ spec fn Controller.describes(self, demand: Demand, question: Question) -> Bool {
   demand.room == question.name
     and demand.spells == @upcoming(question.name, question.now)
     and demand.warming_time
-      == @church.warming_time(question.room, question.reading, question.room.comfort)
+      == @church.warming_time(question.rate, question.reading, question.room.comfort)
 }
 
 // True if this demand is from another room on the heater, and agrees with its last reading.

@@ -1,0 +1,98 @@
+// What learned rates do to the answers, in simulated rooms.
+import ./building { Rate }
+import ./fixtures { booked, history_of }
+import ./wing { Wing, slow_room }
+
+fn Wing.late_minutes(self, room: Int) -> Int {
+  heard = @thermostats[room].answers.last() else panic("it has asked")
+  heard.told.late.round_up(1m) / 1m
+}
+
+// Every room has a stated rate of 3, and has learned `rate`.
+fn Wing.start_from(edit self, rate: Rate) {
+  @start_learning(Map.of(@thermostats, own => (own.name, history_of(3, [rate, rate, rate]))))
+}
+
+test "a learned rate applies from the next request on" {
+  var wing = slow_room()
+  wing.run_through(10h + 53m)
+  expect wing.thermostats[0].turns()[0].start == 7h + 53m and wing.late_minutes(0) == 43
+
+  // At 10:54 it has 5.5 degrees to go, which take until 13:39. NOTES.md says why this isn't 101.
+  wing.run_for(1m)
+  expect wing.late_minutes(0) == 99
+}
+
+test "a slow room is ready on its second day, if rates are learned" {
+  var wing = slow_room()
+  wing.bookings.push(booked("0", 2160, 2220))
+  wing.reload()
+  wing.run_for(24h)
+  wing.restart()
+  expect wing.measurements(0).size == 5
+
+  wing.run_to_end()
+  expect wing.thermostats[0].turns()[1].start == 24h + 5h + 58m
+  expect wing.thermostats[0].heard(24h, 37h).all(heard => heard.told.late == 0s)
+  expect wing.thermostats[0].heard(35h + 45m, 37h).all(heard => heard.told.state is :holding)
+  expect wing.cold_meetings() == [wing.bookings[0]]
+}
+
+// The wing checks the heater's limit at every tick.
+test "rooms that share a heater are staggered by their learned rates" {
+  var wing = Wing([3, 3], [1], [booked("0", 2160, 2220), booked("1", 2190, 2250)], minimum: 8)
+  for edit own in wing.thermostats { own.real_rate = 2.0 }
+  wing.start_from(2)
+  wing.run_to_end()
+  expect wing.cold_rooms() == [] and wing.warned_rooms() == []
+}
+
+test "late goes by the learned rates of the rooms ahead" {
+  var wing = Wing([3, 3], [1], [booked("0", 0, 1440), booked("1", 60, 1440)], minimum: 8)
+  wing.start_learning(Map.of_pairs([(copy "0", history_of(3, [1, 1, 1]))]))
+  wing.run_through(0s)
+  expect wing.late_minutes(1) == 690 + 230 + 2 - 60
+}
+
+// From 17, room 0 needs 50 minutes at its stated rate, and 150 or 25 at its learned one.
+test "a room's time on its heater goes by its learned rate" {
+  (rate, allowed) = each((Rate(1), 240m), (Rate(6), 53m))
+  var wing = Wing([3, 3], [1], [booked("0", 0, 900), booked("1", 30, 900)], minimum: 8)
+  wing.thermostats[0].misreading = 17.0
+  wing.start_from(rate)
+  wing.run_for(5h)
+  expect allowed <= wing.thermostats[0].turns()[0].end <= allowed + 1m
+}
+
+// Room 0 is allowed six hours. Its rate changes after three, and then its sensor sticks.
+test "a warm-up under way keeps the time that it was allowed" {
+  var wing = Wing([3, 3], [1], [booked("0", 0, 900), booked("1", 30, 900)], minimum: 8)
+  wing.thermostats[0].real_rate = each(1.0, 3.5)
+  wing.start_learning()
+  wing.run_through(3h)
+  expect wing.server.histories["0"].rate_in_use != 3
+  wing.thermostats[0].misreading = wing.thermostats[0].temperature
+  wing.run_for(5h)
+  expect 6h <= wing.thermostats[0].turns()[0].end <= 6h + 1m
+}
+
+// Its rate rises from 1 to 2 at 03:00, when it reads 14. At that rate it wouldn't be due until
+// 04:58.
+fn fast_room() -> Wing {
+  var wing = Wing([1], [1], [booked("0", 480, 540)], minimum: 8)
+  wing.thermostats[0].real_rate = 2.0
+  wing.start_learning()
+  wing.run_through(3h)
+  expect wing.server.histories["0"].rate_in_use == 2
+  wing
+}
+
+fn Wing.is_told_comfort(self, room: Int, start: Duration, end: Duration) -> Bool {
+  @thermostats[room].heard(start, end).all(heard => heard.told.target == 20)
+}
+
+test "a room that has begun warming isn't left to cool because its rate rose" {
+  var wing = fast_room()
+  wing.run_to_end()
+  expect wing.is_told_comfort(0, 0s, 9h)
+}
