@@ -14,6 +14,9 @@ import ./warm_up { Standing, WarmUp }
 // Bookings go by the wall clock. Answers expire by the steady one, which can't jump.
 pub data Now { wall: Moment, steady: MonotonicTime }
 
+// The slowest rate that a room has had while it's been due for the spell that begins at `start`.
+data Pace { start: Moment, rate: Rate }
+
 // A room's latest reading, and the answer that it got.
 type Exchange {
   reading: Temperature,
@@ -24,6 +27,7 @@ type Exchange {
   warm_up: WarmUp?,
   wait: Wait?,
   measurement: Measurement?,
+  pace: Pace?,
 }
   claim if @state is :waiting {
     @wait is some(wait)
@@ -134,7 +138,14 @@ spec fn Controller.has_rivals(self, name: Str, room: Room, now: Now) -> Bool {
 }
 
 // A room's question, with what the building file says about that room, and the rate to plan it by.
-data Question { name: Str, room: Room, rate: Rate, reading: Temperature, now: Now }
+data Question {
+  name: Str,
+  room: Room,
+  rate: Rate,
+  reading: Temperature,
+  now: Now,
+  carries_on: Bool = false,  // whether it counts as having begun, although a reload forgot that
+}
 
 // Returns the needs of the rooms on the asking room's heater. A silent room couldn't take its turn,
 // so it's left out.
@@ -187,7 +198,8 @@ fn Controller.demands(self, question: Question) -> List<Demand> {
       rewarming_time: @church.warming_time(rate, room.minimum, room.comfort),
       recovery_time: @church.warming_time(rate, reading, room.minimum),
       is_warming: exchange?.state == :warming and not turn_is_over,
-      has_begun: spells.first() is some(spell) and @begun.get(name) == spell,
+      has_begun: (spells.first() is some(spell) and @begun.get(name) == spell)
+        or (question.carries_on and name == question.name),
       standing: exchange?.warm_up?.standing(question.now.steady) else Standing {},
     })
   }
@@ -200,6 +212,21 @@ fn Controller.outlook(self, question: Question, demands: [Demand]) -> Outlook? {
   if @upcoming(question.name, question.now).is_empty() { return none }
   capacity = @church.heaters[question.room.heater].rooms_at_once
   Plan(demands, capacity, @church.ready_minutes * 1m, question.now.wall).outlook(question.name)
+}
+
+// Returns the slowest rate that the room has had since it became due for its next meeting.
+fn Controller.slowest_rate(self, question: Question) -> Rate {
+  pace = @exchanges.get(question.name)?.pace else return question.rate
+  next = @upcoming(question.name, question.now).first() else return question.rate
+  if next.start <= pace.start < next.end { min(pace.rate, question.rate) } else { question.rate }
+}
+
+// After a change to the calendar, it's decided afresh whether a warm-up should have begun. That
+// goes by the room's slowest rate, or it could be left to cool just because its rate rose.
+fn Controller.carries_on(self, question: Question) -> Bool {
+  slower = Question { ..question, rate: @slowest_rate(question) }
+  if slower.rate == question.rate or @begun.has(question.name) { return false }
+  @outlook(slower, @demands(slower)) is some(planned) and planned.due <= question.now.wall
 }
 
 fn Controller.request_place(edit self, question: Question, demands: [Demand]) -> Bool {
@@ -423,15 +450,17 @@ pub fn Controller.answer(edit self, name: Str, reading: Temperature, now: Now) -
   }
 
   room = copy try @church.rooms.get(name)
-  question = Question { name, room, rate: @rate_in_use(name, room), reading, now }
+  asked = Question { name, room, rate: @rate_in_use(name, room), reading, now }
+  question = Question { ..asked, carries_on: @carries_on(asked) }
   demands = @demands(question)
   proof @demands_show_neighbors(question, demands)
   outlook = @outlook(question, demands)
 
   is_warm = reading + @church.tolerance >= room.comfort
-  var is_due = false, has_place = false
+  var is_due = false, has_place = false, pace: Pace? = none
   if outlook is some(planned) and planned.due <= now.wall {
     is_due = true
+    pace = Pace { start: planned.spell.start, rate: @slowest_rate(question) }
     has_place = planned.has_turn and @request_place(question, demands)
     if has_place or is_warm { @begun[name] = planned.spell }
   }
@@ -457,6 +486,7 @@ pub fn Controller.answer(edit self, name: Str, reading: Temperature, now: Now) -
     warm_up,
     wait: if @is_in_wait(question, state) { wait } else { none },
     measurement,
+    pace,
   }
 
   Answer {

@@ -96,3 +96,45 @@ test "a room that has begun warming isn't left to cool because its rate rose" {
   wing.run_to_end()
   expect wing.is_told_comfort(0, 0s, 9h)
 }
+
+test "nor is it left to cool for that when the calendar changes" {
+  var wing = fast_room()
+  change = each(booked("0", 9000, 9060), booked("0", 540, 600), booked("0", 470, 480))
+  for _ in 0..2 {
+    wing.bookings.push(change)
+    wing.reload()
+    wing.run_for(10m)
+  }
+
+  wing.run_through(8h)
+  expect wing.is_told_comfort(0, 0s, 8h)
+}
+
+// By a rate of 1, room 0 would be due from 04:45 by itself, but it has to make way for room 1. By a
+// rate of 2 it isn't due until 03:48 even so.
+test "a room whose rate rose carries on early for another's sake, unless that booking is canceled" {
+  var wing = Wing([1, 3], [1], [booked("0", 630, 700), booked("1", 640, 700)], minimum: 8)
+  wing.thermostats[0].real_rate = 2.0
+  wing.start_learning()
+  wing.run_through(3h)
+  expect wing.server.histories["0"].rate_in_use == 2
+
+  is_canceled = each(false, true)
+  wing.bookings[1].is_canceled = is_canceled
+  wing.bookings.push(booked("0", 9000, 9060))
+  wing.reload()
+  wing.run_for(1m)
+  expect wing.thermostats[0].answers.last()?.told.state
+    == if is_canceled { :idle } else { :warming }
+}
+
+// By a rate of 1, the room would be due at once for the meeting that's left. By a rate of 2, it
+// can cool until just after 04:30.
+test "the rate that a room began with doesn't outlast its canceled booking" {
+  var wing = fast_room()
+  wing.bookings[0].is_canceled = true
+  wing.bookings.push(booked("0", 500, 560))
+  wing.reload()
+  wing.run_through(4h + 30m)
+  expect wing.thermostats[0].heard(3h + 1m, 4h + 30m).all(heard => heard.told.state is :idle)
+}
