@@ -89,6 +89,12 @@ fn Controller.upcoming(self, name: Str, now: Now) -> [Spell] {
   @calendar.upcoming(name, now.wall, now.wall + @church.lookahead_hours * 1h)
 }
 
+// Returns none if the building has no such room.
+pub fn Controller.learned(self, name: Str) -> History? {
+  room = try @church.rooms.get(name)
+  @histories.get(name) else History(room.degrees_per_hour)
+}
+
 fn Controller.rate_in_use(self, name: Str, room: Room) -> Rate {
   @histories.get(name)?.rate_in_use else room.degrees_per_hour
 }

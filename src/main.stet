@@ -7,7 +7,7 @@ import settings
 import shared_state
 import tasks
 import ./answer
-import ./building { Building }
+import ./building { Building, Temperature }
 import ./controller { Controller, Now }
 import ./live { Progress, Reloads, Shared }
 import ./protocol { Request }
@@ -25,12 +25,25 @@ fn load_building(path: Path) -> Building {
   building.parse(io.read(path)) catch e { fail settings.invalid("--building", "{e}") }
 }
 
-fn reply_to(request: Request) -> Text {
-  reading = request.temperature else return request.refusal_reply(:bad_temperature)
+fn reply_to_ask(request: Request, reading: Temperature) -> Text {
   now = Now { wall: Clock.now(), steady: Clock.monotonic() }
   told = shared_state.change(Shared, (server, _) => server.answer(request.room, reading, now))
     else return request.refusal_reply(:unknown_room)
   request.answer_reply(told)
+}
+
+fn reply_to_rate(request: Request) -> Text {
+  learned = shared_state.read(Shared, server => server.learned(request.room))
+    else return request.refusal_reply(:unknown_room)
+  request.rate_reply(learned)
+}
+
+fn reply_to(request: Request) -> Text {
+  match request.verb {
+    :ask(some(reading)) => reply_to_ask(request, reading)
+    :ask(none) => request.refusal_reply(:bad_temperature)
+    :rate => reply_to_rate(request)
+  }
 }
 
 fn handle_datagram(socket: net.Socket, datagram: Datagram) {

@@ -200,3 +200,13 @@ test "a booking is canceled even if its cells were cleared in the spreadsheet" {
     expect ask("hall", "14").contains("state=idle")
   })
 }
+
+test "a room's rate can be asked for, even if none is being learned" {
+  with_server("", () => {
+    expect send("stranger", "rate hall") == "learned hall 5.00 stated=5.00 measurements=0\n"
+    expect send("stranger", "rate sanctuary t1")
+      == "learned sanctuary 0.50 stated=0.50 measurements=0 tag=t1\n"
+    expect send("stranger", "rate attic") == "error unknown-room\n"
+    expect send("stranger", "rate attic t2") == "error unknown-room tag=t2\n"
+  })
+}
