@@ -11,11 +11,13 @@ import ./building { Building, Temperature }
 import ./controller { Controller, Now }
 import ./live { Progress, Reloads, Shared }
 import ./protocol { Request }
+import ./saving
 
 data Options is cli.Cli {
   listen: net.Address,  // where thermostats send their requests
   building: cli.File,   // the rooms and heaters, in JSON
   calendar: cli.File,   // the bookings, in CSV
+  rates: cli.File?,     // learn how fast each room warms, and keep the measurements in this file
   first_start: Bool,    // warm rooms at once, since no server has answered in the last 90 seconds
 }
 
@@ -87,15 +89,17 @@ fn main() -> u8 {
   church = load_building(options.building.path())
   calendar_path = options.calendar.path()
   bookings = live.load_calendar(calendar_path, church)
+  rates_path = options.rates.map(file => file.path())
+  learned = rates_path.map(path => saving.load_rates(path))
 
   _serving = serving.begin()
   socket = net.listen_udp(options.listen.host, options.listen.port)
   port = LocalPort.of_socket(socket) else panic("an open UDP socket has a port")
   Console.line("listening on {options.listen.line_with_port(port)}")
 
-  // Nothing is saved, so after a restart, wait until the last process's places have expired.
+  // Places aren't saved, so after a restart, wait until the last process's have expired.
   opens_at = Clock.monotonic() + if options.first_start { 0s } else { answer.warming_lifetime }
-  with Shared = shared_state.new(Controller(church, bookings, opens_at)),
+  with Shared = shared_state.new(Controller(church, bookings, opens_at, learned)),
       Reloads = shared_state.new(Progress {}) {
     was_told_to_stop =
       tasks.cancel_when(() => serve(socket), () => follow_until_stopped(calendar_path, church))

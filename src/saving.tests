@@ -1,0 +1,122 @@
+// These tests run the real main with --rates, on a simulated network, clock and disk. Room a has a
+// stated rate of 3, and is booked from 12:00 to 13:00 each day.
+import time
+import server/scenarios {
+  checkpoint, move_clock, read_file, run_command, start, udp_connect_to, wait, write_bytes,
+  write_file,
+}
+import ./main
+
+with scenarios
+
+const files = "--building building.json --calendar bookings.csv"
+const flags: Text = "--listen 127.0.0.1:8090 {files} --first-start"
+
+const bookings: Text = "room,start,end,status\n"
+  + "a,2027-03-02 12:00,2027-03-02 13:00,\na,2027-03-03 12:00,2027-03-03 13:00,\n"
+
+fn building_with(room: Str, stated: Str) -> Text {
+  `{"time_zone": "UTC", "heaters": {"h": {"rooms_at_once": 1}}, "rooms": {"`
+    + room
+    + `": {"heater": "h", "minimum": 8, "comfort": 20, "degrees_per_hour": `
+    + stated
+    + "}}}"
+}
+
+fn start_with(extra: Str) { start("{flags} {extra}".words().map(word => copy word)) }
+
+fn with_files(scenario: fn()) {
+  scenarios.run(
+    main.main,
+    autostart: false,
+    files: [("building.json", building_with("a", "3")), ("bookings.csv", bookings)],
+    () => {
+      udp_connect_to("client", 8090)
+      scenario()
+    },
+  )
+}
+
+fn send(datagram: Str) -> Text { write_bytes("client", datagram, 100ms).bytes().utf8_lossy() }
+
+// Sets the clock to 07:53 on the first day, when room a is due at its stated rate.
+fn begin_day() -> Moment {
+  due = time.parse("2027-03-02T07:53:00Z") else panic("that's a time")
+  move_clock(due - Clock.now())
+  due
+}
+
+// Has room a ask at each of these minutes after `due`, as it warms from 8 by 2 degrees an hour.
+fn warm(due: Moment, first: Int, last: Int) {
+  for count in first..=last {
+    wait(due + count * 1m - Clock.now())
+    expect send("ask a {(8.0 + F64(count) / 30.0).to_fixed(1)}").contains("state=warming")
+  }
+}
+
+// A request takes a moment to arrive and `late` is rounded up, so this is sent a second early.
+fn ask_at_10_54(due: Moment) -> Text {
+  wait(due + 181m - 1s - Clock.now())
+  send("ask a 14.0")
+}
+
+test "a slow room's rate is learned on its first morning" {
+  with_files(() => {
+    start_with("--rates rates.json")
+    due = begin_day()
+    warm(due, 0, 127)
+    expect send("rate a t1") == "learned a 3.00 stated=3.00 measurements=2 tag=t1\n"
+    warm(due, 128, 180)
+    expect send("rate a") == "learned a 2.00 stated=3.00 measurements=3\n"
+    expect ask_at_10_54(due).contains(" late=99 ")
+  })
+}
+
+test "without the option, nothing is learned" {
+  with_files(() => {
+    start_with("")
+    due = begin_day()
+    warm(due, 0, 180)
+    expect ask_at_10_54(due).contains(" late=44 ")
+    expect send("rate a") == "learned a 3.00 stated=3.00 measurements=0\n"
+  })
+}
+
+test "asking for a room's rate doesn't keep its answer alive" {
+  with_files(() => {
+    start_with("--rates rates.json")
+    due = begin_day()
+    warm(due, 0, 36)
+    for count in 37..42 {
+      wait(due + count * 1m - Clock.now())
+      expect send("rate a").ends_with("measurements=0\n")
+    }
+
+    warm(due, 42, 101)
+    expect send("rate a").ends_with("measurements=0\n")
+    warm(due, 102, 102)
+    expect send("rate a").ends_with("measurements=1\n")
+  })
+}
+
+const learned_two = `{"learned": {"a": {"stated": 3, "measurements": [2, 2, 2, 2, 2]}}}`
+
+test "measurements are read at the start" {
+  with_files(() => {
+    write_file("rates.json", learned_two)
+    start_with("--rates rates.json")
+    expect send("rate a") == "learned a 2.00 stated=3.00 measurements=5\n"
+  })
+}
+
+test "the server doesn't start with something else for its file of rates, and leaves it alone" {
+  name = each("bookings.csv", "building.json", "empty", "folder")
+  with_files(() => {
+    write_file("empty", "")
+    write_file("folder/rates.json", learned_two)
+    before = read_file(name)
+    outcome = run_command("{flags} --rates {name}")
+    expect outcome.exit_code == 2 and outcome.stderr.contains("--rates")
+    expect read_file(name) == before
+  })
+}
