@@ -76,9 +76,14 @@ fn serve(socket: net.Socket) -> Bool {
   tasks.is_canceled()
 }
 
-fn follow_until_stopped(calendar_path: Path, church: Building) {
+fn follow_until_stopped(calendar_path: Path, church: Building, rates_path: Path?) {
   tasks.cancel_when(
-    () => live.follow_calendar(calendar_path, church),
+    () => {
+      _ = tasks.all(
+        () => live.follow_calendar(calendar_path, church),
+        () => if rates_path is some(path) { saving.keep_saved(path) },
+      )
+    },
     () => { _ = Signal.wait_for_term() },
   )
 }
@@ -101,8 +106,11 @@ fn main() -> u8 {
   opens_at = Clock.monotonic() + if options.first_start { 0s } else { answer.warming_lifetime }
   with Shared = shared_state.new(Controller(church, bookings, opens_at, learned)),
       Reloads = shared_state.new(Progress {}) {
-    was_told_to_stop =
-      tasks.cancel_when(() => serve(socket), () => follow_until_stopped(calendar_path, church))
+    was_told_to_stop = tasks.cancel_when(
+      () => serve(socket),
+      () => follow_until_stopped(calendar_path, church, rates_path),
+    )
+    if rates_path is some(path) { saving.save_at_stop(path) }
     if was_told_to_stop { 0 } else { io.report(1, "room-warmup: the socket failed") }
   }
 }

@@ -2,8 +2,8 @@
 // stated rate of 3, and is booked from 12:00 to 13:00 each day.
 import time
 import server/scenarios {
-  checkpoint, move_clock, read_file, run_command, start, udp_connect_to, wait, write_bytes,
-  write_file,
+  DiskFault, checkpoint, count_writes_containing, kill, power_loss, send_sigterm, set_disk_fault,
+  move_clock, read_file, run_command, start, udp_connect_to, wait, write_bytes, write_file,
 }
 import ./main
 
@@ -118,5 +118,113 @@ test "the server doesn't start with something else for its file of rates, and le
     outcome = run_command("{flags} --rates {name}")
     expect outcome.exit_code == 2 and outcome.stderr.contains("--rates")
     expect read_file(name) == before
+  })
+}
+
+// This asks from a new socket, which no delayed reply can reach.
+fn restart_and_ask_rate() -> Text {
+  start([])
+  udp_connect_to("custodian", 8090)
+  write_bytes("custodian", "rate a", 100ms).bytes().utf8_lossy()
+}
+
+test "the measurements are saved when the server is told to stop" {
+  with_files(() => {
+    start_with("--rates rates.json")
+    warm(begin_day(), 0, 300)
+    since = checkpoint()
+    send_sigterm()
+    expect since.exit_codes() == [0]
+    expect restart_and_ask_rate() == "learned a 2.00 stated=3.00 measurements=5\n"
+  })
+}
+
+// Leaves room a with five measurements, and about to end its sixth.
+fn before_sixth_measurement() -> Moment {
+  write_file("state/rates.json", learned_two)
+  start_with("--rates state/rates.json")
+  due = begin_day()
+  warm(due, 0, 59)
+  wait(due + 59m + 59s - Clock.now())
+  due
+}
+
+const five = "learned a 2.00 stated=3.00 measurements=5\n"
+const six = "learned a 2.00 stated=3.00 measurements=6\n"
+
+test "a measurement is saved within a minute, and the file is otherwise left alone" {
+  with_files(() => {
+    due = before_sixth_measurement()
+    expect count_writes_containing("measurements") == 1
+    warm(due, 60, 60)
+    wait(59s)
+    power_loss()
+    expect restart_and_ask_rate() == six
+  })
+}
+
+test "a room whose stated rate changed, or that left, starts afresh even if that's undone" {
+  (room, stated, reply) = each(
+    ("a", "2.5", "learned a 2.50 stated=2.50 measurements=0\n"),
+    ("b", "3", "error unknown-room\n"),
+  )
+  with_files(() => {
+    write_file("rates.json", learned_two)
+    write_file("building.json", building_with(room, stated))
+    write_file("bookings.csv", "room,start,end,status\n")
+    start_with("--rates rates.json")
+    expect send("rate a") == reply
+
+    kill()
+    write_file("building.json", building_with("a", "3"))
+    expect restart_and_ask_rate() == "learned a 3.00 stated=3.00 measurements=0\n"
+  })
+}
+
+test "a failed save is logged and tried again, and the answers go on meanwhile" {
+  fault = each<DiskFault>(:full, :error, :stalled("state"))
+  with_files(() => {
+    due = before_sixth_measurement()
+    since = checkpoint()
+    set_disk_fault(fault)
+    warm(due, 60, 60)
+    for _ in 0..60 {
+      wait(1s)
+      expect send("ask a 10.0").contains("state=warming")
+    }
+
+    expect since.was_logged("couldn't save the rates")
+    set_disk_fault(:ok)
+    wait(59s)
+    power_loss()
+    expect restart_and_ask_rate() == six
+  })
+}
+
+test "the server still stops if it can't save, and says so" {
+  fault = each<DiskFault>(:full, :stalled("state"))
+  with_files(() => {
+    warm(before_sixth_measurement(), 60, 60)
+    since = checkpoint()
+    set_disk_fault(fault)
+    send_sigterm()
+    expect since.exit_codes() == [0] and since.was_logged("couldn't save the rates")
+    set_disk_fault(:ok)
+    expect [five, six].has(restart_and_ask_rate())
+  })
+}
+
+test "a crash at any moment leaves a file that can be read" {
+  is_stopped = each(false, true)
+  with_files(() => {
+    _ = before_sixth_measurement()
+    wait(2s)
+    simulate(() => {
+      _ = send("ask a 10.1")
+      if is_stopped { send_sigterm() } else { wait(11s) }
+    })
+
+    power_loss()
+    expect [five, six].has(restart_and_ask_rate())
   })
 }
