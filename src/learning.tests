@@ -1,7 +1,8 @@
 // What learned rates do to the answers, in simulated rooms.
+import random
 import ./building { Rate }
-import ./fixtures { booked, history_of }
-import ./wing { Wing, slow_room }
+import ./fixtures { booked, history_of, minute }
+import ./wing { Thermostat, Wing, slow_room }
 
 fn Wing.late_minutes(self, room: Int) -> Int {
   heard = @thermostats[room].answers.last() else panic("it has asked")
@@ -137,4 +138,125 @@ test "the rate that a room began with doesn't outlast its canceled booking" {
   wing.reload()
   wing.run_through(4h + 30m)
   expect wing.thermostats[0].heard(3h + 1m, 4h + 30m).all(heard => heard.told.state is :idle)
+}
+
+// Four rooms, which warm at between 0.2 and 5 times their stated rate of 1 or 2.
+fn misjudged_wing(seed: Int) -> Wing {
+  var rng = random.new(seed)
+  rates = List.filled_by(4, _ => 1 + rng.below(2))
+  bookings = List.filled_by(12, at => {
+    start = at / 4 * 720 + 30 * rng.below(16)
+    booked("{at % 4}", start, start + 60 + rng.below(240))
+  })
+
+  var wing = Wing { ..Wing(rates, [1 + rng.below(3)], bookings, minimum: 0), rng }
+  for edit own in wing.thermostats {
+    own.real_rate *= [0.2, 0.5, 0.9, 2.0, 5.0][wing.rng.below(5)]
+  }
+
+  wing.start_learning()
+  wing
+}
+
+// A plain version of the rules, which goes by what the thermostat sent and heard. It's in
+// hundredths.
+fn Thermostat.plain_measurements(self) -> List<Int> {
+  stated = @room.degrees_per_hour.units
+  var values = List<Int>(), first = 0
+  for at, heard in @answers {
+    continues = @answers.get(at - 1) is some(before)
+      and before.told.state is :warming
+      and heard.time < before.time + before.told.again + 30s
+    if not continues or heard.told.state is not :warming { first = at }
+
+    seconds = (heard.time - @answers[first].time).seconds()
+    if seconds < 3600 { continue }
+    value = ((heard.reading.units - @answers[first].reading.units) * 36_000).floor_div(seconds)
+    if stated <= 4 * value and value <= 4 * stated { values.push(value) }
+    first = at
+  }
+
+  copy values.last_items(10)
+}
+
+test "the measurements match a plain version, through noise, wild readings and late requests" {
+  var wing = Wing { ..misjudged_wing(each(0..20)), noise: 0.2 }
+  while wing.time < 36h {
+    wing.run_for(wing.rng.below(60) * 1m)
+    room = wing.rng.below(4)
+    if wing.rng.below(2) == 0 {
+      wing.misread_once(room, F64(wing.rng.below(30) - 5))
+    } else {
+      wing.thermostats[room].next_ask += wing.rng.below(5) * 10s
+    }
+  }
+
+  for at, own in wing.thermostats {
+    expect wing.measurements(at).map(rate => rate.units) == own.plain_measurements()
+  }
+
+  expect wing.thermostats.any(own => not own.plain_measurements().is_empty())
+}
+
+// Each reading is rounded to a tenth, so an hour's gain can be that far off.
+test "one wild reading never gives a room a rate outside its real hours'" {
+  var rng = random.new(each(0..100))
+  var wing = Wing([1], [1], [booked("0", 0, 900)], minimum: 0)
+  wing.start_learning()
+  real_rates = List.filled_by(6, _ => 0.5 + rng.float() * 2.0)
+  wild_hour = rng.below(6)
+  for hour, real_rate in real_rates {
+    own_hours = real_rates[..hour]
+    wing.thermostats[0].real_rate = real_rate
+    if hour == wild_hour {
+      error = [-100.0, -2.0, -0.4, 0.4, 2.0, 100.0][rng.below(6)]
+      wing.misread_once(0, wing.thermostats[0].temperature + error)
+    }
+
+    wing.run_for((hour + 1) * 1h - wing.time)
+    if wing.measurements(0).size < 3 { continue }
+    rate = F64(wing.server.histories["0"].rate_in_use.units) / 100.0
+    expect own_hours.any(real => real - 0.1 <= rate) and own_hours.any(real => rate <= real + 0.1)
+  }
+
+  expect wing.measurements(0).size >= 3
+}
+
+// The wing checks the limit at every tick, and each target as it's heard.
+test "the heater's limit and the minimums hold whatever is learned, kept or lost" {
+  var wing = Wing { ..misjudged_wing(each(0..20)), loss_percent: 15, noise: 0.2 }
+  while wing.time < 36h {
+    wing.run_for((60 + wing.rng.below(360)) * 1m)
+    if wing.rng.below(4) == 0 { wing.start_learning() }  // The file is lost.
+    wing.restart()
+  }
+}
+
+// Six rooms on three places, each booked for an hour around noon on three days.
+fn three_days(speed: F64, learns: Bool) -> Wing {
+  bookings = List.filled_by(18, at => {
+    start = 2040 + at / 6 * 1440 + at % 6 * 40
+    booked("{at % 6}", start, start + 60)
+  })
+
+  var wing = Wing(List.filled(6, 2), [3], bookings, minimum: 8)
+  for edit own in wing.thermostats { own.real_rate *= speed }
+  if learns { wing.start_learning() }
+  wing.run_to_end()
+  wing
+}
+
+test "rooms a tenth slower than stated are cold each day, unless their rates are learned" {
+  expect three_days(0.9, learns: false).cold_meetings().size >= 9
+  expect three_days(0.9, learns: true)
+    .cold_meetings()
+    .all(meeting => meeting.spell.start < minute(2880))
+}
+
+test "rooms twice as fast as stated are heated for less time, once their rates are learned" {
+  before = three_days(2.0, learns: false)
+  afterward = three_days(2.0, learns: true)
+  expect afterward.cold_rooms() == []
+  expect afterward.thermostats.sum(own => own.time_above_minimum / 1m) * 100
+    <= before.thermostats.sum(own => own.time_above_minimum / 1m) * 90
 }

@@ -190,7 +190,7 @@ pub fn Wing.new(
   Wing { thermostats, church, bookings, server }
 }
 
-// Replaces the server with one that learns rates. Call this before the day begins.
+// Replaces the server with one that learns rates. In mid-day, follow this with a restart.
 pub fn Wing.start_learning(edit self, learned: Map<Text, History> = Map()) {
   @server = Controller(@church, Calendar(@bookings, 1h), after(@time).steady, learned)
 }

@@ -34,6 +34,14 @@ def write_calendar(rooms, days, status):
     os.replace("bookings.new", "bookings.csv")
 
 
+def write_rates(rooms):
+    """Gives each room ten measurements, and returns what was written."""
+    rates = {"learned": {name: {"stated": 3, "measurements": [1, 2] + [4] * 8} for name in rooms}}
+    with open("rates.json", "w") as file:
+        json.dump(rates, file)
+    return rates
+
+
 def ask_all(client, rooms):
     """Returns each room's target. Sixty rooms ask at a time."""
     targets = {}
@@ -48,11 +56,14 @@ def ask_all(client, rooms):
     return [targets[room] for room in rooms]
 
 
-def check(room_count, days):
+def check(room_count, days, learns):
     rooms = [f"room-{number}".ljust(64, "x") for number in range(room_count)]
     write_building(rooms)
     write_calendar(rooms, days, "booked")
     flags = "--listen 127.0.0.1:0 --building building.json --calendar bookings.csv --first-start"
+    if learns:
+        rates = write_rates(rooms)
+        flags += " --rates rates.json"
     server = subprocess.Popen([os.environ["PROGRAM"], *flags.split()], stdout=subprocess.PIPE)
     try:
         client = socket.socket(socket.AF_INET, socket.SOCK_DGRAM)
@@ -64,6 +75,12 @@ def check(room_count, days):
         assert targets == ["20.0"] * CAPACITY + ["12.0"] * (room_count - CAPACITY), targets
         print(f"{room_count} rooms were answered in {time.monotonic() - started:.3f} s")
 
+        in_use, count = ("2.00", 10) if learns else ("3.00", 0)
+        for room in rooms:
+            client.send(f"rate {room} {room}".ljust(512).encode())
+            reply = client.recv(512).decode()
+            assert reply == f"learned {room} {in_use} stated=3.00 measurements={count} tag={room}\n", reply
+
         noise = random.Random(1)
         for size in [0, 65507, *range(1, 600, 20)]:
             client.send(noise.randbytes(size))
@@ -74,11 +91,17 @@ def check(room_count, days):
         assert ask_all(client, rooms) == ["8.0"] * room_count
         print(f"{room_count * days * 4} bookings were canceled in {time.monotonic() - started:.3f} s")
 
+        if learns:
+            os.remove("rates.json")
         server.terminate()
         assert server.wait(30) == 0
+        if learns:
+            with open("rates.json") as file:
+                assert json.load(file) == rates
     finally:
         server.kill()
 
 
-check(room_count=60, days=3 * 365)
-check(room_count=600, days=30)
+for learns in [False, True]:
+    check(room_count=60, days=3 * 365, learns=learns)
+    check(room_count=600, days=30, learns=learns)
