@@ -4,7 +4,7 @@ part proofs/controller
 import ./answer { Answer, State, grace, warming_lifetime }
 import ./building { Building, Rate, Room, Temperature }
 import ./calendar { Calendar, Spell }
-import ./history { History }
+import ./history { History, is_plausible }
 import ./measurement { Measurement }
 import ./places { Places }
 import ./plan { Demand, Outlook, Plan, are_current, are_for_different_rooms }
@@ -47,6 +47,7 @@ pub type Controller {
 }
   claim every heater, own in @places { @church.heaters.get(heater)?.rooms_at_once == own.capacity }
   claim every heater, _ in @church.heaters { @places.has(heater) }
+  claim every name, own in @histories { @church.rooms.get(name)?.degrees_per_hour == own.stated }
 
 // No room is warmed for a booking before `opens_at`. `learned` is what earlier runs have learned,
 // or none if rates aren't to be learned.
@@ -58,6 +59,7 @@ pub fn Controller.new(
 ) -> Controller {
   claim result.church.value == church and result.calendar.value == calendar
   claim every _, own in result.places { identical(own, Places(own.capacity, opens_at)) }
+  claim every name, _ in church.rooms { result.histories.has(name) == (learned is not none) }
 
   var places = Map<Text, Places>()
   for name, heater in church.heaters { places[name] = Places(heater.rooms_at_once, opens_at) }
@@ -91,11 +93,19 @@ fn Controller.upcoming(self, name: Str, now: Now) -> [Spell] {
 
 // Returns none if the building has no such room.
 pub fn Controller.learned(self, name: Str) -> History? {
+  claim if @church.rooms.get(name) is some(room) {
+    result?.stated == room.degrees_per_hour and result?.rate_in_use == @rate_in_use(name, room)
+  } else {
+    result is none
+  }
+
   room = try @church.rooms.get(name)
   @histories.get(name) else History(room.degrees_per_hour)
 }
 
 fn Controller.rate_in_use(self, name: Str, room: Room) -> Rate {
+  claim if @church.rooms.get(name) == room { is_plausible(result, room.degrees_per_hour) }
+
   @histories.get(name)?.rate_in_use else room.degrees_per_hour
 }
 
@@ -453,6 +463,23 @@ pub fn Controller.answer(edit self, name: Str, reading: Temperature, now: Now) -
 
   claim every other: Text {
     other == name or @exchanges.get(other) == (old @exchanges).get(other)
+  }
+
+  // Only a room that's been told to warm for an hour can learn, and only about itself.
+  claim every other: Text {
+    @histories.get(other) == (old @histories).get(other)
+      or (other == name
+        and result?.state == :warming
+        and (old @histories).has(name)
+        and (old self).live_exchange(name, now)?.measurement is some(earlier)
+        and now.steady - earlier.first.time >= 60m)
+  }
+
+  // A measurement is dropped by an answer that isn't `warming`, or that expires.
+  claim if result is some(told) and @exchanges.get(name)?.measurement is some(current) {
+    told.state is :warming
+      and (current.first == Sample { reading, time: now.steady }
+        or (old self).live_exchange(name, now)?.measurement == current)
   }
 
   room = copy try @church.rooms.get(name)
