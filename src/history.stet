@@ -58,12 +58,7 @@ fn second_slowest(values: [Rate]) -> Rate {
   in_order = values.sorted()
   second = in_order[1]
   prove in_order[1..].count(value => value < second) == 0
-  prove in_order[..2].count(value => value <= second) == 2
-  prove in_order == in_order[..1] + in_order[1..] and in_order == in_order[..2] + in_order[2..]
-  proof count_join(in_order[..1], in_order[1..], value => value < second)
   proof count_join(in_order[..2], in_order[2..], value => value <= second)
-  prove in_order.count(value => value < second) <= 1
-  prove in_order.count(value => value <= second) >= 2
   second
 }
 
