@@ -2,7 +2,7 @@
 
 ## Open questions
 - **Should case 1 of the ticket on learned rates say `late=99` at 10:54, and not 101?** We assume so, and answer 99. At 2.00 degrees an hour, the 5.5 degrees that are left take until 13:39, and a room whose stated rate is 2 is told 99 too. 101 includes the two minutes' handover for a room that isn't being warmed yet, but this one is, and the same case's 43 and 44 don't include it.
-- **Should a restart remember which rooms had begun warming?** We assume not, since the ticket only has measurements saved. So after a restart, a room whose rate rose in mid-warm-up is due by its new rate, and may cool until then. It's still warmed in time.
+- **Should a restart remember which rooms had begun warming?** We assume not, since the ticket only has measurements saved. So after a restart, a room whose rate rose in mid-warm-up is due by its new rate, and may cool until then.
 
 ## Rules that must always hold
 1. No more rooms are warmed for bookings at once than their heater allows, even as turns change, if replies are lost or if the server restarts, and whatever is learned, saved or lost.
@@ -45,7 +45,7 @@
 - A reading is rounded to a tenth of a degree, and refused outside -100 to 200.
 - Room names and tags are 1 to 64 letters, digits, dots, hyphens or underscores, and their case matters.
 - A measurement's hour goes by the steady clock. One that's under way carries on through a reload, but not through a restart.
-- Measurements in the file of rates go by the same rules as new ones, so those out of bounds are ignored, and only the latest ten are kept. An empty file isn't a file of rates.
+- Measurements in the file of rates go by the same rules as new ones, so those out of bounds are ignored, and only the latest ten are kept. An empty file isn't a file of rates, and nor is one with an unknown field, or a number that `degrees_per_hour` couldn't be.
 - The file of rates is written at each start, so a room that has lost its measurements doesn't get them back with its old stated rate.
 - If the save at a stop fails, it's tried once more. The exit code is 0 either way.
 - A bad option or file at the start gives exit code 2.

@@ -1,6 +1,6 @@
 # Room Warmup Answers
 
-A UDP server that tells each thermostat in a church what to aim for, and when to ask again. It works backward from the booking calendar by each room's warming rate, keeps a room warm through short gaps between meetings, staggers the rooms that share a heater, and says when a room is unlikely to be warm in time.
+A UDP server that tells each thermostat in a church what to aim for, and when to ask again. It works backward from the booking calendar by each room's warming rate, keeps a room warm through short gaps between meetings, staggers the rooms that share a heater, and says when a room is unlikely to be warm in time. It can also learn how fast each room really warms.
 
 ## Running it
 
@@ -35,6 +35,23 @@ Mind these limits:
 
 It's reloaded within five seconds of a change, or at once on SIGHUP. Replace it by renaming a new file over it, so that it's never read half written. If it has a mistake, the server logs the line and keeps the last good calendar.
 
+## Learning the rates
+With `--rates FILE`, the server learns each room's rate from its readings. Without it, nothing is measured or saved, and each room uses its stated `degrees_per_hour`.
+
+**Measuring.** A measurement begins at a request that's answered `warming`. It ends at the room's first request at least 60 minutes later, where the next one begins. It's dropped if an answer expires on the way, or if any isn't `warming`, the last included. Its value is the gain from its first reading to its last, per hour, rounded down to a hundredth. A value below a quarter of the stated rate, or above four times it, is ignored as an open window or a bad sensor.
+
+**The rate in use.** Each room keeps its latest ten measurements, whatever becomes of the calendar. With fewer than three it uses its stated rate, and otherwise the second slowest, counting equal ones separately. From the next request on, that rate decides when the room is due, the staggering of its heater, every `late`, and its time before it goes to the back of the line. A warm-up under way keeps the time that it was allowed, and a room that has begun warming for a meeting isn't left to cool because its rate rose.
+
+**The file.** It's JSON, and is read at the start. It's saved then, within a minute of a change, and on SIGTERM or SIGINT. Each save renames a new file over it, so a crash leaves one that can be read, and the server must be able to write in its folder. A failed save is logged and tried again, while the answers go on. A missing file means that nothing has been learned. One that can't be read, or isn't a file of rates, gives exit code 2 and is left untouched.
+
+**Starting afresh.** A room loses its measurements if its stated rate has changed, or it has left the building. So after a repair, change its `degrees_per_hour` and restart the server.
+
+Mind these limits:
+- A room that's never warmed for an hour without a break learns nothing.
+- Noisy sensors make a room learn a rate on the slow side.
+- A restart forgets which warm-ups had begun, so a room whose rate has just risen may then cool until it's due by that rate.
+- Keep the file on a local disk. Another thread does the saving, but a mount that hangs just as the file is renamed can still hold up the answers.
+
 ## The protocol
 A request is one datagram of at most 512 bytes, and gets one of these replies. Any other datagram is ignored.
 
@@ -43,6 +60,13 @@ A request is one datagram of at most 512 bytes, and gets one of these replies. A
     aim ROOM TARGET again=SECONDS state=STATE late=MINUTES minimum=TEMPERATURE [tag=TAG]
     error unknown-room [tag=TAG]
     error bad-temperature [tag=TAG]
+
+    rate ROOM [TAG]
+
+    learned ROOM RATE stated=RATE measurements=COUNT [tag=TAG]
+    error unknown-room [tag=TAG]
+
+In `learned`, the first RATE is the one in use, and both have two decimals. A `rate` request changes nothing, doesn't count as asking, and works without `--rates` too.
 
 `late` is 0 unless the room is unlikely to be warm in time. Then it's the minutes until it should be warm, counted from the meeting's start, or from now if that has passed.
 
@@ -61,7 +85,7 @@ The heater's limit relies on each thermostat doing its part:
 - An answer expires `again` + 30 seconds after its request was sent. With no newer one by then, aim for `minimum`.
 
 ## What's proved, and what's tested
-The proofs start from the building, the list of bookings, and each request's reading and time. They stop at the answer, before it's written as a datagram. They're about calls that return, so they don't rule out a panic. "Warm", "cold" and "freezing" (below its minimum) go by the room's reading and the `tolerance`, and a *spell* is a meeting, or a run of them with only short gaps between.
+The proofs start from the building, the list of bookings, the measurements from earlier runs, and each request's reading and time. They stop at the answer, before it's written as a datagram. They're about calls that return, so they don't rule out a panic. "Warm", "cold" and "freezing" (below its minimum) go by the room's reading and the `tolerance`, and a *spell* is a meeting, or a run of them with only short gaps between.
 
 **Proved of the calendar:**
 - A room's spells cover exactly its meetings and the short gaps between them. No long gap is bridged.
@@ -70,11 +94,11 @@ The proofs start from the building, the list of bookings, and each request's rea
 
 **Proved of each answer:**
 - Its target is never below the room's minimum or above its comfort temperature. A room with no booking ahead is told its minimum.
-- A booked room is due from when it has to start warming, by its rate and `ready_minutes`, until its spell ends. If it's warm then, it's told comfort.
+- A booked room is due from when it has to start warming, by its rate in use and `ready_minutes`, until its spell ends. If it's warm then, it's told comfort.
 - If it's cold then, it's warmed, unless its heater has no place to spare, or enough other rooms on that heater are freezing, or booked and cold, to fill it. Which of those rooms goes first is only tested.
 - During its spell, a room is never told to aim below both its reading and comfort, except that a waiting room may be told its level.
 - A waiting room is told the target in the table above. Its level starts as the reading that began the wait, and never rises. It takes at least two low readings in a row to lower it, and one doesn't end the wait unless it brings the room's turn. That it takes just five minutes of them is only tested.
-- If a booked room is cold, its `late` is at least what it would be with the heater to itself. A warm room's is 0. Any answer that's in force during a spell either tells a warm room comfort, or tells a cold one that it's late. That holds however slowly the room really warms.
+- If a booked room is cold, its `late` is at least what it would be with the heater to itself, at its rate in use. A warm room's is 0. Any answer that's in force during a spell either tells a warm room comfort, or tells a cold one that it's late. That holds however slowly the room really warms.
 - `again` is between a second and five minutes.
 
 **Proved of each heater:**
@@ -82,6 +106,13 @@ The proofs start from the building, the list of bookings, and each request's rea
 - The limit also holds from one plan to the next. A room that's told to aim above its minimum, and more than the tolerance above its reading, holds one of its heater's places until that answer expires. A heater never has more places than `rooms_at_once`. Holding a room's temperature and protecting its minimum are outside this limit (see [NOTES.md](NOTES.md)).
 - No place is given before the heater opens, or while freezing rooms leave none to spare. That it opens 90 seconds after a restart is only tested.
 - A place is only taken by a room that's told to warm, for 90 seconds at a time.
+
+**Proved of learning** (and all of the above holds whatever has been learned):
+- A room's rate in use is always between a quarter of its stated rate and four times it.
+- A room keeps its latest ten values within those bounds. It uses its stated rate until it has three, and then the second slowest. So if just one of them is too slow and one too fast, the rate is within the range of the others.
+- A value is the gain per hour between two readings, rounded down to a hundredth.
+- A room's measurements only change at its own request, if that's answered `warming` and a measurement has been under way for 60 minutes. Any other answer drops the one under way, and so does an expiry. A reload changes none, and without learning there are none. That each unbroken hour does get measured, from the right readings, is only tested.
+- At the start, a room is given its earlier measurements if its stated rate is the same, and otherwise none. Reading and saving the file are only tested.
 
 **Checked at run time:** the ranges of the settings and readings, and that each room's comfort is at least its minimum, as they're read.
 
@@ -94,4 +125,9 @@ The proofs start from the building, the list of bookings, and each request's rea
 - Rooms at the back of the line take their turns, and give way to the others. One wild reading doesn't bring a room from the back, or renew its time, but two warm ones in a row do.
 - Other days have slow rooms, noisy sensors, five heaters, lost replies, restarts or freezing rooms. The heaters' limits are checked throughout all of them. No real thermostat has been tried.
 
-Other tests cover the datagrams, the files, time zones, and noticing and ordering reloads. test/load.py runs the built server with 60 rooms and three years of bookings, and with 600 rooms on one heater.
+**Only tested,** of learning (src/learning.tests and src/saving.tests):
+- The measurements match a plain version of the rules, and one wild reading doesn't take the rate outside the room's real hours.
+- Staggering, other rooms' `late` and a room's time on its heater go by the learned rates. A warm-up keeps its time, and carries on when its rate rises, even through a change to the calendar.
+- The file can be read after a crash or a power cut in mid-save. A full, failing or hung disk is logged, and the answers go on.
+
+Other tests cover the datagrams, the files, time zones, and noticing and ordering reloads. test/load.py runs the built server with 60 rooms and three years of bookings, and with 600 rooms on one heater, both with and without `--rates`.
