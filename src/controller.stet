@@ -60,6 +60,9 @@ pub fn Controller.new(
   claim result.church.value == church and result.calendar.value == calendar
   claim every _, own in result.places { identical(own, Places(own.capacity, opens_at)) }
   claim every name, _ in church.rooms { result.histories.has(name) == (learned is not none) }
+  claim if learned is some(earlier) {
+    result.histories.value == history.carry_over(earlier, church)
+  }
 
   var places = Map<Text, Places>()
   for name, heater in church.heaters { places[name] = Places(heater.rooms_at_once, opens_at) }
@@ -105,6 +108,13 @@ pub fn Controller.learned(self, name: Str) -> History? {
 
 fn Controller.rate_in_use(self, name: Str, room: Room) -> Rate {
   claim if @church.rooms.get(name) == room { is_plausible(result, room.degrees_per_hour) }
+
+  // The claims on `answer` go by this, so it says which rate it is.
+  claim if @histories.get(name) is some(own) {
+    result == own.rate_in_use
+  } else {
+    result == room.degrees_per_hour
+  }
 
   @histories.get(name)?.rate_in_use else room.degrees_per_hour
 }

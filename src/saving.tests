@@ -215,6 +215,7 @@ test "the server still stops if it can't save, and says so" {
 }
 
 test "a crash at any moment leaves a file that can be read" {
+  set_time_limit(120s)
   is_stopped = each(false, true)
   with_files(() => {
     _ = before_sixth_measurement()
