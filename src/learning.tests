@@ -19,7 +19,7 @@ test "a learned rate applies from the next request on" {
   wing.run_through(10h + 53m)
   expect wing.thermostats[0].turns()[0].start == 7h + 53m and wing.late_minutes(0) == 43
 
-  // At 10:54 it has 5.5 degrees to go, which take until 13:39. NOTES.md says why this isn't 101.
+  // At 10:54 it has 5.5 degrees to go, which take until 13:39.
   wing.run_for(1m)
   expect wing.late_minutes(0) == 99
 }
