@@ -1,5 +1,7 @@
 // Runs whole cold days in simulated rooms.
+import codec
 import random
+import sha256
 import ./fixtures { booked, minute }
 import ./wing { Wing }
 
@@ -331,4 +333,29 @@ test "on crowded days, late isn't much too low even hours ahead" {
   wing.run_for(12h)
   errors = wing.errors(12h)
   expect errors.size > 100 and (errors.max() else 0s) <= 2m
+}
+
+// The digest was taken before bookings could have temperatures.
+test "a calendar with no temperatures gets the answers that it always has" {
+  set_time_limit(120s)
+  var hash = sha256.Sha256.new()
+  for seed in 0..12 {
+    var wing = Wing { ..crowded_wing(seed), loss_percent: seed % 2 * 10, noise: 0.2 }
+    for edit own in wing.thermostats { own.real_rate *= [0.2, 0.6, 1.0, 1.5][wing.rng.below(4)] }
+    if seed % 3 == 0 { wing.start_learning() }
+    for hour in 0..10 {
+      wing.run_for(1h)
+      wing.bookings[wing.rng.below(12)].is_canceled = true
+      start = hour * 60 + wing.rng.below(600)
+      wing.bookings.push(booked("{wing.rng.below(6)}", start, start + 60))
+      wing.reload()
+    }
+
+    for own in wing.thermostats {
+      for heard in own.answers { hash.add("{heard.time} {heard.told}\n") }
+    }
+  }
+
+  expect codec.hex(hash.digest())
+    == "db8271fe07bc16df7b4702d5136cb97536860dce67abca2e3e208780b81a5fa3"
 }
