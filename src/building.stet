@@ -6,6 +6,10 @@ import tzdata
 pub type Degrees = Decimal(1)
 pub type Temperature = Degrees where -100 <= it <= 200
 
+pub fn parse_temperature(text: Str) -> Temperature? {
+  Temperature.of(try Degrees.from_float(try text.to_float(), :half_up))
+}
+
 pub type FineDegrees = Decimal(2)
 pub type Rate = FineDegrees where 0 < it <= 1000
 

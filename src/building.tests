@@ -29,3 +29,16 @@ test "warming time follows the room's rate" {
   expect church.warming_time(church.rooms["sanctuary"].degrees_per_hour, 13, 19) == 11h
   expect church.warming_time(church.rooms["hall"].degrees_per_hour, 25, 20) == 0s
 }
+
+test "a reading is rounded to a tenth of a degree" {
+  expect parse_temperature("14.5625") == 14.6
+  expect parse_temperature("14.299999999999999") == 14.3
+}
+
+test "every temperature reads back as it was written" (temperature: Temperature) {
+  expect parse_temperature("{temperature}") == temperature
+}
+
+test "a broken sensor's reading isn't a temperature" {
+  expect parse_temperature(each("-127", "200.1", "NaN", "inf", "1e300", "warm", "14,5")) is none
+}

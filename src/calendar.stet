@@ -1,8 +1,11 @@
 // When each room is in use, once canceled bookings are dropped and short gaps are bridged.
 part proofs/calendar
 
-// One meeting, or a run of them with only short gaps between. It doesn't include its end.
-pub data Spell { start: Moment, end: Moment } where start < end
+import ./building { Temperature }
+
+// One meeting, or a run of them with only short gaps between. It doesn't include its end. With no
+// `temperature`, it asks for its room's comfort temperature, which is the most that any can get.
+pub data Spell { start: Moment, end: Moment, temperature: Temperature? = none } where start < end
 
 pub data Booking { room: Text, spell: Spell, is_canceled: Bool }
 
@@ -125,6 +128,8 @@ spec fn covers(spell: Spell, meeting: Spell) -> Bool {
   spell.start <= meeting.start and meeting.end <= spell.end
 }
 
+fn warmer(first: Temperature?, second: Temperature?) -> Temperature? { max(try first, try second) }
+
 // Joins the meetings that overlap, or that are at most `max_gap` apart.
 fn bridge(meetings: [Spell], max_gap: Duration) -> List<Spell> {
   require max_gap >= 0s
@@ -162,6 +167,7 @@ fn bridge(meetings: [Spell], max_gap: Duration) -> List<Spell> {
     last = spells.size - 1
     if last >= 0 and meeting.start - spells[last].end <= max_gap {
       spells[last].end = max(spells[last].end, meeting.end)
+      spells[last].temperature = warmer(spells[last].temperature, meeting.temperature)
     } else {
       spells.push(meeting)
     }

@@ -16,6 +16,24 @@ test "a canceled meeting no longer links its neighbors" {
     == [spell(0, 60), spell(140, 200)]
 }
 
+test "meetings that overlap or are bridged get the highest of their temperatures" {
+  start = each(0, 30, 105)
+  (first, second) = each((Temperature(16), Temperature(18)), (Temperature(18), Temperature(16)))
+  expect hall_spells([booked("hall", 0, 60, first), booked("hall", start, 200, second)])
+    == [spell(0, 200, 18)]
+}
+
+test "a meeting with no temperature gets comfort for those that it's joined to" {
+  expect hall_spells([booked("hall", 0, 60, 16), booked("hall", 90, 200)]) == [spell(0, 200)]
+  expect hall_spells([booked("hall", 0, 200), booked("hall", 30, 60, 16)]) == [spell(0, 200)]
+}
+
+test "a temperature doesn't cross a long gap, or come from a canceled booking" {
+  canceled = Booking { ..booked("hall", 0, 200, 19), is_canceled: true }
+  expect hall_spells([booked("hall", 0, 60, 16), canceled, booked("hall", 106, 200, 18)])
+    == [spell(0, 60, 16), spell(106, 200, 18)]
+}
+
 test "a spell is upcoming from when the horizon reaches it until it ends" {
   calendar = Calendar([booked("hall", 60, 120)], 0m)
   expect calendar.upcoming("hall", minute(0), minute(59)).is_empty()

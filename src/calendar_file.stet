@@ -2,7 +2,7 @@
 import csv
 import tzdata
 import zone
-import ./building { Building }
+import ./building { Building, Temperature, parse_temperature }
 import ./calendar { Booking, Calendar, Spell }
 
 data Row is csv.Csv { room: Text, start: zone.LocalTime, end: zone.LocalTime }
@@ -12,6 +12,7 @@ pub table Problem | message: LogLine {
   unknown_status  | "the status must be booked or canceled"
   unknown_room    | "the building has no such room"
   backward        | "the end must be after the start"
+  bad_temperature | "the temperature must be blank, or a number from -100 to 200"
 }
 
 pub data BadLine { line: Int, problem: Problem }
@@ -41,6 +42,14 @@ fn is_canceled_row(reader: csv.Reader) -> Bool {
     else fail BadLine { line: reader.line, problem: :unknown_status }
 }
 
+// Returns none if the cell is blank, or there's no such column.
+fn read_temperature(reader: csv.Reader) -> Temperature? {
+  cell = try reader.get("temperature")
+  if cell.is_blank() { return none }
+  some(parse_temperature(cell.trim())
+    else fail BadLine { line: reader.line, problem: :bad_temperature })
+}
+
 fn read_booking(reader: csv.Reader, church: Building, time_zone: zone.Zone) -> Booking {
   line = reader.line
   row = reader.decode<Row>(csv.RecordOptions { trim_cells: true })
@@ -49,7 +58,8 @@ fn read_booking(reader: csv.Reader, church: Building, time_zone: zone.Zone) -> B
   (start, _) = meanings(time_zone, row.start)
   (_, end) = meanings(time_zone, row.end)
   if end <= start { fail BadLine { line, problem: :backward } }
-  Booking { room: row.room, spell: Spell { start, end }, is_canceled: is_canceled_row(reader) }
+  spell = Spell { start, end, temperature: read_temperature(reader) }
+  Booking { room: row.room, spell, is_canceled: is_canceled_row(reader) }
 }
 
 pub fn parse(source: [u8], church: Building) -> Calendar {

@@ -75,3 +75,40 @@ test "a row is only skipped as blank if all its cells are" {
   expect hall_times("{header},,,\n , ,\"\", \n").is_empty()
   expect hall_times("room,start,end,status,title\n,,,,Choir") fails csv.RecordError { line: 2, .. }
 }
+
+const wide_header = "room,start,end,status, Temperature\n"
+
+fn hall_temperatures(source: [u8]) -> List<Temperature?> {
+  parse(source, sample_church())
+    .upcoming("hall", Moment.epoch(), Moment.from_ms(time.max_millis))
+    .map(spell => spell.temperature)
+}
+
+fn hall_row(status: Str, temperature: Str) -> Text {
+  "hall,2027-01-10 10:00,2027-01-10 11:00,{status},{temperature}\n"
+}
+
+test "a temperature is read and rounded as a reading is" {
+  (cell, expected) = each(
+    ("16", Temperature(16)),
+    (" 16.25 ", Temperature(16.3)),
+    ("16.249", Temperature(16.2)),
+    ("-100", Temperature(-100)),
+    ("200.04", Temperature(200)),
+  )
+  expect hall_temperatures(wide_header + hall_row("", cell)) == [some(expected)]
+}
+
+test "a blank cell, or no such column, asks for no temperature" {
+  expect hall_temperatures(wide_header + hall_row("", each("", " ", "\"\""))) == [none]
+  expect hall_temperatures("room,start,end,status,title\n" + hall_row("", "16")) == [none]
+}
+
+test "a temperature that would be refused as a reading is a mistake, unless its row is canceled" {
+  cell = each("cool", "16C", "1 6", "\"16,5\"", "200.1", "-127", "NaN", "inf")
+  expect hall_temperatures(
+    wide_header + hall_row("", "16") + hall_row("booked", cell)
+  ) fails BadLine { line: 3, problem: :bad_temperature }
+  expect hall_temperatures(wide_header + hall_row("", "16") + hall_row("canceled", cell))
+    == [some(16)]
+}

@@ -1,6 +1,6 @@
 // The datagrams that thermostats send and receive. README.md describes them.
 import ./answer { Answer }
-import ./building { Degrees, Temperature, is_name }
+import ./building { Temperature, is_name, parse_temperature }
 import ./history { History }
 
 pub const max_request_size = 512
@@ -15,10 +15,6 @@ pub data Request { room: Text, verb: Verb, tag: Text? }
 pub table Refusal | word: Str {
   unknown_room    | "unknown-room"
   bad_temperature | "bad-temperature"
-}
-
-fn parse_temperature(text: Str) -> Temperature? {
-  Temperature.of(try Degrees.from_float(try text.to_float(), :half_up))
 }
 
 // Returns none for a datagram that isn't a request.

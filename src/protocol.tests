@@ -6,19 +6,6 @@ expect parse_request("ask hall -3 a7") == Request { room: "hall", verb: :ask(-3)
 expect parse_request("rate hall\n") == Request { room: "hall", verb: :rate, tag: none }
 expect parse_request("rate hall 14.5") == Request { room: "hall", verb: :rate, tag: "14.5" }
 
-test "a reading is rounded to a tenth of a degree" {
-  expect parse_temperature("14.5625") == 14.6
-  expect parse_temperature("14.299999999999999") == 14.3
-}
-
-test "every temperature reads back as it was written" (temperature: Temperature) {
-  expect parse_temperature("{temperature}") == temperature
-}
-
-test "a broken sensor's reading isn't a temperature" {
-  expect parse_temperature(each("-127", "200.1", "NaN", "inf", "1e300", "warm", "14,5")) is none
-}
-
 test "other datagrams aren't requests" {
   expect parse_request(each("", "ask hall", "ask hall 1 a b", "ask hall 1 a=b", "aim hall 9.5 x"))
     is none
@@ -39,10 +26,13 @@ test "a reply says just what was decided, and never rounds a warning away" (
   told = Answer { state, target, minimum, again: again * 1s, late: late * 1ms }
   reply = Request { room: "hall", verb: :ask(15), tag: "a7" }.answer_reply(told)
   words = reply.words().list()
-  expect words.size == 8 and words[..2] == ["aim", "hall"] and parse_temperature(words[2]) == target
+  expect words.size == 8
+    and words[..2] == ["aim", "hall"]
+    and building.parse_temperature(words[2]) == target
   expect words[3..5] == ["again={again}", "state={state.name}"]
   expect words[5] == "late={(late + 59_999) / 60_000}"
-  expect parse_temperature(words[6].trim_prefix("minimum=")) == minimum and words[7] == "tag=a7"
+  expect building.parse_temperature(words[6].trim_prefix("minimum=")) == minimum
+    and words[7] == "tag=a7"
 }
 
 test "a rate's reply has the rate in use first, and both rates have two decimals" {
