@@ -24,11 +24,11 @@ pub data Answer {
   late: Duration,
 }
 
-pub fn State.target(self, room: Room, warmth: Temperature) -> Temperature {
+pub fn State.target(self, room: Room, goal: Temperature, warmth: Temperature) -> Temperature {
   match self {
     :idle | :protecting => room.minimum
     // The plan counts on a waiting room keeping the warmth that it has.
-    :waiting => min(max(warmth, room.minimum), room.comfort)
-    :warming | :holding => room.comfort
+    :waiting => min(max(warmth, room.minimum), goal)
+    :warming | :holding => goal
   }
 }

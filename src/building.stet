@@ -27,9 +27,22 @@ pub data Heater { rooms_at_once: Capacity }
 pub data Room {
   heater: Text,
   minimum: Temperature,  // protects the pipes, the plaster or the organ
-  comfort: Temperature,  // what a meeting needs
+  comfort: Temperature,  // what a meeting needs, unless it asks for less
   degrees_per_hour: Rate,
 } where minimum <= comfort, "must have a comfort temperature that's at least its minimum"
+
+// Returns what to warm the room to, for a meeting that asks for this temperature or for none.
+pub fn Room.goal(self, asked: Temperature?) -> Temperature {
+  claim @minimum <= result <= @comfort
+  claim match asked {
+    none => result == @comfort
+    some(low) if low < @minimum => result == @minimum
+    some(high) if high > @comfort => result == @comfort
+    some(own) => result == own
+  }
+
+  min(max(asked else @comfort, @minimum), @comfort)
+}
 
 pub type Tolerance = Degrees where 0 <= it <= 10
 pub type Hours = Int where it >= 1

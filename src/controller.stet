@@ -94,6 +94,14 @@ fn Controller.upcoming(self, name: Str, now: Now) -> [Spell] {
   @calendar.upcoming(name, now.wall, now.wall + @church.lookahead_hours * 1h)
 }
 
+// Returns the temperature of the room's current or next meeting, or comfort if it has none.
+fn Controller.goal(self, name: Str, room: Room, now: Now) -> Temperature {
+  // The claims on `answer` go by this, so it says which temperature it is.
+  claim result == room.goal(@upcoming(name, now).first()?.temperature)
+
+  room.goal(@upcoming(name, now).first()?.temperature)
+}
+
 // Returns none if the building has no such room.
 pub fn Controller.learned(self, name: Str) -> History? {
   claim if @church.rooms.get(name) is some(room) {
@@ -147,7 +155,7 @@ spec fn Controller.is_freezing(self, name: Str, now: Now) -> Bool {
 spec fn Controller.is_cold_and_booked(self, name: Str, now: Now) -> Bool {
   @church.rooms.get(name) is some(room)
     and @live_exchange(name, now) is some(last)
-    and last.reading + @church.tolerance < room.comfort
+    and last.reading + @church.tolerance < @goal(name, room, now)
     and not @upcoming(name, now).is_empty()
 }
 
@@ -216,11 +224,12 @@ fn Controller.demands(self, question: Question) -> List<Demand> {
     reading = if name == question.name { question.reading } else { exchange?.reading else continue }
     spells = @upcoming(name, question.now)
     rate = if name == question.name { question.rate } else { @rate_in_use(name, room) }
+    goal = room.goal(spells.first()?.temperature)
     turn_is_over = @begun.get(name) is some(spell) and spell.end <= question.now.wall
     demands.push(Demand {
       room: name,
       spells,
-      warming_time: @church.warming_time(rate, reading, room.comfort),
+      warming_time: @church.warming_time(rate, reading, goal),
       rewarming_time: @church.warming_time(rate, room.minimum, room.comfort),
       recovery_time: @church.warming_time(rate, reading, room.minimum),
       is_warming: exchange?.state == :warming and not turn_is_over,
@@ -270,7 +279,8 @@ fn Controller.warm_up(self, question: Question, state: State, keeps_warmth: Bool
   if last?.warm_up is some(earlier) { return earlier.after(state is :warming, question.now.steady) }
   if state is not :waiting | :warming { return none }
 
-  needed = @church.warming_time(question.rate, question.reading, question.room.comfort)
+  goal = @goal(question.name, question.room, question.now)
+  needed = @church.warming_time(question.rate, question.reading, goal)
   WarmUp(needed).after(state is :warming, question.now.steady)
 }
 
@@ -329,14 +339,26 @@ pub fn Controller.answer(edit self, name: Str, reading: Temperature, now: Now) -
     told.target == told.minimum and told.late == 0s
   }
 
-  // A room is due by the time it has to start warming, and stays due until its spell ends. While
-  // it's due and warm, it's held at comfort.
+  // No target is above the temperature of the room's current or next spell. A room that's warmed or
+  // held is told just that, and it's only held if it's warm by that temperature.
   claim if result is some(told)
       and @church.rooms.get(name) is some(room)
       and @upcoming(name, now).first() is some(next) {
-    needed = @church.warming_time((old self).rate_in_use(name, room), reading, room.comfort)
+    wanted = room.goal(next.temperature)
+    told.target <= wanted
+      and (told.state is not :warming | :holding or told.target == wanted)
+      and (told.state is not :holding or reading + @church.tolerance >= wanted)
+  }
+
+  // A room is due by the time it has to start warming, and stays due until its spell ends. While
+  // it's due and warm, it's held at that spell's temperature.
+  claim if result is some(told)
+      and @church.rooms.get(name) is some(room)
+      and @upcoming(name, now).first() is some(next) {
+    wanted = room.goal(next.temperature)
+    needed = @church.warming_time((old self).rate_in_use(name, room), reading, wanted)
     if next.start - @church.ready_minutes * 1m - needed <= now.wall {
-      told.state != :idle and (needed > 0s or told.target == room.comfort)
+      told.state != :idle and (needed > 0s or told.target == wanted)
     }
   }
 
@@ -344,12 +366,13 @@ pub fn Controller.answer(edit self, name: Str, reading: Temperature, now: Now) -
   claim if result is some(told)
       and @church.rooms.get(name) is some(room)
       and @upcoming(name, now).first() is some(next) {
-    needed = @church.warming_time((old self).rate_in_use(name, room), reading, room.comfort)
+    wanted = room.goal(next.temperature)
+    needed = @church.warming_time((old self).rate_in_use(name, room), reading, wanted)
     if needed > 0s
         and next.start - @church.ready_minutes * 1m - needed <= now.wall
         and (old self).has_spare_place(name, room, now)
         and not (old self).has_rivals(name, room, now) {
-      told.state == :warming and told.target == room.comfort
+      told.state == :warming and told.target == wanted
     }
   }
 
@@ -366,7 +389,8 @@ pub fn Controller.answer(edit self, name: Str, reading: Temperature, now: Now) -
   claim if result is some(told)
       and @church.rooms.get(name) is some(room)
       and @upcoming(name, now).first() is some(next) {
-    needed = @church.warming_time((old self).rate_in_use(name, room), reading, room.comfort)
+    wanted = room.goal(next.temperature)
+    needed = @church.warming_time((old self).rate_in_use(name, room), reading, wanted)
     if needed > 0s {
       told.late >= now.wall + needed - max(next.start, now.wall)
     } else {
@@ -375,16 +399,13 @@ pub fn Controller.answer(edit self, name: Str, reading: Temperature, now: Now) -
   }
 
   // Nobody walks into a cold room unwarned, whatever its real rate. Each answer that's in force
-  // during a spell either keeps a warm room at comfort, or says that a cold one is late.
+  // during a spell either keeps a warm room at its temperature, or says that a cold one is late.
   claim if result is some(told)
       and @church.rooms.get(name) is some(room)
       and @upcoming(name, now).first() is some(next)
       and next.start < now.wall + told.again + grace {
-    if reading + @church.tolerance >= room.comfort {
-      told.target == room.comfort
-    } else {
-      told.late > 0s
-    }
+    wanted = room.goal(next.temperature)
+    if reading + @church.tolerance >= wanted { told.target == wanted } else { told.late > 0s }
   }
 
   claim if result is some(told) { 1s <= told.again <= 5m and told.late >= 0s }
@@ -418,7 +439,7 @@ pub fn Controller.answer(edit self, name: Str, reading: Temperature, now: Now) -
       and @church.rooms.get(name) is some(room)
       and @upcoming(name, now).first() is some(next)
       and next.start <= now.wall
-      and told.target < min(reading, room.comfort) {
+      and told.target < min(reading, room.goal(next.temperature)) {
     (old self).live_exchange(name, now)?.wait?.level is some(level) and told.target >= level
   }
 
@@ -428,7 +449,7 @@ pub fn Controller.answer(edit self, name: Str, reading: Temperature, now: Now) -
       and @church.rooms.get(name) is some(room) {
     @exchanges.get(name)?.wait?.level is some(level)
       and told.target
-        == min(max(min(level, reading + @church.tolerance), room.minimum), room.comfort)
+        == min(max(min(level, reading + @church.tolerance), room.minimum), @goal(name, room, now))
   }
 
   // The level starts as the reading that began the wait, and never rises.
@@ -499,7 +520,8 @@ pub fn Controller.answer(edit self, name: Str, reading: Temperature, now: Now) -
   proof @demands_show_neighbors(question, demands)
   outlook = @outlook(question, demands)
 
-  is_warm = reading + @church.tolerance >= room.comfort
+  goal = @goal(name, room, now)
+  is_warm = reading + @church.tolerance >= goal
   var is_due = false, has_place = false, pace: Pace? = none
   if outlook is some(planned) and planned.due <= now.wall {
     is_due = true
@@ -514,7 +536,7 @@ pub fn Controller.answer(edit self, name: Str, reading: Temperature, now: Now) -
   is_freezing = reading + @church.tolerance < room.minimum
   state = choose_state(keeps_warmth, is_warm, has_place, is_freezing)
   wait = @wait(question)
-  target = state.target(room, min(wait.level, reading + @church.tolerance))
+  target = state.target(room, goal, min(wait.level, reading + @church.tolerance))
   again = min(state.interval, outlook?.time_to_change(now.wall) else state.interval)
   warm_up = @warm_up(question, state, keeps_warmth)
 

@@ -150,3 +150,34 @@ test "a room that was held for a canceled booking's sake is let go at once" {
   server.reload(Calendar([kept], 1h))
   expect server.ask(1s, "library", 20).state == :idle
 }
+
+// The hall's minimum is 9.5, and its comfort temperature is 20.
+test "a booking for more than comfort, or less than the minimum, gets the nearer of them" {
+  (asked, nearer) = each<(Temperature, Temperature)>((20.1, 20), (200, 20), (9.4, 9.5), (-100, 9.5))
+  var server = serving([booked("hall", 120, 180, asked), booked("library", 150, 180)])
+  var plain = serving([booked("hall", 120, 180, nearer), booked("library", 150, 180)])
+  time = each(0h, 1h, 2h)
+  reading: Temperature = each(2, 9, 15, 19.5, 25)
+  told = server.ask(time, "hall", reading)
+  expect told == plain.ask(time, "hall", reading) and (time < 2h or told.target == nearer)
+  expect server.ask(time, "library", 12) == plain.ask(time, "library", 12)
+}
+
+test "a canceled booking's temperature is dropped at once" {
+  kept = booked("hall", 0, 300, 16)
+  var server = serving([kept, booked("hall", 60, 120)])
+  expect server.ask(0s, "hall", 17) is Answer { state: :warming, target: 20, .. }
+
+  server.reload(Calendar([kept], 1h))
+  expect server.ask(1s, "hall", 17) is Answer { state: :holding, target: 16, late: 0s, .. }
+}
+
+test "a held room whose temperature rises keeps its warmth until its heater has a place" {
+  other = booked("library", 0, 300)
+  var server = serving([booked("hall", 10, 300, 16), other])
+  expect server.ask(10m, "library", 15).state == :warming
+  expect server.ask(10m, "hall", 16).state == :holding
+
+  server.reload(Calendar([booked("hall", 10, 300, 18), other], 1h))
+  expect server.ask(10m, "hall", 16) is Answer { state: :waiting, target: 16, late: 74m, .. }
+}

@@ -19,11 +19,13 @@ fn meeting(room: Str, status: Str = "booked") -> Text {
 
 fn with_server(rows: Str, scenario: fn()) { with_building(church_json, rows, scenario) }
 
-fn with_building(json: Str, rows: Str, scenario: fn()) {
+fn with_building(json: Str, rows: Str, scenario: fn()) { with_files(json, header + rows, scenario) }
+
+fn with_files(json: Str, bookings: Str, scenario: fn()) {
   scenarios.run(
     main,
     settings: flags.words().list() + ["--first-start"],
-    files: [("building.json", json), ("bookings.csv", header + rows)],
+    files: [("building.json", json), ("bookings.csv", bookings)],
     () => {
       for client in ["hall", "library", "sanctuary", "stranger"] { udp_connect_to(client, 8090) }
       scenario()
@@ -209,4 +211,55 @@ test "a room's rate can be asked for, even if none is being learned" {
     expect send("stranger", "rate attic") == "error unknown-room\n"
     expect send("stranger", "rate attic t2") == "error unknown-room tag=t2\n"
   })
+}
+
+// The hall has a minimum of 8, and warms by 3 degrees an hour.
+const slow_church: Text = church_json.replace(
+  `9.5, "comfort": 20, "degrees_per_hour": 5`,
+  `8, "comfort": 20, "degrees_per_hour": 3`,
+)
+
+// A meeting that's under way when a test begins.
+fn hall_at(temperature: Str) -> Text {
+  "room,start,end,status,temperature\nhall,2027-03-01 09:00,2027-03-01 10:00,,{temperature}\n"
+}
+
+test "a room is warm or late by its booking's temperature" {
+  (reading, details) = each(
+    ("14", "again=60 state=warming late=32"),
+    ("15.5", "again=300 state=holding late=0"),
+    ("18", "again=300 state=holding late=0"),
+  )
+
+  with_files(slow_church, hall_at("16"), () => {
+    expect ask("hall", reading) == "aim hall 16.0 {details} minimum=8.0\n"
+  })
+}
+
+test "a changed temperature takes effect at the reload, unless it's a mistake" {
+  mistake = each("cool", "16C")
+  with_files(slow_church, hall_at("16.25"), () => {
+    expect ask("hall", "14").starts_with("aim hall 16.3 ")
+
+    since = checkpoint()
+    reload_config([("bookings.csv", hall_at(mistake))])
+    expect ask("hall", "14").starts_with("aim hall 16.3 ")
+    expect since.was_logged("line 2: the temperature must be")
+
+    reload_config([("bookings.csv", hall_at(""))])
+    expect ask("hall", "14").starts_with("aim hall 20.0 ")
+  })
+}
+
+test "the server doesn't start with a bad temperature" {
+  bookings = hall_at(each("cool", "16C"))
+  scenarios.run(
+    main,
+    autostart: false,
+    files: [("building.json", church_json), ("bookings.csv", bookings)],
+    () => {
+      outcome = run_command(flags)
+      expect outcome.exit_code == 2 and outcome.stderr.contains("line 2: the temperature must be")
+    },
+  )
 }

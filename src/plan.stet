@@ -12,7 +12,7 @@ const handover = 2m
 pub data Demand {
   room: Text,
   spells: List<Spell>,           // its current and future ones, in order
-  warming_time: Duration,        // from its latest reading to comfort
+  warming_time: Duration,        // from its latest reading to its first spell's temperature
   rewarming_time: Duration,      // from its minimum to comfort
   recovery_time: Duration = 0s,  // from its latest reading to its minimum
   is_warming: Bool = false,

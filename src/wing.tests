@@ -10,9 +10,12 @@ import ./history { History }
 
 const tick = 10s
 
-// Comfort is 20, and the tolerance is 0.5. A thermostat rounds its reading to a tenth.
-const warm_from = 19.45
-const cold_below = 19.4
+// Comfort is 20. No test books a wing's room for more than that, or for less than its minimum.
+fn wanted(meeting: Spell) -> Temperature { meeting.temperature else 20 }
+
+// The tolerance is 0.5. A thermostat rounds its reading to a tenth.
+fn warm_from(meeting: Spell) -> F64 { to_float(wanted(meeting)) - 0.55 }
+fn cold_below(meeting: Spell) -> F64 { to_float(wanted(meeting)) - 0.6 }
 
 // What one answer said of `spell`, which was the room's current or next run of meetings.
 pub data Forecast { heard_at: Moment, spell: Spell, late: Duration }
@@ -31,7 +34,8 @@ fn next_spell(bookings: [Booking], room: Str, now: Moment) -> Spell? {
   own = bookings.filter(booking => booking.room == room and not booking.is_canceled)
   for meeting in own.map(booking => booking.spell).sorted_by(meeting => meeting.start) {
     if found is some(run) and meeting.start <= run.end + 1h {
-      found = Spell { start: run.start, end: max(run.end, meeting.end) }
+      temperature = max(wanted(run), wanted(meeting))
+      found = Spell { start: run.start, end: max(run.end, meeting.end), temperature }
     } else {
       if found is some(run) and now < run.end { break }
       found = meeting
@@ -75,6 +79,12 @@ fn Thermostat.hear(edit self, told: Answer, reading: Temperature, time: Duration
   @next_ask = time + told.again
   @expiry = @next_ask + 30s
   if next is some(spell) {
+    expect if told.state is :warming | :holding {
+      told.target == wanted(spell)
+    } else {
+      told.target <= wanted(spell)
+    }
+
     @forecasts.push(Forecast { heard_at: minute(0) + time, spell, late: told.late })
   } else {
     expect told.target == @room.minimum and told.late == 0s
@@ -139,7 +149,8 @@ fn Thermostat.temperatures(self, start: Moment, end: Moment) -> [F64] {
 // Nothing shows when it would have been warm after the spell, so only the time within it counts.
 fn Thermostat.error_of(self, forecast: Forecast) -> Duration {
   temperatures = @temperatures(forecast.needed_at(), forecast.spell.end)
-  cold_ticks = temperatures.find_where(degrees => degrees >= warm_from) else temperatures.size
+  cold_ticks =
+    temperatures.find_where(degrees => degrees >= warm_from(forecast.spell)) else temperatures.size
   forecast.needed_at() + cold_ticks * tick - min(forecast.warm_at(), forecast.spell.end)
 }
 
@@ -281,7 +292,9 @@ fn Wing.temperatures(self, meeting: Booking) -> [F64] {
 
 // Returns the meetings that were cold at any time.
 pub fn Wing.cold_meetings(self) -> List<Booking> {
-  @bookings.filter(meeting => @temperatures(meeting).any(degrees => degrees < cold_below - @noise))
+  @bookings.filter(
+    meeting => @temperatures(meeting).any(degrees => degrees < cold_below(meeting.spell) - @noise)
+  )
 }
 
 pub fn Wing.cold_rooms(self) -> List<Text> { @cold_meetings().map(meeting => meeting.room) }
@@ -316,7 +329,8 @@ pub fn Wing.errors(self, ahead: Duration) -> List<Duration> {
 pub fn Wing.chilled_meetings(self) -> List<Booking> {
   @cold_meetings().filter(meeting => {
     temperatures = @temperatures(meeting)
-    warm_at = temperatures.find_where(degrees => degrees >= warm_from + @noise) else return false
-    temperatures[warm_at..].any(degrees => degrees < cold_below - @noise)
+    warm_at = temperatures.find_where(degrees => degrees >= warm_from(meeting.spell) + @noise)
+      else return false
+    temperatures[warm_at..].any(degrees => degrees < cold_below(meeting.spell) - @noise)
   })
 }

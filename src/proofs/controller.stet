@@ -4,8 +4,11 @@ part of controller
 spec fn Controller.describes(self, demand: Demand, question: Question) -> Bool {
   demand.room == question.name
     and demand.spells == @upcoming(question.name, question.now)
-    and demand.warming_time
-      == @church.warming_time(question.rate, question.reading, question.room.comfort)
+    and demand.warming_time == @church.warming_time(
+      question.rate,
+      question.reading,
+      @goal(question.name, question.room, question.now),
+    )
 }
 
 // True if this demand is from another room on the heater, and agrees with its last reading.
