@@ -7,7 +7,7 @@ import ./calendar { Calendar, Spell }
 import ./history { History, is_plausible }
 import ./measurement { Measurement }
 import ./places { Places }
-import ./plan { Demand, Outlook, Plan, are_current, are_for_different_rooms }
+import ./plan { Demand, LaterNeed, Outlook, Plan, are_current, are_for_different_rooms }
 import ./wait { Sample, Wait }
 import ./warm_up { Standing, WarmUp }
 
@@ -181,6 +181,32 @@ data Question {
   carries_on: Bool = false,  // whether it counts as having begun, although a reload forgot that
 }
 
+fn later_needs(
+  church: Building,
+  room: Room,
+  rate: Rate,
+  reading: Temperature,
+  spells: [Spell],
+) -> List<LaterNeed> {
+  claim every need in result {
+    any spell in spells { spell.end == need.previous_end }
+  }
+
+  var needs = List<LaterNeed>()
+  for at, spell in spells {
+    previous_end = spells.get(at - 1)?.end else continue
+    goal = room.goal(spell.temperature)
+    needs.push(LaterNeed {
+      spell,
+      previous_end,
+      warming_time: church.warming_time(rate, reading, goal),
+      rewarming_time: church.warming_time(rate, room.minimum, goal),
+    })
+  }
+
+  needs
+}
+
 // Returns the needs of the rooms on the asking room's heater. A silent room couldn't take its turn,
 // so it's left out.
 fn Controller.demands(self, question: Question) -> List<Demand> {
@@ -228,9 +254,9 @@ fn Controller.demands(self, question: Question) -> List<Demand> {
     turn_is_over = @begun.get(name) is some(spell) and spell.end <= question.now.wall
     demands.push(Demand {
       room: name,
-      spells,
+      first_spell: spells.first(),
       warming_time: @church.warming_time(rate, reading, goal),
-      rewarming_time: @church.warming_time(rate, room.minimum, room.comfort),
+      later: later_needs(@church, room, rate, reading, spells),
       recovery_time: @church.warming_time(rate, reading, room.minimum),
       is_warming: exchange?.state == :warming and not turn_is_over,
       has_begun: (spells.first() is some(spell) and @begun.get(name) == spell)

@@ -181,3 +181,17 @@ test "a held room whose temperature rises keeps its warmth until its heater has 
   server.reload(Calendar([booked("hall", 10, 300, 18), other], 1h))
   expect server.ask(10m, "hall", 16) is Answer { state: :waiting, target: 16, late: 74m, .. }
 }
+
+// The hall needs 60 minutes to be warm at 15, and 120 at 20. The library needs 60 for 20.
+test "a room is warned on account of what another will lack for its later meeting" {
+  (first, reading, second, late) = each<(Temperature, Temperature, Temperature, Duration)>(
+    (15, 9.5, 20, 94m),  // The hall gets ten minutes now, and the rest once it's been left.
+    (20, 9.5, 15, 32m),
+    (10, 9.5, 20, 94m),  // It's warm for its first meeting, so it gets them all afterward.
+    (10, 14.5, 15, 0m),
+  )
+  hall = [booked("hall", 0, 10, first), booked("hall", 80, 300, second)]
+  var server = serving(hall + [booked("library", 90, 300)])
+  _ = server.ask(0s, "hall", reading)
+  expect server.ask(0s, "library", 14.5).late == late
+}

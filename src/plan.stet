@@ -8,12 +8,20 @@ import ./warm_up { Standing }
 // Allows for one thermostat to hear that its turn is over, and the next that its turn has come.
 const handover = 2m
 
+// What a room needs for a spell after its first.
+pub data LaterNeed {
+  spell: Spell,
+  previous_end: Moment,
+  warming_time: Duration,    // from the room's latest reading to this spell's temperature
+  rewarming_time: Duration,  // from its minimum to that temperature
+}
+
 // What one room needs of its heater.
 pub data Demand {
   room: Text,
-  spells: List<Spell>,           // its current and future ones, in order
-  warming_time: Duration,        // from its latest reading to its first spell's temperature
-  rewarming_time: Duration,      // from its minimum to comfort
+  first_spell: Spell?,           // its current or next one
+  warming_time: Duration,        // from its latest reading to that spell's temperature
+  later: List<LaterNeed> = [],   // in order
   recovery_time: Duration = 0s,  // from its latest reading to its minimum
   is_warming: Bool = false,
   has_begun: Bool = false,  // whether it has been warmed or held for its first spell
@@ -28,7 +36,10 @@ pub spec fn are_for_different_rooms(demands: [Demand]) -> Bool {
 
 // True if none of its times is negative, and none of its spells is over.
 spec fn Demand.is_current(self, now: Moment) -> Bool {
-  @warming_time >= 0s and @recovery_time >= 0s and every spell in @spells { now < spell.end }
+  @warming_time >= 0s
+    and @recovery_time >= 0s
+    and (@first_spell is not some(spell) or now < spell.end)
+    and every need in @later { now < need.previous_end }
 }
 
 pub spec fn are_current(demands: [Demand], now: Moment) -> Bool {
@@ -37,20 +48,20 @@ pub spec fn are_current(demands: [Demand], now: Moment) -> Bool {
 
 // True if warming from `start` onward leaves `margin` to spare before the room's first spell.
 spec fn Demand.is_ready_from(self, start: Moment, margin: Duration) -> Bool {
-  @spells.first() is some(spell) and start <= spell.start - margin - @warming_time
+  @first_spell is some(spell) and start <= spell.start - margin - @warming_time
 }
 
 // True if the room is below its minimum, or is booked and isn't warm yet.
 pub spec fn Demand.needs_heat(self) -> Bool {
-  @recovery_time > 0s or (@warming_time > 0s and not @spells.is_empty())
+  @recovery_time > 0s or (@warming_time > 0s and @first_spell is not none)
 }
 
 fn with_handover(time: Duration) -> Duration {
   if time > 0s { time + handover } else { 0s }
 }
 
-fn Demand.turn_length(self) -> Duration {
-  if @is_warming { @warming_time } else { with_handover(@warming_time) }
+fn Demand.turn_length(self, time: Duration) -> Duration {
+  if @is_warming { time } else { with_handover(time) }
 }
 
 // The warming that one spell needs. `previous_end` is none for a room's first spell.
@@ -62,7 +73,7 @@ fn jobs_by_deadline(demands: [Demand], margin: Duration) -> List<Job> {
     if job.previous_end is none {
       any demand in demands {
         demand.room == job.room
-          and demand.spells.first() is some(spell)
+          and demand.first_spell is some(spell)
           and job.deadline == spell.start - margin
           and job.length >= demand.warming_time
       }
@@ -71,12 +82,15 @@ fn jobs_by_deadline(demands: [Demand], margin: Duration) -> List<Job> {
 
   var jobs = List<Job>()
   for demand in demands {
-    for at, spell in demand.spells {
+    spell = demand.first_spell else continue
+    length = demand.turn_length(demand.warming_time)
+    jobs.push(Job { room: demand.room, deadline: spell.start - margin, length, previous_end: none })
+    for need in demand.later {
       jobs.push(Job {
         room: demand.room,
-        deadline: spell.start - margin,
-        length: if at == 0 { demand.turn_length() } else { with_handover(demand.rewarming_time) },
-        previous_end: demand.spells.get(at - 1)?.end,
+        deadline: need.spell.start - margin,
+        length: with_handover(need.rewarming_time),
+        previous_end: need.previous_end,
       })
     }
   }
@@ -167,14 +181,19 @@ fn later_entries(demand: Demand, horizon: Moment) -> List<(Rank, Entry)> {
     pair.1.room == demand.room and pair.1.spell is none and pair.1.warm_at is none
   }
 
-  claim result.is_empty() or demand.needs_heat()
+  claim every pair in result {
+    any need in demand.later { pair.1.due == need.previous_end }
+  }
 
   var ranked = List<(Rank, Entry)>()
-  if demand.warming_time <= 0s { return ranked }
-  for at, spell in demand.spells {
+  for need in demand.later {
+    spell = need.spell
     if spell.start > horizon { break }
-    due = demand.spells.get(at - 1)?.end else continue
-    left = demand.turn_length()
+    if need.warming_time <= 0s { continue }
+
+    // What this spell needs beyond the first one's temperature takes a turn of its own.
+    left = demand.turn_length(min(need.warming_time, demand.warming_time))
+      + with_handover(need.warming_time - demand.warming_time)
     rank = Rank {
       standing: demand.standing,
       spell_start: spell.start,
@@ -183,7 +202,7 @@ fn later_entries(demand: Demand, horizon: Moment) -> List<(Rank, Entry)> {
       latest_start: spell.start,
     }
 
-    ranked.push((rank, Entry { room: demand.room, due, until: spell.end, left }))
+    ranked.push((rank, Entry { room: demand.room, due: need.previous_end, until: spell.end, left }))
   }
 
   ranked
@@ -205,14 +224,14 @@ fn waiting_line(
   }
 
   claim every demand in demands {
-    demand.spells.is_empty()
+    demand.first_spell is none
       or any entry in result { entry.room == demand.room and entry.spell is not none }
   }
 
-  // Only a room that needs heat wants a lane, and a cold one wants it as soon as it's due.
+  // Only a room that needs heat wants a lane now, and a cold one wants it as soon as it's due.
   claim if are_current(demands, now) {
     every entry in result {
-      entry.left <= 0s
+      not entry.wants_lane(now)
         or any demand in demands { demand.room == entry.room and demand.needs_heat() }
     }
   }
@@ -226,7 +245,7 @@ fn waiting_line(
   }
 
   // A spell that starts after all the first ones ranks behind them, and so can't make them late.
-  horizon = demands.filter_map(demand => demand.spells.first()?.start).max() else now
+  horizon = demands.filter_map(demand => demand.first_spell?.start).max() else now
   var freezing = List<Entry>(), ranked = List<(Rank, Entry)>()
   for at, demand in demands {
     invariant every entry in freezing { entry.spell is none }
@@ -235,7 +254,7 @@ fn waiting_line(
     }
 
     invariant every done in demands[..at] {
-      done.spells.is_empty()
+      done.first_spell is none
         or any pair in ranked { pair.1.room == done.room and pair.1.spell is not none }
     }
 
@@ -246,7 +265,8 @@ fn waiting_line(
     invariant every entry in freezing { entry.wants_lane(now) and entry.warm_at is none }
     invariant if are_current(demands, now) {
       every pair in ranked {
-        pair.1.left <= 0s or any done in demands { done.room == pair.1.room and done.needs_heat() }
+        not pair.1.wants_lane(now)
+          or any done in demands { done.room == pair.1.room and done.needs_heat() }
       }
     }
 
@@ -262,7 +282,7 @@ fn waiting_line(
       freezing.push(Entry { room: demand.room, due: now, left: demand.recovery_time })
     }
 
-    spell = demand.spells.first() else continue
+    spell = demand.first_spell else continue
     latest_start = starts[demand.room]
 
     // Even with no margin, a warm room has to hear in time that it's to stay warm.
@@ -280,7 +300,7 @@ fn waiting_line(
       latest_start,
     }
 
-    left = demand.turn_length()
+    left = demand.turn_length(demand.warming_time)
     warm_at = if demand.warming_time > 0s { some(now + left) } else { none }
     ranked.push((rank, Entry { room: demand.room, due, until: spell.end, left, spell, warm_at }))
     ranked.append(later_entries(demand, horizon))
@@ -385,7 +405,7 @@ pub fn Plan.new(demands: [Demand], capacity: Int, margin: Duration, now: Moment)
   // Each booked room is planned for, and is due early enough to be warm in time.
   claim if are_for_different_rooms(demands) {
     every demand in demands {
-      demand.spells.is_empty()
+      demand.first_spell is none
         or (result.outlook(demand.room) is some(outlook) and outlook.suits(demand, margin, now))
     }
   }
@@ -467,7 +487,7 @@ pub spec fn Outlook.is_waiting(self, now: Moment) -> Bool {
 // True if this is about the demand's first spell, is due early enough and promises nothing too
 // soon.
 pub spec fn Outlook.suits(self, demand: Demand, margin: Duration, now: Moment) -> Bool {
-  demand.spells.first() == @spell
+  demand.first_spell == @spell
     and (@due == now
       or (now < @due <= @spell.start - handover and demand.is_ready_from(@due, margin)))
     and demand.allows_warm_at(@warm_at, now)

@@ -3,7 +3,14 @@ import ./fixtures { minute, spell }
 // A room at its minimum, whose turn takes this many minutes with its handover.
 fn cold(room: Str, minutes: Int, spells: [Spell]) -> Demand {
   time = minutes * 1m - handover
-  Demand { room, spells, warming_time: time, rewarming_time: time }
+  later = List.filled_by(max(spells.size - 1, 0), at => LaterNeed {
+    spell: spells[at + 1],
+    previous_end: spells[at].end,
+    warming_time: time,
+    rewarming_time: time,
+  })
+
+  Demand { room, first_spell: spells.first(), warming_time: time, later }
 }
 
 fn start_minutes(demands: [Demand], capacity: Int) -> List<Int> {
@@ -87,7 +94,7 @@ test "with enough notice, every room gets all its warming in time" (
   for demand in demands {
     own = plan.stages.filter(stage => stage.rooms.has(demand.room))
     expect own.sum(stage => (stage.end - stage.start) / 1m) * 1m == demand.warming_time + handover
-    expect own.all(stage => stage.end <= demand.spells[0].start - 15m)
+    expect own.all(stage => stage.end <= (demand.first_spell else panic("it's booked")).start - 15m)
   }
 }
 
@@ -95,6 +102,6 @@ test "a room below its minimum goes first, booked or not" {
   freezing = Demand { ..cold("a", 150, []), recovery_time: 30m }
   expect timetable([running("b", 60, [spell(0, 200)]), freezing], 0) == ["a 0-30", "b 30-90"]
 
-  booked = [Demand { ..freezing, spells: [spell(0, 200)] }]
+  booked = [Demand { ..freezing, first_spell: spell(0, 200) }]
   expect Plan(booked, 2, 15m, minute(0)).outlook("a")?.warm_at == minute(150)
 }

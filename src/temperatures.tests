@@ -65,3 +65,17 @@ test "meetings with a long gap between them each get their own temperature" {
   expect wing.thermostats[0].heard(14h + 15m, 15h + 30m).all(heard => heard.told.target == 18)
   expect wing.cold_rooms() == []
 }
+
+// Room 1 needs 232 minutes with its handover, and starts while room 0 is still in use. After that,
+// room 0 may need as long again for a meeting at 20, but only 72 minutes for one at 12.
+test "time is set aside for a later meeting by its own temperature" {
+  (first, second, start) = each<(Temperature, Temperature, Duration)>(
+    (12, 20, 19h + 45m - 232m - 232m),
+    (20, 12, 19h + 45m - 72m - 232m),
+  )
+  var wing =
+    pair([booked("0", 300, 900, first), booked("0", 1200, 1260, second), booked("1", 1190, 1260)])
+  wing.run_to_end()
+  expect wing.thermostats[1].turns()[0].start == start
+  expect wing.cold_rooms() == [] and wing.warned_rooms() == []
+}

@@ -3,7 +3,7 @@ part of controller
 // True if this is the asking room's own demand.
 spec fn Controller.describes(self, demand: Demand, question: Question) -> Bool {
   demand.room == question.name
-    and demand.spells == @upcoming(question.name, question.now)
+    and demand.first_spell == @upcoming(question.name, question.now).first()
     and demand.warming_time == @church.warming_time(
       question.rate,
       question.reading,
@@ -15,7 +15,7 @@ spec fn Controller.describes(self, demand: Demand, question: Question) -> Bool {
 spec fn Controller.describes_neighbor(self, demand: Demand, question: Question) -> Bool {
   @neighbors(question.name, question.room).has(demand.room)
     and (demand.recovery_time > 0s) == @is_freezing(demand.room, question.now)
-    and (demand.warming_time > 0s and not demand.spells.is_empty())
+    and (demand.warming_time > 0s and demand.first_spell is not none)
       == @is_cold_and_booked(demand.room, question.now)
 }
 

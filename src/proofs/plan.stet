@@ -4,7 +4,7 @@ part of plan
 spec fn Entry.is_for(self, demand: Demand, starts: Map<Text, Moment>, now: Moment) -> Bool {
   @room == demand.room
     and @spell is some(spell)
-    and demand.spells.first() == spell
+    and demand.first_spell == spell
     and starts.get(demand.room) is some(start)
     and now <= @due <= max(min(start, spell.start - handover), now)
     and demand.allows_warm_at(@warm_at, now)
