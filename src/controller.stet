@@ -261,7 +261,8 @@ fn Controller.demands(self, question: Question) -> List<Demand> {
       is_warming: exchange?.state == :warming and not turn_is_over,
       has_begun: (spells.first() is some(spell) and @begun.get(name) == spell)
         or (question.carries_on and name == question.name),
-      standing: exchange?.warm_up?.standing(question.now.steady) else Standing {},
+      standing: exchange?.warm_up?.toward(@church, goal)?.standing(question.now.steady)
+        else Standing {},
     })
   }
 
@@ -297,17 +298,20 @@ fn Controller.request_place(edit self, question: Question, demands: [Demand]) ->
   own.request(question.name, freezing, now, now + warming_lifetime)
 }
 
-// A warm-up begins with a cold reading, and lasts until the room has read warm twice in a row or
-// has nothing to keep warm for. One wild reading mustn't renew its allowance.
+// A warm-up begins with a cold reading, and lasts until the room has read warm twice in a row,
+// has nothing to keep warm for, or has a higher goal. One wild reading mustn't renew its allowance.
 fn Controller.warm_up(self, question: Question, state: State, keeps_warmth: Bool) -> WarmUp? {
   last = @live_exchange(question.name, question.now)
   if not keeps_warmth or (state is :holding and last?.state == :holding) { return none }
-  if last?.warm_up is some(earlier) { return earlier.after(state is :warming, question.now.steady) }
-  if state is not :waiting | :warming { return none }
 
   goal = @goal(question.name, question.room, question.now)
-  needed = @church.warming_time(question.rate, question.reading, goal)
-  WarmUp(needed).after(state is :warming, question.now.steady)
+  if last?.warm_up?.toward(@church, goal) is some(earlier) {
+    return earlier.after(state is :warming, question.now.steady)
+  }
+
+  if state is not :waiting | :warming { return none }
+  WarmUp(@church, question.rate, question.reading, goal)
+    .after(state is :warming, question.now.steady)
 }
 
 // Returns the room's wait with this reading in it, which begins one if there's none yet.

@@ -2,7 +2,7 @@
 import ./answer { Answer, State }
 import ./building { Temperature }
 import ./calendar { Booking }
-import ./fixtures { booked, history_of }
+import ./fixtures { after, booked, history_of }
 import ./wing { Wing }
 
 // Two rooms at their minimum of 8, which warm by 3 degrees an hour and share one place.
@@ -78,4 +78,92 @@ test "time is set aside for a later meeting by its own temperature" {
   wing.run_to_end()
   expect wing.thermostats[1].turns()[0].start == start
   expect wing.cold_rooms() == [] and wing.warned_rooms() == []
+}
+
+fn Wing.set_temperature(edit self, booking: Int, temperature: Temperature?) {
+  @bookings[booking].spell.temperature = temperature
+  @reload()
+}
+
+// At 12, room 0 was allowed two hours.
+test "a warm-up whose temperature rises keeps its heater until it's warm" {
+  var wing = pair([booked("0", 720, 1080, 12)])
+  wing.run_through(11h)
+  wing.bookings.push(booked("1", 780, 1080))
+  wing.set_temperature(0, none)
+  wing.run_to_end()
+  heard = wing.thermostats[0].heard(11h + 1m, 11h + 2m)[0]
+  expect heard.reading == 9.4 and heard.told is Answer { target: 20, late: 143m, .. }
+
+  turn = wing.thermostats[0].turns()[0]
+  expect turn.start == 10h + 33m and 14h + 22m <= turn.end <= 14h + 23m
+  expect wing.is_in(0, :holding, turn.end, 18h) and wing.is_in(1, :waiting, 11h + 5m, turn.end)
+}
+
+// Room 0 is stuck at 10, so it's allowed 60 minutes for 12, 180 for 16 and 300 for 20. Room 1 needs
+// the heater all day.
+fn stuck_at(temperature: Temperature?) -> Wing {
+  var wing = Wing([3, 1], [1], [booked("0", 0, 900, temperature), booked("1", 30, 900)], minimum: 8)
+  wing.thermostats[0].misreading = 10.0
+  wing
+}
+
+fn Wing.has_turn(self, index: Int, start: Duration, end: Duration) -> Bool {
+  turn = @thermostats[0].turns()[index]
+  start <= turn.start <= start + 2m and end <= turn.end <= end + 3m
+}
+
+test "a room's time on its heater goes by its booking's temperature" {
+  (asked, allowed) = each<(Temperature?, Duration)>((12, 60m), (16, 180m), (none, 300m))
+  var wing = stuck_at(asked)
+  wing.run_for(6h)
+  expect wing.has_turn(0, 0s, allowed)
+}
+
+test "a rise gives a fresh time just once, and brings a room from the back of the line" {
+  (time, turn, start) = each((30m, 0, 0s), (2h, 1, 2h))
+  var wing = stuck_at(12)
+  wing.run_for(time)
+  wing.set_temperature(0, 16)
+  wing.run_for(8h)
+  expect wing.has_turn(turn, start, time + 180m) and wing.thermostats[0].turns().size == turn + 1
+}
+
+test "other rooms hear of a fresh time at the reload, before its own room has asked" {
+  var wing = stuck_at(12)
+  wing.run_for(2h)
+  expect wing.thermostats[1].is_warming
+  wing.set_temperature(0, 16)
+  expect wing.server.answer("1", 9, after(wing.time))?.state == :waiting
+}
+
+test "a fall leaves a warm-up the time that it would have had, by the reading that began it" {
+  var wing = stuck_at(none)
+  wing.run_for(1h)
+  wing.thermostats[0].misreading = 13.0
+  wing.bookings[0].is_canceled = true
+  wing.bookings.push(booked("0", 0, 900, 16))
+  wing.reload()
+  wing.run_for(6h)
+  expect wing.has_turn(0, 0s, 180m)
+}
+
+test "a fall doesn't bring a room from the back of the line, but a rise after it does" {
+  var wing = stuck_at(16)
+  wing.run_for(4h)
+  wing.set_temperature(0, 12)
+  wing.run_for(1h)
+  expect wing.is_in(0, :waiting, 4h, 5h)
+
+  wing.set_temperature(0, 16)
+  wing.run_for(4h)
+  expect wing.has_turn(1, 5h, 5h + 180m)
+}
+
+test "a rise beyond comfort isn't a rise" {
+  var wing = stuck_at(20)
+  wing.run_for(1h)
+  wing.set_temperature(0, 25)
+  wing.run_for(5h)
+  expect wing.has_turn(0, 0s, 300m)
 }

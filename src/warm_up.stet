@@ -3,6 +3,7 @@
 // A room with an open window may never get warm, and mustn't keep the heater from the others. So
 // once it has used up its allowance, it's stalled: it goes to the back of the line, and takes turns
 // with any other rooms there.
+import ./building { Building, Rate, Temperature }
 
 const full_turn = 30m
 
@@ -19,6 +20,9 @@ pub data Standing is Ordered {
 
 // This is all as of the room's latest request.
 pub type WarmUp {
+  first_reading: Temperature,
+  first_rate: Rate,
+  goal: Temperature,
   allowance: Duration,       // how much more warming it can have before it's stalled
   turn_left: Duration = 0s,  // A room that has just stalled has had its turn.
   is_warming: Bool = false,
@@ -26,7 +30,24 @@ pub type WarmUp {
 }
 
 // Allows half as long again as the room should need, and a little for a slow sensor.
-pub fn WarmUp.new(needed: Duration) -> WarmUp { WarmUp { allowance: needed * 3 / 2 + 15m } }
+fn time_allowed(church: Building, rate: Rate, reading: Temperature, goal: Temperature) -> Duration {
+  church.warming_time(rate, reading, goal) * 3 / 2 + 15m
+}
+
+pub fn WarmUp.new(church: Building, rate: Rate, reading: Temperature, goal: Temperature) -> WarmUp {
+  allowance = time_allowed(church, rate, reading, goal)
+  WarmUp { first_reading: reading, first_rate: rate, goal, allowance }
+}
+
+// Returns none if the goal has risen, which begins a fresh warm-up. If it has fallen, the time that
+// the higher one earned is taken back, since that may have been for a booking that's now canceled.
+pub fn WarmUp.toward(self, church: Building, goal: Temperature) -> WarmUp? {
+  if goal > @goal { return none }
+  if goal == @goal { return self }
+  excess = time_allowed(church, @first_rate, @first_reading, @goal)
+    - time_allowed(church, @first_rate, @first_reading, goal)
+  WarmUp { ..self, goal, allowance: @allowance - excess }
+}
 
 fn WarmUp.warming_since_request(self, now: MonotonicTime) -> Duration {
   if @is_warming { now - @last_warmed } else { 0s }
@@ -37,6 +58,7 @@ pub fn WarmUp.after(self, is_warming: Bool, now: MonotonicTime) -> WarmUp {
   used = @warming_since_request(now)
   begins_turn = is_warming and not @is_warming and @allowance <= 0s and @turn_left <= 0s
   WarmUp {
+    ..self,
     allowance: @allowance - used,
     turn_left: if begins_turn { full_turn } else { @turn_left - used },
     is_warming,

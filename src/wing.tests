@@ -10,8 +10,8 @@ import ./history { History }
 
 const tick = 10s
 
-// Comfort is 20. No test books a wing's room for more than that, or for less than its minimum.
-fn wanted(meeting: Spell) -> Temperature { meeting.temperature else 20 }
+// Comfort is 20. No test books a wing's room for less than its minimum.
+fn wanted(meeting: Spell) -> Temperature { min(meeting.temperature else 20, 20) }
 
 // The tolerance is 0.5. A thermostat rounds its reading to a tenth.
 fn warm_from(meeting: Spell) -> F64 { to_float(wanted(meeting)) - 0.55 }
