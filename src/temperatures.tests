@@ -80,6 +80,14 @@ test "time is set aside for a later meeting by its own temperature" {
   expect wing.cold_rooms() == [] and wing.warned_rooms() == []
 }
 
+// From 12 it needs 150 minutes, and the gap is 61.
+test "a warm meeting soon after a cool one is late, and is told so once the cool one ends" {
+  var wing = pair([booked("0", 720, 780, 12), booked("0", 841, 1000)])
+  wing.run_to_end()
+  expect wing.is_told(0, 12, 10h + 33m, 13h) and wing.thermostats[0].turns()[1].start == 13h
+  expect wing.cold_meetings() == [wing.bookings[1]] and wing.notice(wing.bookings[1]) == 61m
+}
+
 fn Wing.set_temperature(edit self, booking: Int, temperature: Temperature?) {
   @bookings[booking].spell.temperature = temperature
   @reload()

@@ -2,6 +2,7 @@
 import codec
 import random
 import sha256
+import ./building { Degrees }
 import ./fixtures { booked, minute }
 import ./wing { Wing }
 
@@ -358,4 +359,53 @@ test "a calendar with no temperatures gets the answers that it always has" {
 
   expect codec.hex(hash.digest())
     == "db8271fe07bc16df7b4702d5136cb97536860dce67abca2e3e208780b81a5fa3"
+}
+
+// A quarter of the bookings are left at comfort, and the rest ask for 10 to 21.
+fn with_temperatures(take wing: Wing) -> Wing {
+  for edit meeting in wing.bookings {
+    degrees = 10 + wing.rng.below(16)
+    meeting.spell.temperature = if degrees < 22 { Degrees.units(degrees * 10) } else { none }
+  }
+
+  wing.reload()
+  wing
+}
+
+// None of these days has a gap that's too short to warm a room from a cool meeting's temperature.
+test "with a night's notice, every meeting is warm by its own temperature" {
+  var wing = with_temperatures(random_wing(each(0..60), 600))
+  wing.run_for(20h)
+  expect wing.cold_rooms() == [] and wing.warned_rooms() == []
+}
+
+test "on crowded days with temperatures, cold meetings are warned of, and warm ones stay warm" {
+  var wing = with_temperatures(crowded_wing(each(0..60)))
+  wing.run_for(12h)
+  expect wing.chilled_meetings() == []
+  for meeting in wing.cold_meetings() { expect wing.notice(meeting) >= 25m }
+  for own in wing.thermostats { expect own.longest_passed_over <= 10m }
+
+  errors = wing.errors(30m)
+  expect errors.size > 100 and errors.all(error => -7m <= error <= 1m)
+}
+
+// NOTES.md says that `late` can't foresee ties, so here no two meetings start together.
+test "on crowded days with temperatures, late isn't much too low even hours ahead" {
+  var wing = crowded_wing(each(0..60))
+  for at, edit meeting in wing.bookings { meeting.spell.start += at * 1m }
+  wing = with_temperatures(wing)
+  wing.run_for(12h)
+  errors = wing.errors(12h)
+  expect errors.size > 100 and (errors.max() else 0s) <= 2m
+}
+
+// The wing checks the limit at every tick, and each target as it's heard.
+test "the heater's limit holds while temperatures change, replies are lost and the server restarts" {
+  var wing = Wing { ..crowded_wing(each(0..30)), loss_percent: 30, noise: 0.2 }
+  while wing.time < 10h {
+    wing = with_temperatures(wing)
+    wing.run_for((1 + wing.rng.below(240)) * 10s)
+    if wing.rng.below(5) == 0 { wing.restart() }
+  }
 }

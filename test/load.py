@@ -22,15 +22,16 @@ def write_building(rooms):
         }, file)
 
 
-def write_calendar(rooms, days, status):
-    """Books every room four times a day, starting now."""
+def write_calendar(rooms, days, status, temperatures):
+    """Books every room four times a day, starting now, at each of any `temperatures` in turn."""
     now = datetime.datetime.now(datetime.timezone.utc)
     with open("bookings.new", "w") as file:
-        file.write("room,start,end,status\n")
+        file.write("room,start,end,status" + (",temperature\n" if temperatures else "\n"))
         for hour in range(0, days * 24, 6):
             start = now + datetime.timedelta(hours=hour)
             times = f"{start:%Y-%m-%d %H:%M},{start + datetime.timedelta(hours=1):%Y-%m-%d %H:%M}"
-            file.writelines(f"{room},{times},{status}\n" for room in rooms)
+            cell = f",{temperatures[hour // 6 % len(temperatures)]}" if temperatures else ""
+            file.writelines(f"{room},{times},{status}{cell}\n" for room in rooms)
     os.replace("bookings.new", "bookings.csv")
 
 
@@ -56,10 +57,10 @@ def ask_all(client, rooms):
     return [targets[room] for room in rooms]
 
 
-def check(room_count, days, learns):
+def check(room_count, days, learns, temperatures=(), target="20.0"):
     rooms = [f"room-{number}".ljust(64, "x") for number in range(room_count)]
     write_building(rooms)
-    write_calendar(rooms, days, "booked")
+    write_calendar(rooms, days, "booked", temperatures)
     flags = "--listen 127.0.0.1:0 --building building.json --calendar bookings.csv --first-start"
     if learns:
         rates = write_rates(rooms)
@@ -72,7 +73,7 @@ def check(room_count, days, learns):
 
         started = time.monotonic()
         targets = ask_all(client, rooms)
-        assert targets == ["20.0"] * CAPACITY + ["12.0"] * (room_count - CAPACITY), targets
+        assert targets == [target] * CAPACITY + ["12.0"] * (room_count - CAPACITY), targets
         print(f"{room_count} rooms were answered in {time.monotonic() - started:.3f} s")
 
         in_use, count = ("2.00", 10) if learns else ("3.00", 0)
@@ -85,7 +86,7 @@ def check(room_count, days, learns):
         for size in [0, 65507, *range(1, 600, 20)]:
             client.send(noise.randbytes(size))
 
-        write_calendar(rooms, days, "canceled")
+        write_calendar(rooms, days, "canceled", temperatures)
         started = time.monotonic()
         server.send_signal(signal.SIGHUP)
         assert ask_all(client, rooms) == ["8.0"] * room_count
@@ -105,3 +106,6 @@ def check(room_count, days, learns):
 for learns in [False, True]:
     check(room_count=60, days=3 * 365, learns=learns)
     check(room_count=600, days=30, learns=learns)
+
+for room_count, days in [(60, 3 * 365), (600, 30)]:
+    check(room_count, days, learns=False, temperatures=["16.25", "", "10", "25"], target="16.3")
