@@ -193,8 +193,16 @@ fn later_needs(
   }
 
   var needs = List<LaterNeed>()
+  needs.reserve(max(spells.size - 1, 0))
   for at, spell in spells {
     previous_end = spells.get(at - 1)?.end else continue
+
+    // This runs for each room at each request, and most of a room's spells are alike.
+    if needs.last() is some(last) and last.spell.temperature == spell.temperature {
+      needs.push(LaterNeed { ..last, spell, previous_end })
+      continue
+    }
+
     goal = room.goal(spell.temperature)
     needs.push(LaterNeed {
       spell,
