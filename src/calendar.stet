@@ -1,7 +1,7 @@
 // When each room is in use, once canceled bookings are dropped and short gaps are bridged.
 part proofs/calendar
 
-import ./building { Temperature }
+import ./building { Room, Temperature }
 
 // One meeting, or a run of them with only short gaps between. It doesn't include its end. With no
 // `temperature`, it asks for its room's comfort temperature, which is the most that any can get.
@@ -62,9 +62,15 @@ pub fn Calendar.new(bookings: [Booking], max_gap: Duration) -> Calendar {
     meetings_are_the_bookings(bookings, max_gap)
   }
 
-  // Each meeting is all in one spell.
+  // Each meeting is all in one spell, which has the highest of its own meetings' temperatures.
   claim every booking in bookings {
     booking.is_canceled or result.spells_of(booking.room).any(spell => covers(spell, booking.spell))
+  }
+
+  claim every room: Text {
+    every spell in result.spells_of(room) {
+      any booking in bookings { booking.is_for(room) and goes_by(spell, booking.spell) }
+    }
   }
 
   from_active(bookings.filter(booking => not booking.is_canceled), max_gap)
@@ -84,6 +90,12 @@ fn from_active(bookings: [Booking], max_gap: Duration) -> Calendar {
     result.spells_of(booking.room).any(spell => covers(spell, booking.spell))
   }
 
+  claim every room: Text {
+    every spell in result.spells_of(room) {
+      any booking in bookings { booking.room == room and goes_by(spell, booking.spell) }
+    }
+  }
+
   var spells = Map<Text, List<Spell>>()
   for room, own in bookings.group_by(booking => booking.room) {
     invariant every _, bridged in spells { are_apart(bridged, 0s) }
@@ -96,6 +108,12 @@ fn from_active(bookings: [Booking], max_gap: Duration) -> Calendar {
     invariant every booking in bookings {
       if spells.get(booking.room) is some(bridged) {
         bridged.any(spell => covers(spell, booking.spell))
+      }
+    }
+
+    invariant every done, bridged in spells {
+      every spell in bridged {
+        any booking in bookings { booking.room == done and goes_by(spell, booking.spell) }
       }
     }
 
@@ -124,8 +142,17 @@ pub proof fn canceled_booking_is_ignored(
   )
 }
 
+// True if the meeting is all within the spell, and asks for no more than it does.
 spec fn covers(spell: Spell, meeting: Spell) -> Bool {
-  spell.start <= meeting.start and meeting.end <= spell.end
+  spell.start <= meeting.start
+    and meeting.end <= spell.end
+    and (spell.temperature is not some(given)
+      or (meeting.temperature is some(asked) and asked <= given))
+}
+
+// True if the spell has its temperature from this meeting.
+spec fn goes_by(spell: Spell, meeting: Spell) -> Bool {
+  covers(spell, meeting) and meeting.temperature == spell.temperature
 }
 
 fn warmer(first: Temperature?, second: Temperature?) -> Temperature? { max(try first, try second) }
@@ -134,9 +161,14 @@ fn warmer(first: Temperature?, second: Temperature?) -> Temperature? { max(try f
 fn bridge(meetings: [Spell], max_gap: Duration) -> List<Spell> {
   require max_gap >= 0s
 
-  // No meeting is lost or cut short.
+  // No meeting is lost, cut short or made cooler.
   claim every meeting in meetings {
     any spell in result { covers(spell, meeting) }
+  }
+
+  // No spell is warmer than all of its meetings.
+  claim every spell in result {
+    any meeting in meetings { goes_by(spell, meeting) }
   }
 
   // No short gap is left.
@@ -162,6 +194,10 @@ fn bridge(meetings: [Spell], max_gap: Duration) -> List<Spell> {
       every time: Moment {
         if spell.has(time) { is_spanned(meetings, max_gap, time) }
       }
+    }
+
+    invariant every spell in spells {
+      any done in meetings { goes_by(spell, done) }
     }
 
     last = spells.size - 1
@@ -207,6 +243,30 @@ pub proof fn booking_is_found(
   claim if Calendar(bookings, max_gap) returns calendar {
     calendar.upcoming(booking.room, now, horizon).first() is some(next)
       and next.start <= booking.spell.start
+  }
+
+  if Calendar(bookings, max_gap) returns calendar {
+    spec spells = calendar.spells_of(booking.room)
+    prove any spell in spells { covers(spell, booking.spell) }
+  }
+}
+
+// From when a meeting's spell is its room's next, the room's goal is at least that meeting's own,
+// whatever else is booked.
+pub proof fn meeting_is_never_cooler(
+  bookings: [Booking],
+  max_gap: Duration,
+  booking: Booking,
+  room: Room,
+  now: Moment,
+  horizon: Moment,
+) {
+  require max_gap >= 0s, bookings.has(booking), not booking.is_canceled, now < booking.spell.end
+
+  claim if Calendar(bookings, max_gap) returns calendar
+      and calendar.upcoming(booking.room, now, horizon).first() is some(next)
+      and booking.spell.start < next.end {
+    room.goal(next.temperature) >= room.goal(booking.spell.temperature)
   }
 
   if Calendar(bookings, max_gap) returns calendar {

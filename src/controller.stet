@@ -188,8 +188,14 @@ fn later_needs(
   reading: Temperature,
   spells: [Spell],
 ) -> List<LaterNeed> {
-  claim every need in result {
-    any spell in spells { spell.end == need.previous_end }
+  // Each spell after the first is planned by its own temperature.
+  claim result.size == max(spells.size - 1, 0)
+  claim every at, need in result {
+    wanted = room.goal(need.spell.temperature)
+    need.spell == spells[at + 1]
+      and need.previous_end == spells[at].end
+      and need.warming_time == church.warming_time(rate, reading, wanted)
+      and need.rewarming_time == church.warming_time(rate, room.minimum, wanted)
   }
 
   var needs = List<LaterNeed>()
