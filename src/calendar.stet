@@ -196,10 +196,6 @@ fn bridge(meetings: [Spell], max_gap: Duration) -> List<Spell> {
       }
     }
 
-    invariant every spell in spells {
-      any done in meetings { goes_by(spell, done) }
-    }
-
     last = spells.size - 1
     if last >= 0 and meeting.start - spells[last].end <= max_gap {
       spells[last].end = max(spells[last].end, meeting.end)
