@@ -1,6 +1,6 @@
 # Room Warmup Answers
 
-A UDP server that tells each thermostat in a church what to aim for, and when to ask again. It works backward from the booking calendar by each room's warming rate, keeps a room warm through short gaps between meetings, staggers the rooms that share a heater, and says when a room is unlikely to be warm in time. It can also learn how fast each room really warms.
+A UDP server that tells each thermostat in a church what to aim for, and when to ask again. It works backward from the booking calendar by each room's warming rate, keeps a room warm through short gaps between meetings, staggers the rooms that share a heater, and says when a room is unlikely to be warm in time. A booking can ask for a cooler room than usual. The server can also learn how fast each room really warms.
 
 ## Running it
 
@@ -31,16 +31,27 @@ Mind these limits:
 - Hundreds of rooms on one overloaded heater are more than the server keeps up with, since it plans the whole heater for each request.
 
 ## The calendar
-[The calendar](example/bookings.csv) is CSV with the columns `room`, `start`, `end` and `status`, and any others are ignored, though no two may have the same name. Times are local, as in `2027-01-03 09:00`, and the status is `booked` or `canceled`.
+[The calendar](example/bookings.csv) is CSV with the columns `room`, `start`, `end`, `status` and optionally `temperature`. Any others are ignored, though no two may have the same name. Times are local, as in `2027-01-03 09:00`, and the status is `booked` or `canceled`.
 
-It's reloaded within five seconds of a change, or at once on SIGHUP. Replace it by renaming a new file over it, so that it's never read half written. If it has a mistake, the server logs the line and keeps the last good calendar.
+    room,start,end,status,temperature
+    hall,2027-01-09 12:00,2027-01-09 13:00,booked,16
+    hall,2027-01-10 12:00,2027-01-10 13:00,booked,
+
+A blank `temperature`, or no such column, means the room's comfort temperature. A value is read as a thermostat's reading is, so `16.25` is 16.3, and `cool` or `16C` is a mistake. The room is warmed to its meeting's temperature and held there. That also decides when it's due, whether it counts as warm, the staggering of its heater, every `late`, and its time before it goes to the back of the line. Its later meetings are planned by their own temperatures. A change takes effect at the reload. A warm-up whose temperature rises gets a fresh time on its heater, and one whose temperature falls is left the time that it would have had for the lower one.
+
+The calendar is reloaded within five seconds of a change, or at once on SIGHUP. Replace it by renaming a new file over it, so that it's never read half written. If it has a mistake, the server logs the line and keeps the last good calendar.
+
+Mind these limits:
+- Meetings that overlap or are bridged count as one. They all get the highest of their temperatures, from the start of their warm-up to the end of the last.
+- A temperature above the room's comfort counts as comfort, and one below its minimum counts as the minimum. Neither is logged.
+- A room is held at a cool meeting's temperature until that ends, even if the gap before a warmer one is too short to warm it. It's only told that it will be late when the cool one ends. To avoid that, give the first meeting a higher temperature, or raise `bridge_minutes`.
 
 ## Learning the rates
 With `--rates FILE`, the server learns each room's rate from its readings. Without it, nothing is measured or saved, and each room uses its stated `degrees_per_hour`.
 
 **Measuring.** A measurement begins at a request that's answered `warming`. It ends at the room's first request at least 60 minutes later, where the next one begins. It's dropped if an answer expires on the way, or if any isn't `warming`, the last included. Its value is the gain from its first reading to its last, per hour, rounded down to a hundredth. A value below a quarter of the stated rate, or above four times it, is ignored as an open window or a bad sensor.
 
-**The rate in use.** Each room keeps its latest ten measurements, whatever becomes of the calendar. With fewer than three it uses its stated rate, and otherwise the second slowest, counting equal ones separately. From the next request on, that rate decides when the room is due, the staggering of its heater, every `late`, and its time before it goes to the back of the line. A warm-up under way keeps the time that it was allowed, and a room that has begun warming for a meeting isn't left to cool because its rate rose.
+**The rate in use.** Each room keeps its latest ten measurements, whatever becomes of the calendar. With fewer than three it uses its stated rate, and otherwise the second slowest, counting equal ones separately. From the next request on, that rate decides when the room is due, the staggering of its heater, every `late`, and its time before it goes to the back of the line. A new rate doesn't change the time that a warm-up under way was allowed, and a room that has begun warming for a meeting isn't left to cool because its rate rose.
 
 **The file.** It's JSON, and is read at the start. It's saved then, within a minute of a change, and on SIGTERM or SIGINT. Each save renames a new file over it, so a crash leaves one that can be read, and the server must be able to write in its folder. A failed save is logged and tried again, while the answers go on. A missing file means that nothing has been learned. One that can't be read, or isn't a file of rates, gives exit code 2 and is left untouched.
 
@@ -74,9 +85,9 @@ In `learned`, the first RATE is the one in use, and both have two decimals. A `r
 |-|-|-|
 | `idle` | Nothing is due yet | The minimum |
 | `protecting` | It's below its minimum | The minimum |
-| `waiting` | It's booked, and its heater is busy until its turn | Its level, or its reading plus the `tolerance` if that's lower, but between the minimum and comfort |
-| `warming` | It has its turn on the heater | Comfort |
-| `holding` | It's warm, and is being kept so | Comfort |
+| `waiting` | It's booked, and its heater is busy until its turn | Its level, or its reading plus the `tolerance` if that's lower, but between the minimum and its meeting's temperature |
+| `warming` | It has its turn on the heater | Its meeting's temperature |
+| `holding` | It's warm, and is being kept so | Its meeting's temperature |
 
 A waiting room's *level* starts as its reading when the wait began, and never rises. Once it has waited five minutes, each request lowers the level to its highest reading of the last five minutes plus the `tolerance`, if that's lower. So a passing low reading is forgotten, but one still sticks until the room's turn if it begins the wait, or lasts five minutes.
 
@@ -85,20 +96,22 @@ The heater's limit relies on each thermostat doing its part:
 - An answer expires `again` + 30 seconds after its request was sent. With no newer one by then, aim for `minimum`.
 
 ## What's proved, and what's tested
-The proofs start from the building, the list of bookings, the measurements from earlier runs, and each request's reading and time. They stop at the answer, before it's written as a datagram. They're about calls that return, so they don't rule out a panic. "Warm", "cold" and "freezing" (below its minimum) go by the room's reading and the `tolerance`, and a *spell* is a meeting, or a run of them with only short gaps between.
+The proofs start from the building, the list of bookings, the measurements from earlier runs, and each request's reading and time. They stop at the answer, before it's written as a datagram. They're about calls that return, so they don't rule out a panic. "Warm", "cold" and "freezing" (below its minimum) go by the room's reading and the `tolerance`, and a *spell* is a meeting, or a run of them with only short gaps between. A room is warm or cold by the temperature of its current or next spell, kept between its minimum and comfort.
 
 **Proved of the calendar:**
 - A room's spells cover exactly its meetings and the short gaps between them. No long gap is bridged.
+- A spell has the highest of its meetings' temperatures, with a blank one as the highest of all. So no meeting gets a lower temperature for being joined to another. Reading the column is only tested.
 - A booking that isn't over is found once it's within `lookahead_hours`, and a later one never comes first. A spell that's over is never found, and nor is anything for a room whose bookings are all over or canceled.
 - A calendar with a canceled booking is identical to one without it. Reloading a changed calendar replaces the old one, and forgets which warm-ups had begun.
 
 **Proved of each answer:**
-- Its target is never below the room's minimum or above its comfort temperature. A room with no booking ahead is told its minimum.
-- A booked room is due from when it has to start warming, by its rate in use and `ready_minutes`, until its spell ends. If it's warm then, it's told comfort.
+- Its target is never below the room's minimum or above its comfort temperature, whatever is booked. A room with no booking ahead is told its minimum.
+- A booked room is never told more than its spell's temperature, and is told just that when it's `warming` or `holding`. It's only `holding` if it's warm.
+- A booked room is due from when it has to start warming, by its rate in use and `ready_minutes`, until its spell ends. If it's warm then, it's told the spell's temperature.
 - If it's cold then, it's warmed, unless its heater has no place to spare, or enough other rooms on that heater are freezing, or booked and cold, to fill it. Which of those rooms goes first is only tested.
-- During its spell, a room is never told to aim below both its reading and comfort, except that a waiting room may be told its level.
+- During its spell, a room is never told to aim below both its reading and the spell's temperature, except that a waiting room may be told its level.
 - A waiting room is told the target in the table above. Its level starts as the reading that began the wait, and never rises. It takes at least two low readings in a row to lower it, and one doesn't end the wait unless it brings the room's turn. That it takes just five minutes of them is only tested.
-- If a booked room is cold, its `late` is at least what it would be with the heater to itself, at its rate in use. A warm room's is 0. Any answer that's in force during a spell either tells a warm room comfort, or tells a cold one that it's late. That holds however slowly the room really warms.
+- If a booked room is cold, its `late` is at least what it would be with the heater to itself, at its rate in use. A warm room's is 0. Any answer that's in force during a spell either tells a warm room the spell's temperature, or tells a cold one that it's late. That holds however slowly the room really warms.
 - `again` is between a second and five minutes.
 
 **Proved of each heater:**
@@ -117,7 +130,7 @@ The proofs start from the building, the list of bookings, the measurements from 
 **Checked at run time:** the ranges of the settings and readings, and that each room's comfort is at least its minimum, as they're read.
 
 **Only tested,** on simulated days (src/winter.tests):
-- Given enough notice, staggering has every room warm in time, including rooms that are still cooling from earlier use. It doesn't find every timetable that would work.
+- Given enough notice, staggering has every room warm in time, including rooms that are still cooling from earlier use. It doesn't find every timetable that would work, and no notice helps a warm meeting too soon after a cool one.
 - No place stands free for long while a room is told that it will be late.
 - Rooms aren't warmed or held much earlier than they need to be. No proof limits that, within `lookahead_hours`.
 - Each cold meeting is warned of before it starts. That's at least 25 minutes before, in the days on which sensors and rates are exact and nothing fails.
@@ -125,9 +138,14 @@ The proofs start from the building, the list of bookings, the measurements from 
 - Rooms at the back of the line take their turns, and give way to the others. One wild reading doesn't bring a room from the back, or renew its time, but two warm ones in a row do.
 - Other days have slow rooms, noisy sensors, five heaters, lost replies, restarts or freezing rooms. The heaters' limits are checked throughout all of them. No real thermostat has been tried.
 
+**Only tested,** of temperatures (src/temperatures.tests and src/winter.tests):
+- Staggering, other rooms' `late` and a room's time on its heater go by the meetings' temperatures, later meetings' included. A rise renews that time, and a fall cuts it.
+- On crowded days with mixed temperatures, cold meetings get the same 25 minutes' warning, and `late` is as close from half an hour before. Further ahead, the room is at most 2 minutes later than it says, on days when no two meetings start together.
+- On twelve crowded days, a calendar with no temperatures gets exactly the answers that it got before the column was added.
+
 **Only tested,** of learning (src/learning.tests and src/saving.tests):
 - The measurements match a plain version of the rules, and one wild reading doesn't take the rate outside the room's real hours.
 - Staggering, other rooms' `late` and a room's time on its heater go by the learned rates. A warm-up keeps its time, and carries on when its rate rises, even through a change to the calendar.
 - The file can be read after a crash or a power cut in mid-save. A full, failing or hung disk is logged, and the answers go on.
 
-Other tests cover the datagrams, the files, time zones, and noticing and ordering reloads. test/load.py runs the built server with 60 rooms and three years of bookings, and with 600 rooms on one heater, both with and without `--rates`.
+Other tests cover the datagrams, the files, time zones, and noticing and ordering reloads. test/load.py runs the built server with 60 rooms and three years of bookings, and with 600 rooms on one heater, with and without `--rates`, and with temperatures.
