@@ -96,22 +96,25 @@ The heater's limit relies on each thermostat doing its part:
 - An answer expires `again` + 30 seconds after its request was sent. With no newer one by then, aim for `minimum`.
 
 ## What's proved, and what's tested
-The proofs start from the building, the list of bookings, the measurements from earlier runs, and each request's reading and time. They stop at the answer, before it's written as a datagram. They're about calls that return, so they don't rule out a panic. "Warm", "cold" and "freezing" (below its minimum) go by the room's reading and the `tolerance`, and a *spell* is a meeting, or a run of them with only short gaps between. A room is warm or cold by the temperature of its current or next spell, kept between its minimum and comfort.
+The proofs cover how answers are worked out. Reading the files and requests, noticing a new calendar, saving rates and writing replies are only tested, and no proof rules out a panic.
+
+A *spell* is a meeting, or a run of them with only short gaps between. A room is *booked* if it has a spell now or within `lookahead_hours`. It's *warm* if its reading is at most the `tolerance` short of that spell's temperature, and otherwise *cold*. It's *freezing* if it's more than that below its minimum.
 
 **Proved of the calendar:**
 - A room's spells cover exactly its meetings and the short gaps between them. No long gap is bridged.
-- A spell has the highest of its meetings' temperatures, with a blank one as the highest of all. So no meeting gets a lower temperature for being joined to another. Reading the column is only tested.
+- A spell has the highest of its meetings' temperatures, with a blank one as the highest of all. So no meeting gets a lower temperature for being joined to another.
 - A booking that isn't over is found once it's within `lookahead_hours`, and a later one never comes first. A spell that's over is never found, and nor is anything for a room whose bookings are all over or canceled.
-- A calendar with a canceled booking is identical to one without it. Reloading a changed calendar replaces the old one, and forgets which warm-ups had begun.
+- A canceled booking counts as if it had never been listed, and a reload replaces the whole calendar. A reload doesn't undo earlier answers, so a room keeps its place on the heater for up to 90 seconds. If it has another booking, its waiting level and its time on the heater can carry over.
 
-**Proved of each answer:**
+**Proved of each answer.** These go by the room's current or next spell, whose temperature is kept between the room's minimum and comfort. They don't promise that a later spell can be warm in time.
 - Its target is never below the room's minimum or above its comfort temperature, whatever is booked. A room with no booking ahead is told its minimum.
 - A booked room is never told more than its spell's temperature, and is told just that when it's `warming` or `holding`. It's only `holding` if it's warm.
-- A booked room is due from when it has to start warming, by its rate in use and `ready_minutes`, until its spell ends. If it's warm then, it's told the spell's temperature.
-- If it's cold then, it's warmed, unless its heater has no place to spare, or enough other rooms on that heater are freezing, or booked and cold, to fill it. Which of those rooms goes first is only tested.
-- During its spell, a room is never told to aim below both its reading and the spell's temperature, except that a waiting room may be told its level.
+- A booked room is due early enough to be warm `ready_minutes` before its spell, at its rate in use and with the heater to itself. It stays due until the spell ends. If it's warm while it's due, it's told the spell's temperature. No proof keeps it from being heated too early.
+- If it's cold while it's due, it's warmed, unless its heater has no place to spare, or enough other rooms on that heater are freezing, or booked and cold, to fill it. Their bookings may be days away, so the staggering of a shared heater is only tested.
+- A cold room is never told to cool during its spell, except down to its level while it waits.
 - A waiting room is told the target in the table above. Its level starts as the reading that began the wait, and never rises. It takes at least two low readings in a row to lower it, and one doesn't end the wait unless it brings the room's turn. That it takes just five minutes of them is only tested.
-- If a booked room is cold, its `late` is at least what it would be with the heater to itself, at its rate in use. A warm room's is 0. Any answer that's in force during a spell either tells a warm room the spell's temperature, or tells a cold one that it's late. That holds however slowly the room really warms.
+- If a booked room is cold, its `late` is at least what it would be with the heater to itself, at its rate in use. A warm room's is 0. How close `late` is to the truth is only tested.
+- Any answer that's in force during a spell either tells a warm room the spell's temperature, or tells a cold one that it's late. That holds however slowly the room really warms. Any earlier warning is only tested.
 - `again` is between a second and five minutes.
 
 **Proved of each heater:**
@@ -125,14 +128,14 @@ The proofs start from the building, the list of bookings, the measurements from 
 - A room keeps its latest ten values within those bounds. It uses its stated rate until it has three, and then the second slowest. So if just one of them is too slow and one too fast, the rate is within the range of the others.
 - A value is the gain per hour between two readings, rounded down to a hundredth.
 - A room's measurements only change at its own request, if that's answered `warming` and a measurement has been under way for 60 minutes. Any other answer drops the one under way, and so does an expiry. A reload changes none, and without learning there are none. That each unbroken hour does get measured, from the right readings, is only tested.
-- At the start, a room is given its earlier measurements if its stated rate is the same, and otherwise none. Reading and saving the file are only tested.
+- At the start, a room is given its earlier measurements if its stated rate is the same, and otherwise none.
 
 **Checked at run time:** the ranges of the settings and readings, and that each room's comfort is at least its minimum, as they're read.
 
 **Only tested,** on simulated days (src/winter.tests):
 - Given enough notice, staggering has every room warm in time, including rooms that are still cooling from earlier use. It doesn't find every timetable that would work, and no notice helps a warm meeting too soon after a cool one.
 - No place stands free for long while a room is told that it will be late.
-- Rooms aren't warmed or held much earlier than they need to be. No proof limits that, within `lookahead_hours`.
+- On the tested days, rooms aren't warmed or held much earlier than they need to be. That doesn't always hold: a cool meeting before a warmer one can have another room on its heater heated for all of `lookahead_hours` (see [REVIEWS.md](REVIEWS.md)).
 - Each cold meeting is warned of before it starts. That's at least 25 minutes before, in the days on which sensors and rates are exact and nothing fails.
 - On crowded days of that kind, from half an hour before a meeting, the room is warm between 7 minutes sooner and 1 minute later than `late` says. Further ahead, it's at most 2 minutes later on those days. If each room has one meeting, `late` is between 10 minutes too high and 1 minute too low all day, once every room has been heard from. [NOTES.md](NOTES.md) says when it can be further off.
 - Rooms at the back of the line take their turns, and give way to the others. One wild reading doesn't bring a room from the back, or renew its time, but two warm ones in a row do.
@@ -140,7 +143,7 @@ The proofs start from the building, the list of bookings, the measurements from 
 
 **Only tested,** of temperatures (src/temperatures.tests and src/winter.tests):
 - Staggering, other rooms' `late` and a room's time on its heater go by the meetings' temperatures, later meetings' included. A rise renews that time, and a fall cuts it.
-- On crowded days with mixed temperatures, cold meetings get the same 25 minutes' warning, and `late` is as close from half an hour before. Further ahead, the room is at most 2 minutes later than it says, on days when no two meetings start together.
+- On crowded days with mixed temperatures, cold meetings get the same 25 minutes' warning, and `late` is as close from half an hour before. Further ahead, the room is at most 2 minutes later than it says, on days when no two meetings start together. When they do, it has been 47 minutes later.
 - On twelve crowded days, a calendar with no temperatures gets exactly the answers that it got before the column was added.
 
 **Only tested,** of learning (src/learning.tests and src/saving.tests):
