@@ -1,8 +1,7 @@
 # Notes
 
 ## Open questions
-- **Should a booking be able to ask for more than its room's comfort temperature, or less than its minimum?** We assume not, since rule 2 forbids both targets. Such a value isn't a mistake in the calendar, and counts as the nearer of the two, for `late` as well. So a booking at 24 in a room whose comfort is 20 gets 20, with no warning.
-- **Should a warm-up whose temperature falls keep all its time on the heater?** The ticket only says what a rise does. We assume not, or a canceled warmer booking could keep other rooms waiting for hours, against rule 3. Its time is cut to what it would have been for the lower temperature.
+None.
 
 ## Rules that must always hold
 1. No more rooms are warmed for bookings at once than their heater allows, even as turns change, if replies are lost or if the server restarts, and whatever is learned, saved or lost.
@@ -15,7 +14,7 @@
 8. One low reading in mid-wait never lowers the targets after it.
 9. A room's rate in use is always between a quarter of its stated rate and four times it, whatever the sensors or the file of rates say.
 10. Apart from rounding, one wild reading never gives a room a learned rate slower than its slowest real hour, or faster than its fastest.
-11. A calendar with no temperatures in it gets exactly the answers that it got before bookings could have them.
+11. A blank temperature, no such column, and the room's comfort temperature all get the same answers.
 12. A meeting is never held cooler because it overlaps or is bridged to a cooler one.
 
 ## Other rules

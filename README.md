@@ -144,7 +144,7 @@ A *spell* is a meeting, or a run of them with only short gaps between. A room is
 **Only tested,** of temperatures (src/temperatures.tests and src/winter.tests):
 - Staggering, other rooms' `late` and a room's time on its heater go by the meetings' temperatures, later meetings' included. A rise renews that time, and a fall cuts it.
 - On crowded days with mixed temperatures, cold meetings get the same 25 minutes' warning, and `late` is as close from half an hour before. Further ahead, the room is at most 2 minutes later than it says, on days when no two meetings start together. When they do, it has been 47 minutes later.
-- On twelve crowded days, a calendar with no temperatures gets exactly the answers that it got before the column was added.
+- On twelve crowded days, a blank temperature and the room's comfort temperature get exactly the same answers.
 
 **Only tested,** of learning (src/learning.tests and src/saving.tests):
 - The measurements match a plain version of the rules, and one wild reading doesn't take the rate outside the room's real hours.

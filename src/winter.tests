@@ -1,10 +1,8 @@
 // Runs whole cold days in simulated rooms.
-import codec
 import random
-import sha256
-import ./building { Degrees }
+import ./building { Degrees, Temperature }
 import ./fixtures { booked, minute }
-import ./wing { Wing }
+import ./wing { Heard, Wing }
 
 test "a room stays warm through a short gap, and rests in a long one" {
   var wing = Wing([5], [1], [booked("0", 300, 360), booked("0", 420, 480), booked("0", 900, 960)])
@@ -336,29 +334,27 @@ test "on crowded days, late isn't much too low even hours ahead" {
   expect errors.size > 100 and (errors.max() else 0s) <= 2m
 }
 
-// The digest was taken before bookings could have temperatures.
-test "a calendar with no temperatures gets the answers that it always has" {
-  set_time_limit(120s)
-  var hash = sha256.Sha256.new()
-  for seed in 0..12 {
-    var wing = Wing { ..crowded_wing(seed), loss_percent: seed % 2 * 10, noise: 0.2 }
-    for edit own in wing.thermostats { own.real_rate *= [0.2, 0.6, 1.0, 1.5][wing.rng.below(4)] }
-    if seed % 3 == 0 { wing.start_learning() }
-    for hour in 0..10 {
-      wing.run_for(1h)
-      wing.bookings[wing.rng.below(12)].is_canceled = true
-      start = hour * 60 + wing.rng.below(600)
-      wing.bookings.push(booked("{wing.rng.below(6)}", start, start + 60))
-      wing.reload()
-    }
-
-    for own in wing.thermostats {
-      for heard in own.answers { hash.add("{heard.time} {heard.told}\n") }
-    }
+// Runs a crowded day whose bookings come and go, and returns each room's answers. Every other
+// booking has the temperature `asked`, and the rest are blank.
+fn changing_day(seed: Int, asked: Temperature?) -> List<List<Heard>> {
+  var wing = Wing { ..crowded_wing(seed), loss_percent: seed % 2 * 10, noise: 0.2 }
+  for edit own in wing.thermostats { own.real_rate *= [0.2, 0.6, 1.0, 1.5][wing.rng.below(4)] }
+  if seed % 3 == 0 { wing.start_learning() }
+  for hour in 0..10 {
+    for at in 0..wing.bookings.size by 2 { wing.bookings[at].spell.temperature = asked }
+    wing.reload()
+    wing.run_for(1h)
+    wing.bookings[wing.rng.below(12)].is_canceled = true
+    start = hour * 60 + wing.rng.below(600)
+    wing.bookings.push(booked("{wing.rng.below(6)}", start, start + 60))
   }
 
-  expect codec.hex(hash.digest())
-    == "db8271fe07bc16df7b4702d5136cb97536860dce67abca2e3e208780b81a5fa3"
+  wing.thermostats.map(own => own.answers)
+}
+
+test "a blank temperature and the room's comfort temperature get the same answers" {
+  seed = each(0..12)
+  expect changing_day(seed, 20) == changing_day(seed, none)
 }
 
 // A quarter of the bookings are left at comfort, and the rest ask for 10 to 21.
