@@ -263,3 +263,35 @@ test "the server doesn't start with a bad temperature" {
     },
   )
 }
+
+// The example's sanctuary needs 7 hours 20 minutes, and shares two places with rooms b and c.
+const wide_church: Text = [
+  `{"time_zone": "UTC", "heaters": {"boiler": {"rooms_at_once": 2}}, "rooms": {`,
+  `"b": {"heater": "boiler", "minimum": 8, "comfort": 20, "degrees_per_hour": 3},`,
+  `"c": {"heater": "boiler", "minimum": 8, "comfort": 20, "degrees_per_hour": 3},`,
+  `"sanctuary": {"heater": "boiler", "minimum": 13, "comfort": 19, "degrees_per_hour": 0.75}`,
+  `}}`,
+].join("\n")
+
+const in_23_hours = "2027-03-02 08:00,2027-03-02 09:00"
+const in_69_hours = "2027-03-04 06:00,2027-03-04 07:00"
+
+test "one bad reading doesn't have its room heated for days" {
+  (times, bad) = each((in_69_hours, "-40"), (in_23_hours, "0"))
+  with_building(wide_church, "sanctuary,{times},\n", () => {
+    idle = "aim sanctuary 13.0 again=300 state=idle late=0 minimum=13.0\n"
+    expect ask("sanctuary", "13") == idle
+    _ = ask("sanctuary", bad)
+    expect ask("sanctuary", "13") == idle
+  })
+}
+
+test "one bad reading doesn't have a neighbor heated for days" {
+  with_building(wide_church, "b,{in_69_hours},\nc,{in_69_hours},\n", () => {
+    for request in ["b 8", "c 8", "sanctuary -40", "b 8", "b 8", "sanctuary 13"] {
+      expect send("stranger", "ask {request}").starts_with("aim ")
+    }
+
+    expect send("stranger", "ask b 8") == "aim b 8.0 again=300 state=idle late=0 minimum=8.0\n"
+  })
+}

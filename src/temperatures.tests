@@ -30,6 +30,15 @@ test "a room is warmed just in time for its booking's temperature, and held ther
   expect wing.is_in(0, :holding, 11h + 45m, 13h) and wing.is_in(0, :idle, 13h, 14h)
 }
 
+test "a room that's far ahead of its rate carries on without a break" {
+  var wing = pair([booked("0", 720, 780)])
+  wing.thermostats[0].real_rate = 12.0
+  wing.run_for(14h)
+  [turn] = wing.thermostats[0].turns() else panic("it had one turn")
+  expect turn.start == 7h + 53m and turn.end < 9h
+  expect wing.is_told(0, 20, turn.start, 13h) and wing.is_in(0, :holding, turn.end, 13h)
+}
+
 test "a room is due by its learned rate and its booking's temperature" {
   var wing = pair([booked("0", 720, 780, 16)])
   wing.start_learning(Map.of_pairs([(copy "0", history_of(3, [2, 2, 2]))]))
