@@ -16,6 +16,7 @@ None.
 10. Apart from rounding, one wild reading never gives a room a learned rate slower than its slowest real hour, or faster than its fastest.
 11. A blank temperature, no such column, and the room's comfort temperature all get the same answers.
 12. A meeting is never held cooler because it overlaps or is bridged to a cooler one.
+13. No room is heated days early because of one bad reading in any room.
 
 ## Other rules
 - A meeting's temperature is its booking's, or the room's comfort temperature if it has none. The room is warmed to that and held there, and "warm" and "cold" go by the temperature of its current or next meeting.
@@ -26,13 +27,14 @@ None.
 - A room that has been warmed for half as long again as its rate says, plus 15 minutes, goes to the back of the line. That time goes by its meeting's temperature, the cold reading with which it began to wait or warm, and its rate in use then. It's only renewed, which also brings the room from the back, by two warm readings in a row, by having nothing due, by its answer expiring, or by its temperature rising. After one warm reading, it's still told its meeting's temperature. Each request counts as a reading, even a retry.
 - A warm-up's temperature rises or falls if it differs from the one at the room's last request, whether a reload changed it or the room's next meeting has another.
 - A room whose answer expires gets a fresh time on its heater, even if it was at the back of the line.
-- A low reading that begins a warm-up isn't corrected later, however much time it gives the room.
+- A reading is *confirmed* if it's within half an hour's warming of its room's last one, at the rate in use. A warm-up is confirmed once its room would be due within the hour by the latest confirmed readings on its heater, leaving out rooms that have none. Until then, it ends at any request at which the room isn't due within the hour.
+- If a low reading begins a warm-up that carries on, the time on the heater that it gave the room isn't corrected.
 - Rooms at the back take turns of 30 minutes' warming, and the one that has gone longest without being warmed goes next. A room whose turn is up carries on until another wants its place, and so does one that has just gone to the back. `late` doesn't foresee these turns.
 - Rooms at the back give way to all the others, the newest turn first. An interrupted turn is finished before a new one begins.
 - If waiting for its turn would make a room late, it's due at once, and so is every room on its heater whose meeting starts at the same time.
 - A booked room is only left to cool while at least a fifth of its heater's time is free before its turn. After that it keeps the warmth that it has.
 - A wait ends when the room is told anything but `waiting`, or its answer expires. But it carries on through one low reading that gets the room told `protecting` or `idle`. A reading that's exactly five minutes old no longer keeps the level up.
-- A room that's warmed early to make way for another is held warm until its meeting. Any change to the calendar has that decided afresh.
+- Once its warm-up is confirmed, a room that's ahead of its rate, or warmed early to make way for another, is held warm until its meeting. Any change to the calendar has that decided afresh.
 - A room that has begun warming for a meeting isn't left to cool because its rate rose. If the calendar changes, it carries on if it's due by the slowest rate that it has had since it began.
 - A restart doesn't remember which rooms had begun warming.
 - After a restart, the plan knows only the rooms that have asked since. So a heater can lose several minutes, and on a tight day a room can be late for it.

@@ -28,6 +28,7 @@ A plan allows two minutes for each handover between rooms on a heater. Most take
 
 Mind these limits:
 - A room below its minimum counts against its heater for as long as it stays there. So one open window or stuck sensor can keep a small heater from every booking.
+- A warm-up that one bad reading began, in any room, ends once that sensor reads right again, unless it's due within the hour anyway. But two or more like readings in a row are believed, and so is a wrong clock. Either can start a warm-up days early, which lasts until its meeting or a change to the calendar.
 - Hundreds of rooms on one overloaded heater are more than the server keeps up with, since it plans the whole heater for each request.
 
 ## The calendar
@@ -140,6 +141,10 @@ A *spell* is a meeting, or a run of them with only short gaps between. A room is
 - On crowded days of that kind, from half an hour before a meeting, the room is warm between 7 minutes sooner and 1 minute later than `late` says. Further ahead, it's at most 2 minutes later on those days. If each room has one meeting, `late` is between 10 minutes too high and 1 minute too low all day, once every room has been heard from. [NOTES.md](NOTES.md) says when it can be further off.
 - Rooms at the back of the line take their turns, and give way to the others. One wild reading doesn't bring a room from the back, or renew its time, but two warm ones in a row do.
 - Other days have slow rooms, noisy sensors, five heaters, lost replies, restarts or freezing rooms. The heaters' limits are checked throughout all of them. No real thermostat has been tried.
+
+**Only tested,** of bad readings (src/misreadings.tests):
+- After one bad reading, high or low, each room that has over an hour to wait is `idle` at its next request. That holds if the reading was its room's first, or its last.
+- Rooms that are just ahead of their rates carry on.
 
 **Only tested,** of temperatures (src/temperatures.tests and src/winter.tests):
 - Staggering, other rooms' `late` and a room's time on its heater go by the meetings' temperatures, later meetings' included. A rise renews that time, and a fall cuts it.

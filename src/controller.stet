@@ -17,9 +17,17 @@ pub data Now { wall: Moment, steady: MonotonicTime }
 // The slowest rate that a room has had while it's been due for the spell that begins at `start`.
 data Pace { start: Moment, rate: Rate }
 
+// A room has been warmed or held for this spell. Until that's confirmed, one bad reading may be the
+// only reason.
+data Begun { spell: Spell, is_confirmed: Bool }
+
+// A room that has begun isn't stopped for a bad reading if it would be due this soon anyway.
+const nearly_due = 1h
+
 // A room's latest reading, and the answer that it got.
 type Exchange {
   reading: Temperature,
+  confirmed_reading: Temperature?,
   state: State,
   target: Temperature,
   asked_at: MonotonicTime,
@@ -40,8 +48,7 @@ pub type Controller {
   calendar: Frozen<Calendar>,
   places: Map<Text, Places>,  // by heater
   exchanges: Map<Text, Exchange> = Map(),
-  // The spell that each room has been warmed or held for. It isn't let go cold for getting ahead.
-  begun: Map<Text, Spell> = Map(),
+  begun: Map<Text, Begun> = Map(),  // These rooms aren't let go cold for getting ahead.
   // Each room has one if rates are being learned, and otherwise none does.
   pub readonly histories: Frozen<Map<Text, History>>,
 }
@@ -178,7 +185,7 @@ data Question {
   rate: Rate,
   reading: Temperature,
   now: Now,
-  carries_on: Bool = false,  // whether it counts as having begun, although a reload forgot that
+  carries_on: Bool = false,  // whether it stays due, having begun earlier
 }
 
 fn later_needs(
@@ -219,6 +226,40 @@ fn later_needs(
   }
 
   needs
+}
+
+// Returns none unless the room has begun for its current or next spell.
+fn Controller.begun_for_next(self, name: Str, now: Now) -> Begun? {
+  begun = try @begun.get(name)
+  if @upcoming(name, now).first() == begun.spell { begun } else { none }
+}
+
+// Returns what the asking room, or one of its neighbors, needs if it's at `reading`.
+fn Controller.demand(
+  self,
+  question: Question,
+  name: Str,
+  room: Room,
+  reading: Temperature,
+) -> Demand {
+  exchange = @live_exchange(name, question.now)
+  spells = @upcoming(name, question.now)
+  rate = if name == question.name { question.rate } else { @rate_in_use(name, room) }
+  goal = room.goal(spells.first()?.temperature)
+  begun = @begun.get(name)
+  turn_is_over = begun is some(own) and own.spell.end <= question.now.wall
+  has_begun = begun is some(own) and own.is_confirmed and spells.first() == own.spell
+  Demand {
+    room: name,
+    first_spell: spells.first(),
+    warming_time: @church.warming_time(rate, reading, goal),
+    later: later_needs(@church, room, rate, reading, spells),
+    recovery_time: @church.warming_time(rate, reading, room.minimum),
+    is_warming: exchange?.state == :warming and not turn_is_over,
+    has_begun: if name == question.name { question.carries_on } else { has_begun },
+    standing: exchange?.warm_up?.toward(@church, goal)?.standing(question.now.steady)
+      else Standing {},
+  }
 }
 
 // Returns the needs of the rooms on the asking room's heater. A silent room couldn't take its turn,
@@ -262,25 +303,32 @@ fn Controller.demands(self, question: Question) -> List<Demand> {
     if room.heater != question.room.heater { continue }
     exchange = @live_exchange(name, question.now)
     reading = if name == question.name { question.reading } else { exchange?.reading else continue }
-    spells = @upcoming(name, question.now)
-    rate = if name == question.name { question.rate } else { @rate_in_use(name, room) }
-    goal = room.goal(spells.first()?.temperature)
-    turn_is_over = @begun.get(name) is some(spell) and spell.end <= question.now.wall
-    demands.push(Demand {
-      room: name,
-      first_spell: spells.first(),
-      warming_time: @church.warming_time(rate, reading, goal),
-      later: later_needs(@church, room, rate, reading, spells),
-      recovery_time: @church.warming_time(rate, reading, room.minimum),
-      is_warming: exchange?.state == :warming and not turn_is_over,
-      has_begun: (spells.first() is some(spell) and @begun.get(name) == spell)
-        or (question.carries_on and name == question.name),
-      standing: exchange?.warm_up?.toward(@church, goal)?.standing(question.now.steady)
-        else Standing {},
-    })
+    demands.push(@demand(question, name, room, reading))
   }
 
   demands
+}
+
+// Returns the room's latest reading that was close to the one before it, which a lone bad reading
+// isn't. Close means within half an hour's warming, so that it can't move a plan by much.
+fn Controller.confirmed_reading(self, question: Question) -> Temperature? {
+  last = try @exchanges.get(question.name)
+  is_close = (question.reading - last.reading).abs().units * 10 <= question.rate.units / 2
+  if is_close { question.reading } else { last.confirmed_reading }
+}
+
+// Returns the same needs by the rooms' confirmed readings, and leaves out any room that has none.
+fn Controller.confirmed_demands(self, question: Question) -> List<Demand> {
+  @church.rooms.filter_map((name, room) => {
+    if room.heater != question.room.heater { return none }
+    reading = if name == question.name {
+      @confirmed_reading(question)
+    } else {
+      @live_exchange(name, question.now)?.confirmed_reading
+    }
+
+    @demand(question, name, room, try reading)
+  })
 }
 
 fn Controller.outlook(self, question: Question, demands: [Demand]) -> Outlook? {
@@ -297,12 +345,35 @@ fn Controller.slowest_rate(self, question: Question) -> Rate {
   if next.start <= pace.start < next.end { min(pace.rate, question.rate) } else { question.rate }
 }
 
-// After a change to the calendar, it's decided afresh whether a warm-up should have begun. That
-// goes by the room's slowest rate, or it could be left to cool just because its rate rose.
+// True if the room would be due within `time`, had it not begun. Its slowest rate counts too, or it
+// could be left to cool just because its rate rose.
+fn Controller.is_due_within(
+  self,
+  question: Question,
+  time: Duration,
+  demands_for: fn(Question) -> List<Demand>,
+) -> Bool {
+  Set.of([question.rate, @slowest_rate(question)]).any(rate => {
+    afresh = Question { ..question, rate, carries_on: false }
+    @outlook(afresh, demands_for(afresh)) is some(planned)
+      and planned.due <= question.now.wall + time
+  })
+}
+
+// A warm-up that isn't confirmed is decided afresh, and so is one after a change to the calendar.
 fn Controller.carries_on(self, question: Question) -> Bool {
-  slower = Question { ..question, rate: @slowest_rate(question) }
-  if slower.rate == question.rate or @begun.has(question.name) { return false }
-  @outlook(slower, @demands(slower)) is some(planned) and planned.due <= question.now.wall
+  if @begun_for_next(question.name, question.now) is some(begun) {
+    return begun.is_confirmed or @is_due_within(question, nearly_due, asked => @demands(asked))
+  }
+
+  @slowest_rate(question) < question.rate and @is_due_within(question, 0s, asked => @demands(asked))
+}
+
+// Remembers that the room is being warmed or held for its next spell.
+fn Controller.begin(edit self, question: Question, spell: Spell) {
+  is_confirmed = @begun_for_next(question.name, question.now)?.is_confirmed == true
+    or @is_due_within(question, nearly_due, asked => @confirmed_demands(asked))
+  @begun[question.name] = Begun { spell, is_confirmed }
 }
 
 fn Controller.request_place(edit self, question: Question, demands: [Demand]) -> Bool {
@@ -571,7 +642,9 @@ pub fn Controller.answer(edit self, name: Str, reading: Temperature, now: Now) -
     is_due = true
     pace = Pace { start: planned.spell.start, rate: @slowest_rate(question) }
     has_place = planned.has_turn and @request_place(question, demands)
-    if has_place or is_warm { @begun[name] = planned.spell }
+    if has_place or is_warm { @begin(question, planned.spell) }
+  } else {
+    _ = @begun.swap_remove(name)
   }
 
   // The plan goes by each room's latest reading, so a room may only cool while there's time to make
@@ -588,6 +661,7 @@ pub fn Controller.answer(edit self, name: Str, reading: Temperature, now: Now) -
   measurement = @measure(question, state)
   @exchanges[name] = Exchange {
     reading,
+    confirmed_reading: @confirmed_reading(question),
     state,
     target,
     asked_at: now.steady,

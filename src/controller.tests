@@ -83,10 +83,19 @@ test "a room that began early for a canceled booking's sake goes back to idle" {
 test "reloading the same calendar changes nothing" {
   bookings = [booked("hall", 120, 180)]
   var server = serving(bookings)
-  expect server.ask(0s, "hall", 9.5).state == :warming
+  for _ in 0..2 { expect server.ask(0s, "hall", 9.5).state == :warming }
 
   server.reload(Calendar(bookings, 1h))
   expect server.ask(1m, "hall", 20).state == :holding
+}
+
+// From 14.5 the hall needs an hour, so for a meeting at minute 137 it would be due at minute 62.
+test "a warm-up that a bad reading began only carries on if it's due within the hour" {
+  (start, state) = each((137, State.warming), (140, State.idle))
+  var server = serving([booked("hall", start, 300)])
+  for _ in 0..2 { expect server.ask(0s, "hall", 14.5).state == :idle }
+  expect server.ask(0s, "hall", -40).state == :warming
+  expect server.ask(2m, "hall", 14.5).state == state
 }
 
 test "a stalled room gives way, and gets the heater back when it's free" {

@@ -55,9 +55,10 @@ test "after one bad reading, high or low, no room is heated that has over an hou
 
   told = wing.server.ask_all(readings, time, silent)
 
-  next_hour = List.filled_by(13, count => undisturbed.ask_all(readings, time + count * 5m, silent))
+  // An hour on, each room asks twice, since the plan only has the rooms whose answers are in force.
+  next_hour = [0h, 1h, 1h].map(elapsed => undisturbed.ask_all(readings, time + elapsed))
   for at, state in told {
-    if next_hour.all(states => states[at] == :idle) { expect state == :idle }
+    if silent != at and next_hour.all(states => states[at] == :idle) { expect state == :idle }
   }
 }
 
