@@ -89,6 +89,27 @@ test "time is set aside for a later meeting by its own temperature" {
   expect wing.cold_rooms() == [] and wing.warned_rooms() == []
 }
 
+// The day begins on Monday. Room 0 needs some of room 1's turn to get from 16 to comfort.
+const saturday = 5 * 1440
+
+fn saturday_pair(first: Temperature?) -> Wing {
+  var wing = pair([
+    booked("0", saturday + 540, saturday + 720, first),
+    booked("0", saturday + 930, saturday + 990),
+    booked("1", saturday + 960, saturday + 1020),
+  ])
+  wing.run_to_end()
+  wing
+}
+
+test "a cool booking doesn't have another room heated days early" {
+  (first, start) = each<(Temperature?, Duration)>((16, 0s), (none, 11h + 53m))
+  wing = saturday_pair(first)
+  expect wing.is_in(1, :idle, 0s, saturday * 1m + start)
+  expect first == 16 or wing.thermostats[1].turns()[0].start == saturday * 1m + start
+  expect wing.cold_rooms() == [] and wing.warned_rooms() == []
+}
+
 // From 12 it needs 150 minutes, and the gap is 61.
 test "a warm meeting soon after a cool one is late, and is told so once the cool one ends" {
   var wing = pair([booked("0", 720, 780, 12), booked("0", 841, 1000)])
