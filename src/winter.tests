@@ -1,6 +1,7 @@
 // Runs whole cold days in simulated rooms.
 import random
 import ./building { Degrees, Temperature }
+import ./calendar { Booking }
 import ./fixtures { booked, minute }
 import ./wing { Heard, Wing }
 
@@ -404,4 +405,39 @@ test "the heater's limit holds while temperatures change, replies are lost and t
     wing.run_for((1 + wing.rng.below(240)) * 10s)
     if wing.rng.below(5) == 0 { wing.restart() }
   }
+}
+
+// Returns how long no room was warmed at all, from the first that was until `end`.
+fn Wing.rest_before(self, end: Duration) -> Duration {
+  turns = @thermostats.flat_map(own => own.turns()).sorted_by(turn => turn.start)
+  var rest = 0s, busy_until = turns[0].start
+  for turn in turns {
+    rest += max(min(turn.start, end) - busy_until, 0s)
+    busy_until = max(busy_until, turn.end)
+  }
+
+  rest + max(end - busy_until, 0s)
+}
+
+// Each room has a meeting on the second afternoon, and some have a cool one that morning too.
+fn cool_mornings(seed: Int) -> Wing {
+  var rng = random.new(seed), bookings = List<Booking>()
+  rates = List.filled_by(2 + rng.below(4), _ => 3 + rng.below(4))
+  for at in 0..rates.size {
+    start = 2340 + 30 * rng.below(6)
+    bookings.push(booked("{at}", start, start + 60))
+    if rng.below(2) == 0 {
+      bookings.push(booked("{at}", 1980, 2160, Degrees.units(100 + rng.below(90))))
+    }
+  }
+
+  Wing(rates, [1 + rates.size / 4], bookings)
+}
+
+// If the heater rests for hours before anyone comes, its first room could have waited that long.
+test "with any notice, no room is heated while that could wait for hours" {
+  var wing = cool_mornings(each(0..40))
+  first = wing.bookings.map(meeting => meeting.spell.start).min() else panic("something is booked")
+  wing.run_through(first - minute(0))
+  expect wing.rest_before(first - minute(0)) <= 90m
 }
