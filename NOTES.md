@@ -16,7 +16,7 @@ None.
 10. Apart from rounding, one wild reading never gives a room a learned rate slower than its slowest real hour, or faster than its fastest.
 11. A blank temperature, no such column, and the room's comfort temperature all get the same answers.
 12. A meeting is never held cooler because it overlaps or is bridged to a cooler one.
-13. No room is heated days early because of one bad reading in any room.
+13. No room is heated days early because of a cool booking, or of one bad reading in any room.
 
 ## Other rules
 - A meeting's temperature is its booking's, or the room's comfort temperature if it has none. The room is warmed to that and held there, and "warm" and "cold" go by the temperature of its current or next meeting.
@@ -31,7 +31,7 @@ None.
 - If a low reading begins a warm-up that carries on, the time on the heater that it gave the room isn't corrected.
 - Rooms at the back take turns of 30 minutes' warming, and the one that has gone longest without being warmed goes next. A room whose turn is up carries on until another wants its place, and so does one that has just gone to the back. `late` doesn't foresee these turns.
 - Rooms at the back give way to all the others, the newest turn first. An interrupted turn is finished before a new one begins.
-- If waiting for its turn would make a room late, it's due at once, and so is every room on its heater whose meeting starts at the same time.
+- If waiting for its turn would make a room late, it starts early, and so may the rooms on its heater whose meetings start at the same time. Each is due once another hour's wait would have it finish later than its turn was meant to, and so are the tied rooms that are ahead of it. Until then, its `late` is 0.
 - A booked room is only left to cool while at least a fifth of its heater's time is free before its turn. After that it keeps the warmth that it has.
 - A wait ends when the room is told anything but `waiting`, or its answer expires. But it carries on through one low reading that gets the room told `protecting` or `idle`. A reading that's exactly five minutes old no longer keeps the level up.
 - Once its warm-up is confirmed, a room that's ahead of its rate, or warmed early to make way for another, is held warm until its meeting. Any change to the calendar has that decided afresh.

@@ -136,7 +136,7 @@ A *spell* is a meeting, or a run of them with only short gaps between. A room is
 **Only tested,** on simulated days (src/winter.tests):
 - Given enough notice, staggering has every room warm in time, including rooms that are still cooling from earlier use. It doesn't find every timetable that would work, and no notice helps a warm meeting too soon after a cool one.
 - No place stands free for long while a room is told that it will be late.
-- On the tested days, rooms aren't warmed or held much earlier than they need to be. That doesn't always hold: a cool meeting before a warmer one can have another room on its heater heated for all of `lookahead_hours` (see [REVIEWS.md](REVIEWS.md)).
+- On the tested days, rooms aren't warmed or held much earlier than they need to be. With cool mornings and 33 hours' notice, a heater rests for at most 90 minutes between its first warm-up and the first meeting.
 - Each cold meeting is warned of before it starts. That's at least 25 minutes before, in the days on which sensors and rates are exact and nothing fails.
 - On crowded days of that kind, from half an hour before a meeting, the room is warm between 7 minutes sooner and 1 minute later than `late` says. Further ahead, it's at most 2 minutes later on those days. If each room has one meeting, `late` is between 10 minutes too high and 1 minute too low all day, once every room has been heard from. [NOTES.md](NOTES.md) says when it can be further off.
 - Rooms at the back of the line take their turns, and give way to the others. One wild reading doesn't bring a room from the back, or renew its time, but two warm ones in a row do.

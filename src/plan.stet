@@ -8,6 +8,9 @@ import ./warm_up { Standing }
 // Allows for one thermostat to hear that its turn is over, and the next that its turn has come.
 const handover = 2m
 
+// A room that has to start before its turn isn't started while it could wait this much longer.
+const patience = 1h
+
 // What a room needs for a spell after its first.
 pub data LaterNeed {
   spell: Spell,
@@ -139,6 +142,7 @@ data Entry {
   left: Duration,  // how much more warming it needs
   spell: Spell? = none,
   warm_at: Moment? = none,
+  is_assured: Bool = false,  // whether it will start early enough to be in time, but needn't yet
 }
 
 // A room gives up its lane when its spell ends, even if it never got warm.
@@ -149,6 +153,7 @@ fn Entry.is_finished(self, time: Moment) -> Bool {
 // If its spell ends first, a room is as late as if it went on being warmed after that.
 fn Entry.expected_warm_at(self) -> Moment? {
   time = try @warm_at
+  if @is_assured { return time }
   if @left > 0s and @spell is some(spell) { max(time, spell.end + @left) } else { time }
 }
 
@@ -208,14 +213,16 @@ fn later_entries(demand: Demand, horizon: Moment) -> List<(Rank, Entry)> {
   ranked
 }
 
+// When a room that can't wait for its turn is to start. `later` is still before that turn.
+type EarlyStart = at_once | later
+
 // Returns the entries in the order that they get a lane, if too many are due at once. Rooms below
-// their minimum go first, and the rest go by rank. A room whose first spell starts at one of the
-// `rushed` times is due at once.
+// their minimum go first, and the rest go by rank.
 fn waiting_line(
   demands: [Demand],
   starts: Map<Text, Moment>,
   now: Moment,
-  rushed: Set<Moment>,
+  early: Map<Text, EarlyStart>,
 ) -> List<Entry> {
   from demands
 
@@ -286,7 +293,7 @@ fn waiting_line(
     latest_start = starts[demand.room]
 
     // Even with no margin, a warm room has to hear in time that it's to stay warm.
-    due = if demand.has_begun or rushed.has(spell.start) {
+    due = if demand.has_begun or early.get(demand.room) == :at_once {
       now
     } else {
       max(min(latest_start, spell.start - handover), now)
@@ -302,7 +309,9 @@ fn waiting_line(
 
     left = demand.turn_length(demand.warming_time)
     warm_at = if demand.warming_time > 0s { some(now + left) } else { none }
-    ranked.push((rank, Entry { room: demand.room, due, until: spell.end, left, spell, warm_at }))
+    is_assured = early.get(demand.room) == :later
+    entry = Entry { room: demand.room, due, until: spell.end, left, spell, warm_at, is_assured }
+    ranked.push((rank, entry))
     ranked.append(later_entries(demand, horizon))
   }
 
@@ -363,6 +372,7 @@ fn next_stage(edit line: List<Entry>, capacity: Int, start: Moment) -> Stage? {
   for edit entry in line {
     if entry.is_finished(start) or not rooms.has(entry.room) { continue }
     entry.left -= elapsed
+    if entry.is_assured { continue }
     entry.warm_at = entry.warm_at.map(time => max(time, end + entry.left))
   }
 
@@ -371,21 +381,60 @@ fn next_stage(edit line: List<Entry>, capacity: Int, start: Moment) -> Stage? {
 
 fn shorter(so_far: Duration?, other: Duration) -> Duration { min(so_far else other, other) }
 
-// Plays the line out, and returns the start of each spell for which a room waits and is then late.
+// Returns the line as it would be once there's nothing left to do.
+fn played_out(take line: List<Entry>, capacity: Int, now: Moment) -> List<Entry> {
+  require capacity >= 1
+
+  var time = now
+  while next_stage(edit line, capacity, time) is some(stage) { time = stage.end }
+  line
+}
+
+// Returns the start of each spell for which a room waits and is then late.
 fn missed_starts(line: [Entry], capacity: Int, now: Moment) -> Set<Moment> {
   require capacity >= 1
 
-  var played = copy line, time = now
-  while next_stage(edit played, capacity, time) is some(stage) { time = stage.end }
-
   var missed = Set<Moment>()
-  for at, entry in played {
+  for at, entry in played_out(line, capacity, now) {
     spell = entry.spell else continue
     warm_at = entry.expected_warm_at() else continue
     if warm_at > spell.start and line[at].warm_at != warm_at { missed.add(spell.start) }
   }
 
   missed
+}
+
+// Working backward counts on lanes that other rooms may still be using. If that would make a room
+// late, it starts before its turn. So do the rooms that it's tied with, or it would only pass its
+// lateness to one of them. Each can wait for as long as it would still finish when it was meant to,
+// which the later turns count on, unless a tied room that's behind it can't.
+fn early_starts(line: [Entry], capacity: Int, now: Moment) -> Map<Text, EarlyStart> {
+  require capacity >= 1
+
+  missed = missed_starts(line, capacity, now)
+  var trial = copy line, has_moved = false
+  for edit entry in trial {
+    if entry.spell is some(spell) and missed.has(spell.start) and entry.due > now + patience {
+      entry.due = now + patience
+      has_moved = true
+    }
+  }
+
+  if has_moved { trial = played_out(trial, capacity, now) }
+
+  var early = Map<Text, EarlyStart>(), urgent = Set<Moment>()
+  for at, entry in reverse line {
+    spell = entry.spell else continue
+    if not missed.has(spell.start) { continue }
+    if trial[at].expected_warm_at() is some(warm_at)
+        and (entry.due <= now + patience or warm_at > entry.due + entry.left) {
+      urgent.add(spell.start)
+    }
+
+    early[entry.room] = if urgent.has(spell.start) { :at_once } else { :later }
+  }
+
+  early
 }
 
 // What the heater is expected to do from now on, until each room is warm for its first spell or
@@ -419,12 +468,9 @@ pub fn Plan.new(demands: [Demand], capacity: Int, margin: Duration, now: Moment)
     }
   }
 
-  // Working backward counts on lanes that overdue rooms may still be using. If that would make a
-  // room late, it takes any lane that's free from now on. So do the rooms that it's tied with, or
-  // it would only pass its lateness to one of them.
   starts = latest_starts(demands, capacity, margin)
-  rushed = missed_starts(waiting_line(demands, starts, now, Set()), capacity, now)
-  var line = waiting_line(demands, starts, now, rushed)
+  early = early_starts(waiting_line(demands, starts, now, Map()), capacity, now)
+  var line = waiting_line(demands, starts, now, early)
   spec first_line = line
   var stages = List<Stage>(), time = now
   while next_stage(edit line, capacity, time) is some(stage) {

@@ -105,3 +105,25 @@ test "a room below its minimum goes first, booked or not" {
   booked = [Demand { ..freezing, first_spell: spell(0, 200) }]
   expect Plan(booked, 2, 15m, minute(0)).outlook("a")?.warm_at == minute(150)
 }
+
+// Returns a room that's warm until minute 1000, and then needs 100 minutes for its next meeting.
+fn cool_morning(room: Str) -> Demand {
+  Demand { ..cold(room, 100, [spell(900, 1000), spell(1115, 1300)]), warming_time: 0s }
+}
+
+// Room a's turn is from 600 to 1200, and it would lose 100 minutes of that. Room b's is at 1170.
+test "a room that can't wait for its turn starts an hour before it must, without a tied one" {
+  (now, due) = each((0, 600), (440, 600), (441, 441))
+  service = [spell(1215, 1300)]
+  demands = [cold("a", 600, service), cold("b", 30, service), cool_morning("c"), cool_morning("d")]
+  plan = Plan(demands, 2, 15m, minute(now))
+  expect plan.outlook("a")?.due == minute(due) and plan.outlook("b")?.due == minute(1170)
+  expect plan.outlook("a")?.lateness(minute(now), minute(now)) == 0s
+}
+
+test "a tied room that's already being held doesn't hurry one that can wait" {
+  service = [spell(1215, 1300)]
+  held = Demand { ..cold("b", 30, service), warming_time: 0s, has_begun: true }
+  demands = [cold("a", 600, service), held, cool_morning("c"), cool_morning("d")]
+  expect Plan(demands, 2, 15m, minute(0)).outlook("a")?.due == minute(600)
+}

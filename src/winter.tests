@@ -410,7 +410,7 @@ test "the heater's limit holds while temperatures change, replies are lost and t
 // Returns how long no room was warmed at all, from the first that was until `end`.
 fn Wing.rest_before(self, end: Duration) -> Duration {
   turns = @thermostats.flat_map(own => own.turns()).sorted_by(turn => turn.start)
-  var rest = 0s, busy_until = turns[0].start
+  var rest = 0s, busy_until = turns.first()?.start else end
   for turn in turns {
     rest += max(min(turn.start, end) - busy_until, 0s)
     busy_until = max(busy_until, turn.end)
