@@ -110,12 +110,32 @@ test "a cool booking doesn't have another room heated days early" {
   expect wing.cold_rooms() == [] and wing.warned_rooms() == []
 }
 
-// From 12 it needs 150 minutes, and the gap is 61.
-test "a warm meeting soon after a cool one is late, and is told so once the cool one ends" {
-  var wing = pair([booked("0", 720, 780, 12), booked("0", 841, 1000)])
+// Room 0 is booked from 09:00 to 12:00 at 12, and again from the minute `start` at comfort.
+fn cool_then_warm(start: Int) -> Wing { pair([booked("0", 540, 720, 12), booked("0", start, 960)]) }
+
+test "a cool meeting is kept warm enough for the next one to be warm in time" {
+  (second, target, start) = each<(Int, Temperature, Duration)>(
+    (795, 17, 5h + 53m),
+    (800, 16.8, 5h + 57m),
+    (885, 12.5, 7h + 23m),
+    (900, 12, 7h + 33m),
+  )
+  var wing = cool_then_warm(second)
   wing.run_to_end()
-  expect wing.is_told(0, 12, 10h + 33m, 13h) and wing.thermostats[0].turns()[1].start == 13h
-  expect wing.cold_meetings() == [wing.bookings[1]] and wing.notice(wing.bookings[1]) == 61m
+  expect wing.is_in(0, :idle, 0s, start) and wing.thermostats[0].turns()[0].start == start
+  expect wing.is_told(0, target, start, 12h) and wing.is_in(0, :holding, 8h + 45m, 12h)
+  expect wing.cold_rooms() == [] and wing.warned_rooms() == []
+}
+
+test "a cool meeting gets its own temperature once the next one is canceled" {
+  var wing = cool_then_warm(795)
+  wing.run_for(10h)
+  expect wing.thermostats[0].target == 17
+
+  wing.bookings[1].is_canceled = true
+  wing.reload()
+  wing.run_for(2h)
+  expect wing.thermostats[0].heard(10h, 12h).all(heard => heard.told.target == 12)
 }
 
 fn Wing.set_temperature(edit self, booking: Int, temperature: Temperature?) {
