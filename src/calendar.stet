@@ -1,7 +1,7 @@
 // When each room is in use, once canceled bookings are dropped and short gaps are bridged.
 part proofs/calendar
 
-import ./building { Room, Temperature }
+import ./building { Building, Room, Temperature }
 
 // One meeting, or a run of them with only short gaps between. It doesn't include its end. With no
 // `temperature`, it asks for its room's comfort temperature, which is the most that any can get.
@@ -206,6 +206,17 @@ fn bridge(meetings: [Spell], max_gap: Duration) -> List<Spell> {
   }
 
   spells
+}
+
+// True if a room that's left at one spell's temperature can be ready for the next, at its stated
+// rate, or else is warm enough for it already.
+pub spec fn Calendar.leaves_time_to_warm(self, church: Building, name: Str, room: Room) -> Bool {
+  spells = @spells_of(name)
+  every at in 1..spells.size {
+    left_at = room.goal(spells[at - 1].temperature)
+    needed = church.warming_time(room.degrees_per_hour, left_at, room.goal(spells[at].temperature))
+    needed == 0s or spells[at - 1].end + needed <= spells[at].start - church.ready_minutes * 1m
+  }
 }
 
 // Returns the room's spells that aren't over at `now`, and that start by `horizon`.

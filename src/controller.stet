@@ -55,6 +55,7 @@ pub type Controller {
   claim every heater, own in @places { @church.heaters.get(heater)?.rooms_at_once == own.capacity }
   claim every heater, _ in @church.heaters { @places.has(heater) }
   claim every name, own in @histories { @church.rooms.get(name)?.degrees_per_hour == own.stated }
+  claim every name, room in @church.rooms { @calendar.leaves_time_to_warm(@church, name, room) }
 
 // No room is warmed for a booking before `opens_at`. `learned` is what earlier runs have learned,
 // or none if rates aren't to be learned.

@@ -206,6 +206,16 @@ pub fn Wing.start_learning(edit self, learned: Map<Text, History> = Map()) {
   @server = Controller(@church, Calendar(@bookings, 1h), after(@time).steady, learned)
 }
 
+// One room with a heater to itself, which really warms at its stated rate.
+pub fn lone_room(rate: Rate, bookings: [Booking], minimum: Temperature) -> Wing {
+  var wing = Wing([1], [1], bookings, minimum)
+  wing.church.rooms["0"].degrees_per_hour = rate
+  wing.thermostats[0].room.degrees_per_hour = rate
+  wing.thermostats[0].real_rate = F64(rate.units) / 100.0
+  wing.server = Controller(wing.church, Calendar(bookings, 1h), after(0s).steady)
+  wing
+}
+
 // Room 0 has a stated rate of 3, but warms by 2 degrees an hour. It's warmed from 07:53.
 pub fn slow_room() -> Wing {
   var wing = Wing([3], [1], [booked("0", 720, 780)], minimum: 8)

@@ -1,9 +1,9 @@
 // Runs whole cold days in simulated rooms.
 import random
-import ./building { Degrees, Temperature }
+import ./building { Degrees, FineDegrees, Temperature }
 import ./calendar { Booking }
 import ./fixtures { booked, minute }
-import ./wing { Heard, Wing }
+import ./wing { Heard, Wing, lone_room }
 
 test "a room stays warm through a short gap, and rests in a long one" {
   var wing = Wing([5], [1], [booked("0", 300, 360), booked("0", 420, 480), booked("0", 900, 960)])
@@ -373,6 +373,20 @@ fn with_temperatures(take wing: Wing) -> Wing {
 test "with a night's notice, every meeting is warm by its own temperature" {
   var wing = with_temperatures(random_wing(each(0..60), 600))
   wing.run_for(20h)
+  expect wing.cold_rooms() == [] and wing.warned_rooms() == []
+}
+
+test "with notice and a heater to itself, a room is warm for each meeting, whatever came before" {
+  var rng = random.new(each(0..60)), end = 900
+  bookings = List.filled_by(2 + rng.below(4), _ => {
+    start = end + 30 + rng.below(150)
+    end = start + 1 + rng.below([10, 120][rng.below(2)])
+    booked("0", start, end)
+  })
+
+  rate = FineDegrees.units(75 + rng.below([100, 600][rng.below(2)]))
+  var wing = with_temperatures(Wing { ..lone_room(rate, bookings, minimum: 10), rng })
+  wing.run_to_end()
   expect wing.cold_rooms() == [] and wing.warned_rooms() == []
 }
 
