@@ -17,9 +17,10 @@ None.
 11. A blank temperature, no such column, and the room's comfort temperature all get the same answers.
 12. A meeting is never held cooler because it overlaps or is bridged to a cooler one.
 13. No room is heated days early because of a cool booking, or of one bad reading in any room.
+14. Given notice, a heater to itself and its stated rate, a room is warm for each meeting, whatever the one before asked for.
 
 ## Other rules
-- A meeting's temperature is its booking's, or the room's comfort temperature if it has none. The room is warmed to that and held there, and "warm" and "cold" go by the temperature of its current or next meeting.
+- A meeting's temperature is its booking's, or the room's comfort temperature if it has none, unless the room's next meeting raises it. That goes by the stated rate even if another is learned, and counts meetings beyond `lookahead_hours`. The room is warmed to that and held there, and "warm" and "cold" go by the temperature of its current or next meeting.
 - Holding a warm room doesn't count against its heater. A room is being *warmed* when its target is more than the building's `tolerance` above its reading.
 - The minimum outranks the heater's limit. However many rooms are below their minimum, each is told it.
 - A room below its minimum counts against its heater for as long as it stays there, since its thermostat really is calling for heat. No room is warmed for a booking until there's a place to spare.
@@ -34,7 +35,7 @@ None.
 - If waiting for its turn would make a room late, it starts early, and so may the rooms on its heater whose meetings start at the same time. Each is due once another hour's wait would have it finish later than its turn was meant to, and so are the tied rooms that are ahead of it. Until then, its `late` is 0.
 - A booked room is only left to cool while at least a fifth of its heater's time is free before its turn. After that it keeps the warmth that it has.
 - A wait ends when the room is told anything but `waiting`, or its answer expires. But it carries on through one low reading that gets the room told `protecting` or `idle`. A reading that's exactly five minutes old no longer keeps the level up.
-- Once its warm-up is confirmed, a room that's ahead of its rate, or warmed early to make way for another, is held warm until its meeting. Any change to the calendar has that decided afresh.
+- Once its warm-up is confirmed, a room that's ahead of its rate, or warmed early to make way for another, is held warm until its meeting. Any change to the calendar's times, or to the temperatures that meetings get, has that decided afresh.
 - A room that has begun warming for a meeting isn't left to cool because its rate rose. If the calendar changes, it carries on if it's due by the slowest rate that it has had since it began.
 - A restart doesn't remember which rooms had begun warming.
 - After a restart, the plan knows only the rooms that have asked since. So a heater can lose several minutes, and on a tight day a room can be late for it.

@@ -40,12 +40,15 @@ Mind these limits:
 
 A blank `temperature`, or no such column, means the room's comfort temperature. A value is read as a thermostat's reading is, so `16.25` is 16.3, and `cool` or `16C` is a mistake. The room is warmed to its meeting's temperature and held there. That also decides when it's due, whether it counts as warm, the staggering of its heater, every `late`, and its time before it goes to the back of the line. Its later meetings are planned by their own temperatures. A change takes effect at the reload. A warm-up whose temperature rises gets a fresh time on its heater, and one whose temperature falls is left the time that it would have had for the lower one.
 
+A meeting's temperature is at least that of the room's next meeting, less what the room gains at its stated rate in the gap between them. `ready_minutes` is left out of the gap, which never counts as less than zero, and the temperature is rounded up to a tenth. This works back from the last meeting, with bridged ones counting as one. So in a room that gains 3 degrees an hour, a meeting at `12` that ends at 12:00 is held at 17 if one at 20 starts at 13:15.
+
 The calendar is reloaded within five seconds of a change, or at once on SIGHUP. Replace it by renaming a new file over it, so that it's never read half written. If it has a mistake, the server logs the line and keeps the last good calendar.
 
 Mind these limits:
 - Meetings that overlap or are bridged count as one. They all get the highest of their temperatures, from the start of their warm-up to the end of the last.
 - A temperature above the room's comfort counts as comfort, and one below its minimum counts as the minimum. Neither is logged.
-- A room is held at a cool meeting's temperature until that ends, even if the gap before a warmer one is too short to warm it. It's only told that it will be late when the cool one ends. To avoid that, give the first meeting a higher temperature, or raise `bridge_minutes`.
+- A room that's slower than its stated rate, or a heater that others need in the gap, can still make a warm meeting late after a cool one. The room is only told so when the cool one ends. To avoid that, give the first meeting a higher temperature, or raise `bridge_minutes`.
+- A raised meeting is held at the higher temperature from start to end, however long it is.
 
 ## Learning the rates
 With `--rates FILE`, the server learns each room's rate from its readings. Without it, nothing is measured or saved, and each room uses its stated `degrees_per_hour`.
@@ -104,10 +107,11 @@ A *spell* is a meeting, or a run of them with only short gaps between. A room is
 **Proved of the calendar:**
 - A room's spells cover exactly its meetings and the short gaps between them. No long gap is bridged.
 - A spell has the highest of its meetings' temperatures, with a blank one as the highest of all. So no meeting gets a lower temperature for being joined to another.
+- The answers go by those spells, with each one's temperature raised by the rule above, and by no more. So a room that's left at one spell's temperature has time, at its stated rate, to be warm `ready_minutes` before the next, or is warm enough already.
 - A booking that isn't over is found once it's within `lookahead_hours`, and a later one never comes first. A spell that's over is never found, and nor is anything for a room whose bookings are all over or canceled.
 - A canceled booking counts as if it had never been listed, and a reload replaces the whole calendar. A reload doesn't undo earlier answers, so a room keeps its place on the heater for up to 90 seconds. If it has another booking, its waiting level and its time on the heater can carry over.
 
-**Proved of each answer.** These go by the room's current or next spell, whose temperature is kept between the room's minimum and comfort. They don't promise that a later spell can be warm in time.
+**Proved of each answer.** These go by the room's current or next spell, whose temperature is kept between the room's minimum and comfort. They don't promise that a later spell will be warm in time.
 - Its target is never below the room's minimum or above its comfort temperature, whatever is booked. A room with no booking ahead is told its minimum.
 - A booked room is never told more than its spell's temperature, and is told just that when it's `warming` or `holding`. It's only `holding` if it's warm.
 - A booked room is due early enough to be warm `ready_minutes` before its spell, at its rate in use and with the heater to itself. It stays due until the spell ends. If it's warm while it's due, it's told the spell's temperature. No proof keeps it from being heated too early.
@@ -134,7 +138,7 @@ A *spell* is a meeting, or a run of them with only short gaps between. A room is
 **Checked at run time:** the ranges of the settings and readings, and that each room's comfort is at least its minimum, as they're read.
 
 **Only tested,** on simulated days (src/winter.tests):
-- Given enough notice, staggering has every room warm in time, including rooms that are still cooling from earlier use. It doesn't find every timetable that would work, and no notice helps a warm meeting too soon after a cool one.
+- Given enough notice, staggering has every room warm in time, including rooms that are still cooling from earlier use. It doesn't find every timetable that would work.
 - No place stands free for long while a room is told that it will be late.
 - On the tested days, rooms aren't warmed or held much earlier than they need to be. With cool mornings and 33 hours' notice, a heater rests for at most 90 minutes between its first warm-up and the first meeting.
 - Each cold meeting is warned of before it starts. That's at least 25 minutes before, in the days on which sensors and rates are exact and nothing fails.
@@ -147,6 +151,7 @@ A *spell* is a meeting, or a run of them with only short gaps between. A room is
 - Rooms that are just ahead of their rates carry on.
 
 **Only tested,** of temperatures (src/temperatures.tests and src/winter.tests):
+- With notice, a heater to itself and its stated rate, a room is warm for each meeting, whatever the one before asked for.
 - Staggering, other rooms' `late` and a room's time on its heater go by the meetings' temperatures, later meetings' included. A rise renews that time, and a fall cuts it.
 - On crowded days with mixed temperatures, cold meetings get the same 25 minutes' warning, and `late` is as close from half an hour before. Further ahead, the room is at most 2 minutes later than it says, on days when no two meetings start together. When they do, it has been 47 minutes later.
 - On twelve crowded days, a blank temperature and the room's comfort temperature get exactly the same answers.

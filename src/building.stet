@@ -78,6 +78,16 @@ pub fn Building.warming_time(
   (hundredths * 3600).ceil_div(rate.units) * 1s
 }
 
+// Returns the least that a meeting may be held at, if one that needs `goal` comes `gap` after it.
+pub fn Building.least_before(self, room: Room, goal: Temperature, gap: Duration) -> Degrees {
+  // That's `goal`, less what the room gains at its stated rate, rounded up to a tenth.
+  spec gain = max(gap - @ready_minutes * 60s, 0s).seconds() * room.degrees_per_hour.units
+  claim (goal - result).units * 10 * 3600 <= gain < ((goal - result).units + 1) * 10 * 3600
+
+  time = max(gap - @ready_minutes * 1m, 0s)
+  goal - Degrees.units(time.seconds() * room.degrees_per_hour.units / (10 * 3600))
+}
+
 pub Building is Json
 
 pub type BuildingError =

@@ -208,6 +208,61 @@ fn bridge(meetings: [Spell], max_gap: Duration) -> List<Spell> {
   spells
 }
 
+// Returns the calendar with the temperature that each spell is really to have in this building.
+pub fn Calendar.for_building(self, church: Building) -> Calendar {
+  claim every name, room in church.rooms {
+    are_goals_for(result.spells_of(name), @spells_of(name), church, room)
+  }
+
+  claim every name, room in church.rooms { result.leaves_time_to_warm(church, name, room) }
+
+  var spells = Map<Text, List<Spell>>()
+  for name, room in church.rooms {
+    spells[name] = with_goals(@spells.get(name) else [], church, room)
+  }
+
+  Calendar { spells }
+}
+
+// True if the spells have the times that were `asked` for, and each has its own temperature, or the
+// least that the next one needs it to have if that's higher.
+spec fn are_goals_for(spells: [Spell], asked: [Spell], church: Building, room: Room) -> Bool {
+  spells.size == asked.size
+    and every at in 0..spells.size { has_goal(spells, asked, at, church, room) }
+}
+
+spec fn has_goal(spells: [Spell], asked: [Spell], at: Int, church: Building, room: Room) -> Bool {
+  own = room.goal(asked[at].temperature)
+  spells[at].start == asked[at].start
+    and spells[at].end == asked[at].end
+    and spells[at].temperature is some(given)
+    and given
+      == if spells.get(at + 1) is some(next) {
+        max(own, church.least_before(room, room.goal(next.temperature), next.start - asked[at].end))
+      } else {
+        own
+      }
+}
+
+// Works back from the last spell. A blank temperature is filled in, so that changing it to the
+// room's comfort temperature isn't a change to the calendar.
+fn with_goals(asked: [Spell], church: Building, room: Room) -> List<Spell> {
+  claim are_goals_for(result, asked, church, room)
+
+  var spells = copy asked
+  for at in reverse 0..spells.size {
+    var goal = room.goal(asked[at].temperature)
+    if spells.get(at + 1) is some(next) {
+      gap = next.start - asked[at].end
+      goal = max(goal, church.least_before(room, room.goal(next.temperature), gap))
+    }
+
+    spells[at].temperature = goal
+  }
+
+  spells
+}
+
 // True if a room that's left at one spell's temperature can be ready for the next, at its stated
 // rate, or else is warm enough for it already.
 pub spec fn Calendar.leaves_time_to_warm(self, church: Building, name: Str, room: Room) -> Bool {

@@ -1,4 +1,4 @@
-import ./fixtures { booked, minute, spell }
+import ./fixtures { booked, minute, sample_church, spell }
 
 fn hall_spells(bookings: [Booking]) -> List<Spell> {
   copy Calendar(bookings, 45m).upcoming("hall", minute(0), minute(1000))
@@ -32,6 +32,36 @@ test "a temperature doesn't cross a long gap, or come from a canceled booking" {
   canceled = Booking { ..booked("hall", 0, 200, 19), is_canceled: true }
   expect hall_spells([booked("hall", 0, 60, 16), canceled, booked("hall", 106, 200, 18)])
     == [spell(0, 60, 16), spell(106, 200, 18)]
+}
+
+// The hall warms by 5 degrees an hour, and is to be ready 15 minutes ahead.
+fn hall_goals(bookings: [Booking], max_gap: Duration = 45m) -> List<Temperature?> {
+  Calendar(bookings, max_gap)
+    .for_building(sample_church())
+    .upcoming("hall", minute(0), minute(1000))
+    .map(spell => spell.temperature)
+}
+
+test "temperatures are raised from the last meeting back, with bridged ones counting as one" {
+  bookings = [
+    booked("hall", 0, 60, 10),
+    booked("hall", 111, 140, 10),
+    booked("hall", 150, 200, 12),
+    booked("hall", 275, 300, each<Temperature?>(none, 20, 30)),
+    booked("hall", 351, 400, -5),
+  ]
+  expect hall_goals(bookings) == [some(12), some(15), some(20), some(9.5)]
+}
+
+test "a gap that's shorter than ready_minutes counts as none" {
+  (start, goal) = each<(Int, Temperature)>((61, 18), (75, 18), (76, 18), (77, 17.9))
+  expect hall_goals([booked("hall", 0, 60, 10), booked("hall", start, 200, 18)], 0m)
+    == [some(goal), some(18)]
+}
+
+test "a meeting that's centuries away raises nothing" {
+  far = 8000 * 365 * 1440
+  expect hall_goals([booked("hall", 0, 60, 10), booked("hall", far, far + 60)]) == [some(10)]
 }
 
 test "a spell is upcoming from when the horizon reaches it until it ends" {

@@ -65,7 +65,7 @@ pub fn Controller.new(
   opens_at: MonotonicTime,
   learned: Map<Text, History>? = none,
 ) -> Controller {
-  claim result.church.value == church and result.calendar.value == calendar
+  claim result.church.value == church and result.calendar.value == calendar.for_building(church)
   claim every _, own in result.places { identical(own, Places(own.capacity, opens_at)) }
   claim every name, _ in church.rooms { result.histories.has(name) == (learned is not none) }
   claim if learned is some(earlier) {
@@ -78,7 +78,7 @@ pub fn Controller.new(
   histories = if learned is some(earlier) { history.carry_over(earlier, church) } else { Map() }
   Controller {
     church: Frozen.of(church),
-    calendar: Frozen.of(calendar),
+    calendar: Frozen.of(calendar.for_building(church)),
     places,
     histories: Frozen.of(histories),
   }
@@ -86,13 +86,15 @@ pub fn Controller.new(
 
 pub fn Controller.reload(edit self, calendar: Calendar) {
   // Nothing of a replaced calendar is kept, apart from the answers that thermostats already have.
-  claim @calendar.value == calendar
-  claim (old @calendar).value == calendar or @begun.is_empty()
+  claim @calendar.value == calendar.for_building(@church)
+  claim (old @calendar).value == @calendar.value or @begun.is_empty()
   claim identical(self, Controller { ..old self, calendar: @calendar, begun: @begun })
 
+  latest = calendar.for_building(@church)
+
   // A room may have begun early only to make way for a booking that's now canceled.
-  if @calendar.value != calendar { @begun.clear() }
-  @calendar = Frozen.of(calendar)
+  if @calendar.value != latest { @begun.clear() }
+  @calendar = Frozen.of(latest)
 }
 
 fn Controller.upcoming(self, name: Str, now: Now) -> [Spell] {

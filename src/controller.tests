@@ -80,12 +80,11 @@ test "a room that began early for a canceled booking's sake goes back to idle" {
   expect server.ask(6h + 1m, "hall", 9.6).state == :idle
 }
 
-test "reloading the same calendar changes nothing" {
-  bookings = [booked("hall", 120, 180)]
-  var server = serving(bookings)
+test "reloading the same calendar changes nothing, even if a blank is now the comfort temperature" {
+  var server = serving([booked("hall", 120, 180)])
   for _ in 0..2 { expect server.ask(0s, "hall", 9.5).state == :warming }
 
-  server.reload(Calendar(bookings, 1h))
+  server.reload(Calendar([booked("hall", 120, 180, each<Temperature?>(none, 20))], 1h))
   expect server.ask(1m, "hall", 20).state == :holding
 }
 

@@ -29,20 +29,34 @@ fn Forecast.warns_of(self, meeting: Spell) -> Bool {
 }
 
 // A plain version of the calendar, which shares no code with the real one.
-fn next_spell(bookings: [Booking], room: Str, now: Moment) -> Spell? {
-  var found: Spell? = none
+fn next_spell(bookings: [Booking], room: Str, rate: Rate, now: Moment) -> Spell? {
+  var runs = List<Spell>()
   own = bookings.filter(booking => booking.room == room and not booking.is_canceled)
   for meeting in own.map(booking => booking.spell).sorted_by(meeting => meeting.start) {
-    if found is some(run) and meeting.start <= run.end + 1h {
+    if edit runs.last() is some(run) and meeting.start <= run.end + 1h {
       temperature = max(wanted(run), wanted(meeting))
-      found = Spell { start: run.start, end: max(run.end, meeting.end), temperature }
+      run = Spell { start: run.start, end: max(run.end, meeting.end), temperature }
     } else {
-      if found is some(run) and now < run.end { break }
-      found = meeting
+      runs.push(meeting)
     }
   }
 
-  if found is some(run) and now < run.end { run } else { none }
+  // Each is raised a tenth at a time, until the next can be reached with 15 minutes to spare.
+  var found: Spell? = none
+  for run in reverse runs {
+    if run.end <= now { break }
+    var temperature = wanted(run)
+    if found is some(next) {
+      minutes = (next.start - run.end) / 1m - 15
+      while temperature.units * 600 + rate.units * minutes < wanted(next).units * 600 {
+        temperature += 0.1
+      }
+    }
+
+    found = Spell { ..run, temperature }
+  }
+
+  found
 }
 
 // An answer that reached its thermostat, and the reading that it was for.
@@ -236,7 +250,8 @@ pub fn Wing.run_for(edit self, length: Duration) {
         reading = Degrees.from_float(sensed, :half_up) else panic("it's a number")
         told = @server.answer(thermostat.name, reading, now) else panic("the room exists")
         if @rng.below(100) >= @loss_percent {
-          thermostat.hear(told, reading, @time, next_spell(@bookings, thermostat.name, now.wall))
+          next = next_spell(@bookings, thermostat.name, thermostat.room.degrees_per_hour, now.wall)
+          thermostat.hear(told, reading, @time, next)
         }
       }
 

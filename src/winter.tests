@@ -369,7 +369,6 @@ fn with_temperatures(take wing: Wing) -> Wing {
   wing
 }
 
-// None of these days has a gap that's too short to warm a room from a cool meeting's temperature.
 test "with a night's notice, every meeting is warm by its own temperature" {
   var wing = with_temperatures(random_wing(each(0..60), 600))
   wing.run_for(20h)
