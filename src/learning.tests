@@ -1,8 +1,8 @@
 // What learned rates do to the answers, in simulated rooms.
 import random
-import ./building { Rate }
+import ./building { Degrees, Rate }
 import ./fixtures { booked, history_of, minute }
-import ./wing { Thermostat, Wing, slow_room }
+import ./wing { Thermostat, Wing, lone_room, slow_room }
 
 fn Wing.late_minutes(self, room: Int) -> Int {
   heard = @thermostats[room].answers.last() else panic("it has asked")
@@ -259,4 +259,24 @@ test "rooms twice as fast as stated are heated for less time, once their rates a
   expect afterward.cold_rooms() == []
   expect afterward.thermostats.sum(own => own.time_above_minimum / 1m) * 100
     <= before.thermostats.sum(own => own.time_above_minimum / 1m) * 90
+}
+
+// Like the example's sanctuary, it's warmed from 13 to 19, for two hours from 09:00 on each Sunday.
+fn coarse_sanctuary(rate: Rate, step: Degrees) -> Wing {
+  bookings = List.filled_by(4, week => {
+    start = (week * 7 + 1) * 1440 + 540
+    booked("0", start, start + 120, 19)
+  })
+
+  var wing = Wing { ..lone_room(rate, bookings, minimum: 13), step }
+  wing.start_learning()
+  wing
+}
+
+test "a slow room whose thermostat reports whole or half degrees is warm every week" {
+  (rate, step) = each<(Rate, Degrees)>((0.75, 1), (0.3, 0.5))
+  var wing = coarse_sanctuary(rate, step)
+  wing.run_to_end()
+  expect wing.cold_rooms() == []
+  expect rate - 0.01 <= wing.server.histories["0"].rate_in_use <= rate
 }

@@ -64,6 +64,11 @@ pub data Heard { time: Duration, reading: Temperature, told: Answer }
 
 fn to_float(degrees: Temperature) -> F64 { F64(degrees.units) / 10.0 }
 
+fn rounded(sensed: F64, step: Degrees) -> Degrees {
+  steps = Degrees.from_float(sensed / F64(step.units), :half_up) else panic("it's a number")
+  steps * step.units
+}
+
 pub data Thermostat {
   name: Text,
   room: Room,
@@ -176,7 +181,8 @@ pub data Wing {
   bookings: List<Booking>,
   server: Controller,
   loss_percent: Int = 0,
-  noise: F64 = 0.0,  // how far off a reading may be, either way
+  noise: F64 = 0.0,     // how far off a reading may be, either way
+  step: Degrees = 0.1,  // Readings are rounded to the nearest multiple of this.
   rng: random.Rng = random.new(1),
   time: Duration = 0s,
   // How long a room was warmed for a booking while freezing rooms left its heater no place to
@@ -247,7 +253,7 @@ pub fn Wing.run_for(edit self, length: Duration) {
       if @time >= thermostat.next_ask {
         error = if @noise > 0.0 { @noise * (@rng.float() * 2.0 - 1.0) } else { 0.0 }
         sensed = thermostat.misreading else (thermostat.temperature + error)
-        reading = Degrees.from_float(sensed, :half_up) else panic("it's a number")
+        reading = rounded(sensed, @step)
         told = @server.answer(thermostat.name, reading, now) else panic("the room exists")
         if @rng.below(100) >= @loss_percent {
           next = next_spell(@bookings, thermostat.name, thermostat.room.degrees_per_hour, now.wall)
