@@ -1,6 +1,6 @@
 // What learned rates do to the answers, in simulated rooms.
 import random
-import ./building { Degrees, Rate }
+import ./building { Degrees, FineDegrees, Rate }
 import ./fixtures { booked, history_of, minute }
 import ./wing { Thermostat, Wing, lone_room, slow_room }
 
@@ -279,4 +279,20 @@ test "a slow room whose thermostat reports whole or half degrees is warm every w
   wing.run_to_end()
   expect wing.cold_rooms() == []
   expect rate - 0.01 <= wing.server.histories["0"].rate_in_use <= rate
+}
+
+// The room begins anywhere between two of its thermostat's steps.
+test "however coarse its readings, a room's learned rate is always within a fifth of its real one" {
+  var rng = random.new(each(0..40))
+  rate = FineDegrees.units(20 + rng.below(180))
+  step: Degrees = each(0.1, 0.5, 1)
+  var wing = Wing { ..lone_room(rate, [booked("0", 0, 6000)], minimum: 8), step }
+  wing.thermostats[0].temperature += rng.float()
+  wing.start_learning()
+  while wing.thermostats[0].temperature < 19.0 {
+    wing.run_for(1h)
+    expect rate * 4 <= wing.server.histories["0"].rate_in_use * 5 <= rate * 6
+  }
+
+  expect wing.measurements(0).size >= 3
 }
