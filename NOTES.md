@@ -51,7 +51,7 @@ None.
 - Around a change of the clocks, a booking covers all that its times could mean. A date with no time means the start of that day. Time zones' rules are built in, so a change in the law needs a new build.
 - A reading or a booking's temperature is rounded to a tenth of a degree, and refused outside -100 to 200.
 - Room names and tags are 1 to 64 letters, digits, dots, hyphens or underscores, and their case matters.
-- A measurement's hour goes by the steady clock. One that's under way carries on through a reload, but not through a restart.
+- A measurement's time goes by the steady clock. One that's under way carries on through a reload, but not through a restart.
 - Measurements in the file of rates go by the same rules as new ones, so those out of bounds are ignored, and only the latest ten are kept. An empty file isn't a file of rates, and nor is one with an unknown field, or a number that `degrees_per_hour` couldn't be.
 - The file of rates is written at each start, so a room that has lost its measurements doesn't get them back with its old stated rate.
 - If the save at a stop fails, it's tried once more. The exit code is 0 either way.

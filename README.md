@@ -53,7 +53,7 @@ Mind these limits:
 ## Learning the rates
 With `--rates FILE`, the server learns each room's rate from its readings. Without it, nothing is measured or saved, and each room uses its stated `degrees_per_hour`.
 
-**Measuring.** A measurement begins at a request that's answered `warming`. It ends at the room's first request at least 60 minutes later, where the next one begins. It's dropped if an answer expires on the way, or if any isn't `warming`, the last included. Its value is the gain from its first reading to its last, per hour, rounded down to a hundredth. A value below a quarter of the stated rate, or above four times it, is ignored as an open window or a bad sensor.
+**Measuring.** A measurement begins at a request that's answered `warming`. It ends at the first request, at least 60 minutes on, that comes at most ten minutes after the room's reading last changed. The next one begins there. It's dropped if an answer expires on the way, or if any isn't `warming`, the last included. Its value is the gain from its first reading to its last, per hour, rounded down to a hundredth. A value below a quarter of the stated rate, or above four times it, is ignored as an open window or a bad sensor.
 
 **The rate in use.** Each room keeps its latest ten measurements, whatever becomes of the calendar. With fewer than three it uses its stated rate, and otherwise the second slowest, counting equal ones separately. From the next request on, that rate decides when the room is due, the staggering of its heater, every `late`, and its time before it goes to the back of the line. A new rate doesn't change the time that a warm-up under way was allowed, and a room that has begun warming for a meeting isn't left to cool because its rate rose.
 
@@ -64,6 +64,7 @@ With `--rates FILE`, the server learns each room's rate from its readings. Witho
 Mind these limits:
 - A room that's never warmed for an hour without a break learns nothing.
 - Noisy sensors make a room learn a rate on the slow side.
+- Coarse readings, such as whole degrees, can still give a rate that's somewhat off, either way.
 - A restart forgets which warm-ups had begun, so a room whose rate has just risen may then cool until it's due by that rate.
 - Keep the file on a local disk. Another thread does the saving, but a mount that hangs just as the file is renamed can still hold up the answers.
 
@@ -132,7 +133,7 @@ A *spell* is a meeting, or a run of them with only short gaps between. A room is
 - A room's rate in use is always between a quarter of its stated rate and four times it.
 - A room keeps its latest ten values within those bounds. It uses its stated rate until it has three, and then the second slowest. So if just one of them is too slow and one too fast, the rate is within the range of the others.
 - A value is the gain per hour between two readings, rounded down to a hundredth.
-- A room's measurements only change at its own request, if that's answered `warming` and a measurement has been under way for 60 minutes. Any other answer drops the one under way, and so does an expiry. A reload changes none, and without learning there are none. That each unbroken hour does get measured, from the right readings, is only tested.
+- A room's measurements only change at its own request, if that's answered `warming` and a measurement has been under way for 60 minutes, with a change of reading in its last ten. Any other answer drops the one under way, and so does an expiry. A reload changes none, and without learning there are none. That each measurement does end when it should, and goes by the right readings, is only tested.
 - At the start, a room is given its earlier measurements if its stated rate is the same, and otherwise none.
 
 **Checked at run time:** the ranges of the settings and readings, and that each room's comfort is at least its minimum, as they're read.
@@ -158,6 +159,7 @@ A *spell* is a meeting, or a run of them with only short gaps between. A room is
 
 **Only tested,** of learning (src/learning.tests and src/saving.tests):
 - The measurements match a plain version of the rules, and one wild reading doesn't take the rate outside the room's real hours.
+- With readings in whole or half degrees, the rate of a room that warms steadily is within a fifth of its real one.
 - Staggering, other rooms' `late` and a room's time on its heater go by the learned rates. A warm-up keeps its time, and carries on when its rate rises, even through a change to the calendar.
 - The file can be read after a crash or a power cut in mid-save. A full, failing or hung disk is logged, and the answers go on.
 

@@ -425,13 +425,14 @@ fn Controller.measure(edit self, question: Question, state: State) -> Measuremen
   if state is not :warming or not @histories.has(question.name) { return none }
   sample = Sample { reading: question.reading, time: question.now.steady }
   if @live_exchange(question.name, question.now)?.measurement is some(earlier) {
-    if not earlier.is_over(sample.time) { return earlier }
-    if earlier.value(sample) is some(value) {
+    current = earlier.after(sample)
+    if not current.is_over(sample.time) { return current }
+    if current.value(sample) is some(value) {
       @histories.edit_value(histories => histories[question.name].record(value))
     }
   }
 
-  Measurement { first: sample }
+  Measurement(sample)
 }
 
 table choose_state(keeps_warmth: Bool, is_warm: Bool, has_place: Bool, is_freezing: Bool) -> State {
@@ -614,21 +615,25 @@ pub fn Controller.answer(edit self, name: Str, reading: Temperature, now: Now) -
     other == name or @exchanges.get(other) == (old @exchanges).get(other)
   }
 
-  // Only a room that's been told to warm for an hour can learn, and only about itself.
+  // Only a room that's been told to warm for an hour can learn, and only about itself, at most ten
+  // minutes after its reading changed.
   claim every other: Text {
     @histories.get(other) == (old @histories).get(other)
       or (other == name
         and result?.state == :warming
         and (old @histories).has(name)
         and (old self).live_exchange(name, now)?.measurement is some(earlier)
-        and now.steady - earlier.first.time >= 60m)
+        and now.steady - earlier.first.time >= 60m
+        and (reading != earlier.last_change.reading
+          or now.steady - earlier.last_change.time <= 10m))
   }
 
   // A measurement is dropped by an answer that isn't `warming`, or that expires.
   claim if result is some(told) and @exchanges.get(name)?.measurement is some(current) {
+    sample = Sample { reading, time: now.steady }
     told.state is :warming
-      and (current.first == Sample { reading, time: now.steady }
-        or (old self).live_exchange(name, now)?.measurement == current)
+      and (current == Measurement(sample)
+        or (old self).live_exchange(name, now)?.measurement?.after(sample) == current)
   }
 
   room = copy try @church.rooms.get(name)

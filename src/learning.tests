@@ -162,15 +162,16 @@ fn misjudged_wing(seed: Int) -> Wing {
 // hundredths.
 fn Thermostat.plain_measurements(self) -> List<Int> {
   stated = @room.degrees_per_hour.units
-  var values = List<Int>(), first = 0
+  var values = List<Int>(), first = 0, changed_at = 0s
   for at, heard in @answers {
     continues = @answers.get(at - 1) is some(before)
       and before.told.state is :warming
       and heard.time < before.time + before.told.again + 30s
     if not continues or heard.told.state is not :warming { first = at }
+    if @answers.get(at - 1)?.reading != heard.reading { changed_at = heard.time }
 
     seconds = (heard.time - @answers[first].time).seconds()
-    if seconds < 3600 { continue }
+    if seconds < 3600 or heard.time - changed_at > 10m { continue }
     value = ((heard.reading.units - @answers[first].reading.units) * 36_000).floor_div(seconds)
     if stated <= 4 * value and value <= 4 * stated { values.push(value) }
     first = at
@@ -179,8 +180,9 @@ fn Thermostat.plain_measurements(self) -> List<Int> {
   copy values.last_items(10)
 }
 
-test "the measurements match a plain version, through noise, wild readings and late requests" {
-  var wing = Wing { ..misjudged_wing(each(0..20)), noise: 0.2 }
+test "the measurements match a plain version, through noisy, coarse, wild or late readings" {
+  (noise, step) = each<(F64, Degrees)>((0.2, 0.1), (0.0, 1))
+  var wing = Wing { ..misjudged_wing(each(0..20)), noise, step }
   while wing.time < 36h {
     wing.run_for(wing.rng.below(60) * 1m)
     room = wing.rng.below(4)

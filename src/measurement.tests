@@ -4,10 +4,11 @@ import ./fixtures { after, booked }
 import ./wing { Wing, slow_room }
 
 fn value_of(first: Temperature, last: Temperature, elapsed: Duration) -> Rate? {
-  Measurement { first: Sample { reading: first, time: after(0s).steady } }.value(Sample {
-    reading: last,
-    time: after(elapsed).steady,
-  })
+  sample = Sample { reading: last, time: after(elapsed).steady }
+  Measurement {
+    first: Sample { reading: first, time: after(0s).steady },
+    last_change: sample,
+  }.value(sample)
 }
 
 test "a value is the gain per hour, rounded down to a hundredth" {
@@ -29,6 +30,21 @@ test "each hour of warming is measured as it ends" {
 
   wing.run_for(3h)
   expect wing.measurements(0).size == 5
+}
+
+test "a measurement only ends at most ten minutes after the reading last changed" {
+  (changed_at, expected) = each<(Duration, List<Rate>)>((50m, [1]), (49m, []))
+  var wing = Wing([1], [1], [booked("0", 0, 1440)], minimum: 8)
+  wing.start_learning()
+  wing.thermostats[0].misreading = 8.0
+  wing.run_for(changed_at)
+  wing.thermostats[0].misreading = 9.0
+  wing.run_through(79m)
+  expect wing.measurements(0) == expected
+
+  wing.thermostats[0].misreading = 10.0
+  wing.run_through(80m)
+  expect wing.measurements(0) == if expected.is_empty() { [1.5] } else { expected }
 }
 
 test "a wild reading ends one measurement and begins the next" {
