@@ -111,6 +111,32 @@ test "nor is it left to cool for that when the calendar changes" {
   expect wing.is_told_comfort(0, 0s, 8h)
 }
 
+// The fast room's meeting is from 07:00 to 08:00, until it's moved at 03:10.
+fn moved_to(start: Int, end: Int, learns: Bool = true) -> Wing {
+  var wing = Wing([1], [1], [booked("0", 420, 480)], minimum: 8)
+  wing.thermostats[0].real_rate = 2.0
+  if learns { wing.start_learning() }
+  wing.run_through(3h + 10m)
+  wing.bookings[0] = booked("0", start, end)
+  wing.reload()
+  wing
+}
+
+test "nor is it left to cool when its meeting is put back five minutes" {
+  var wing = moved_to(425, 490)
+  expect wing.server.histories["0"].rate_in_use == 2
+  wing.run_to_end()
+  [turn] = wing.thermostats[0].turns() else panic("it had one turn")
+  expect turn.start == 0s and 5h + 43m <= turn.end <= 5h + 45m
+  expect wing.is_told_comfort(0, 0s, 8h + 10m)
+}
+
+test "but it's idle at once if its meeting moves to the next day" {
+  var wing = moved_to(1440 + 420, 1440 + 480)
+  wing.run_for(1m)
+  expect wing.thermostats[0].answers.last()?.told.state == :idle
+}
+
 // By a rate of 1, room 0 would be due from 04:45 by itself, but it has to make way for room 1. By a
 // rate of 2 it isn't due until 03:48 even so.
 test "a room whose rate rose carries on early for another's sake, unless that booking is canceled" {
