@@ -137,6 +137,16 @@ test "but it's idle at once if its meeting moves to the next day" {
   expect wing.thermostats[0].answers.last()?.told.state == :idle
 }
 
+test "wherever its meeting moves, a room whose rate rose carries on just if it would have anyway" {
+  start = 195 + 15 * each(0..30)
+  length = each(15, 120)
+  var learning = moved_to(start, start + length)
+  var plain = moved_to(start, start + length, learns: false)
+  learning.run_for(1m)
+  plain.run_for(1m)
+  expect learning.thermostats[0].target == plain.thermostats[0].target
+}
+
 // By a rate of 1, room 0 would be due from 04:45 by itself, but it has to make way for room 1. By a
 // rate of 2 it isn't due until 03:48 even so.
 test "a room whose rate rose carries on early for another's sake, unless that booking is canceled" {
