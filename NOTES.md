@@ -1,7 +1,7 @@
 # Notes
 
 ## Open questions
-None.
+- **Is canceling a meeting and booking another, in one reload, the same as moving it?** We assume so, since bookings have no ids and a canceled row counts as a deleted one. So a room whose rate rose in mid-warm-up carries on for the new booking, if it's due by its slower rate. It doesn't for a meeting that already followed the canceled one.
 
 ## Rules that must always hold
 1. No more rooms are warmed for bookings at once than their heater allows, even as turns change, if replies are lost or if the server restarts, and whatever is learned, saved or lost.
@@ -36,7 +36,7 @@ None.
 - A booked room is only left to cool while at least a fifth of its heater's time is free before its turn. After that it keeps the warmth that it has.
 - A wait ends when the room is told anything but `waiting`, or its answer expires. But it carries on through one low reading that gets the room told `protecting` or `idle`. A reading that's exactly five minutes old no longer keeps the level up.
 - Once its warm-up is confirmed, a room that's ahead of its rate, or warmed early to make way for another, is held warm until its meeting. Any change to the calendar's times, or to the temperatures that meetings get, has that decided afresh.
-- A room that has begun warming for a meeting isn't left to cool because its rate rose. If the calendar changes, it carries on if it's due by the slowest rate that it has had since it began.
+- A room that has begun warming for a meeting isn't left to cool because its rate rose. If the calendar changes, it carries on if it's due by the slowest rate that it has had since it began. That holds wherever its meeting moves, short of the start of the room's following one.
 - A restart doesn't remember which rooms had begun warming.
 - After a restart, the plan knows only the rooms that have asked since. So a heater can lose several minutes, and on a tight day a room can be late for it.
 - A thermostat whose answer has expired is left out of the plan until it asks again. A refused request doesn't count as asking.

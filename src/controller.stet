@@ -14,8 +14,14 @@ import ./warm_up { Standing, WarmUp }
 // Bookings go by the wall clock. Answers expire by the steady one, which can't jump.
 pub data Now { wall: Moment, steady: MonotonicTime }
 
-// The slowest rate that a room has had while it's been due for the spell that begins at `start`.
-data Pace { start: Moment, rate: Rate }
+// The slowest rate that a room has had while it's been due for a spell, with when that spell ends
+// and when the room's following one starts.
+data Pace { rate: Rate, end: Moment, following_start: Moment? }
+
+// Bookings have no ids, so any spell that comes before the following one is the same one, moved.
+fn Pace.applies_to(self, next: Spell, now: Moment) -> Bool {
+  now < @end and (@following_start is not some(start) or next.start < start)
+}
 
 // A room has been warmed or held for this spell. Until that's confirmed, one bad reading may be the
 // only reason.
@@ -345,7 +351,8 @@ fn Controller.outlook(self, question: Question, demands: [Demand]) -> Outlook? {
 fn Controller.slowest_rate(self, question: Question) -> Rate {
   pace = @exchanges.get(question.name)?.pace else return question.rate
   next = @upcoming(question.name, question.now).first() else return question.rate
-  if next.start <= pace.start < next.end { min(pace.rate, question.rate) } else { question.rate }
+  if not pace.applies_to(next, question.now.wall) { return question.rate }
+  min(pace.rate, question.rate)
 }
 
 // True if the room would be due within `time`, had it not begun. Its slowest rate counts too, or it
@@ -648,7 +655,8 @@ pub fn Controller.answer(edit self, name: Str, reading: Temperature, now: Now) -
   var is_due = false, has_place = false, pace: Pace? = none
   if outlook is some(planned) and planned.due <= now.wall {
     is_due = true
-    pace = Pace { start: planned.spell.start, rate: @slowest_rate(question) }
+    following_start = @upcoming(name, now).get(1)?.start
+    pace = Pace { rate: @slowest_rate(question), end: planned.spell.end, following_start }
     has_place = planned.has_turn and @request_place(question, demands)
     if has_place or is_warm { @begin(question, planned.spell) }
   } else {

@@ -1,6 +1,7 @@
 // What learned rates do to the answers, in simulated rooms.
 import random
 import ./building { Degrees, FineDegrees, Rate }
+import ./calendar { Booking }
 import ./fixtures { booked, history_of, minute }
 import ./wing { Thermostat, Wing, lone_room, slow_room }
 
@@ -79,8 +80,8 @@ test "a warm-up under way keeps the time that it was allowed" {
 
 // Its rate rises from 1 to 2 at 03:00, when it reads 14. At that rate it wouldn't be due until
 // 04:58.
-fn fast_room() -> Wing {
-  var wing = Wing([1], [1], [booked("0", 480, 540)], minimum: 8)
+fn fast_room(bookings: [Booking] = [booked("0", 480, 540)]) -> Wing {
+  var wing = Wing([1], [1], bookings, minimum: 8)
   wing.thermostats[0].real_rate = 2.0
   wing.start_learning()
   wing.run_through(3h)
@@ -168,8 +169,15 @@ test "a room whose rate rose carries on early for another's sake, unless that bo
 // By a rate of 1, the room would be due at once for the meeting that's left. By a rate of 2, it
 // can cool until just after 04:30.
 test "the rate that a room began with doesn't outlast its canceled booking" {
-  var wing = fast_room()
+  var wing = fast_room([booked("0", 300, 360), booked("0", 500, 560)])
   wing.bookings[0].is_canceled = true
+  wing.reload()
+  wing.run_through(4h + 30m)
+  expect wing.thermostats[0].heard(3h + 1m, 4h + 30m).all(heard => heard.told.state is :idle)
+}
+
+test "nor does it outlast a meeting that's over" {
+  var wing = fast_room([booked("0", 0, 181)])
   wing.bookings.push(booked("0", 500, 560))
   wing.reload()
   wing.run_through(4h + 30m)
