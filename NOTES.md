@@ -2,6 +2,7 @@
 
 ## Open questions
 - **Is canceling a meeting and booking another, in one reload, the same as moving it?** We assume so, since bookings have no ids and a canceled row counts as a deleted one. So a room whose rate rose in mid-warm-up carries on for the new booking, if it's due by its slower rate. It doesn't for a meeting that already followed the canceled one.
+- **Should a cool meeting that lasts for days be raised for all of its length?** We assume so, since the ticket gives a meeting one temperature. So three days at `10`, with a meeting at 20 starting 75 minutes after, are all held at 17 in a room that gains 3 an hour. We don't count that against rule 13.
 
 ## Rules that must always hold
 1. No more rooms are warmed for bookings at once than their heater allows, even as turns change, if replies are lost or if the server restarts, and whatever is learned, saved or lost.

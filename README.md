@@ -28,7 +28,8 @@ A plan allows two minutes for each handover between rooms on a heater. Most take
 
 Mind these limits:
 - A room below its minimum counts against its heater for as long as it stays there. So one open window or stuck sensor can keep a small heater from every booking.
-- A warm-up that one bad reading began, in any room, ends once that sensor reads right again, unless it's due within the hour anyway. But two or more like readings in a row are believed, and so is a wrong clock. Either can start a warm-up days early, which lasts until its meeting or a change to the calendar.
+- A warm-up that one bad reading began, in any room, ends once that sensor reads right again, unless it's due within the hour anyway. But a run of two or more bad readings may be believed, and so is a wrong clock. Either can start a warm-up days early, which lasts until its meeting or a change to the calendar.
+- A step of a whole degree can look like a bad reading in a slow room, so its warm-up may stop just after it begins, and start again when it's due.
 - Hundreds of rooms on one overloaded heater are more than the server keeps up with, since it plans the whole heater for each request.
 
 ## The calendar
@@ -107,10 +108,10 @@ A *spell* is a meeting, or a run of them with only short gaps between. A room is
 
 **Proved of the calendar:**
 - A room's spells cover exactly its meetings and the short gaps between them. No long gap is bridged.
-- A spell has the highest of its meetings' temperatures, with a blank one as the highest of all. So no meeting gets a lower temperature for being joined to another.
+- A spell starts out with the highest of its meetings' temperatures, with a blank one as the highest of all. So no meeting gets a lower temperature for being joined to another.
 - The answers go by those spells, with each one's temperature raised by the rule above, and by no more. So a room that's left at one spell's temperature has time, at its stated rate, to be warm `ready_minutes` before the next, or is warm enough already.
 - A booking that isn't over is found once it's within `lookahead_hours`, and a later one never comes first. A spell that's over is never found, and nor is anything for a room whose bookings are all over or canceled.
-- A canceled booking counts as if it had never been listed, and a reload replaces the whole calendar. A reload doesn't undo earlier answers, so a room keeps its place on the heater for up to 90 seconds. If it has another booking, its waiting level and its time on the heater can carry over.
+- A canceled booking counts as if it had never been listed, and a reload replaces the whole calendar. A reload doesn't undo earlier answers, so a room keeps its place on the heater for up to 90 seconds. If it has another booking, its waiting level, its time on the heater and the slowest rate of its warm-up can carry over.
 
 **Proved of each answer.** These go by the room's current or next spell, whose temperature is kept between the room's minimum and comfort. They don't promise that a later spell will be warm in time.
 - Its target is never below the room's minimum or above its comfort temperature, whatever is booked. A room with no booking ahead is told its minimum.
@@ -139,7 +140,7 @@ A *spell* is a meeting, or a run of them with only short gaps between. A room is
 **Checked at run time:** the ranges of the settings and readings, and that each room's comfort is at least its minimum, as they're read.
 
 **Only tested,** on simulated days (src/winter.tests):
-- Given enough notice, staggering has every room warm in time, including rooms that are still cooling from earlier use. It doesn't find every timetable that would work.
+- Given enough notice, staggering has every room warm in time, including rooms that are still cooling from earlier use. It doesn't find every timetable that would work, so on a crowded day a meeting can be late whatever the notice.
 - No place stands free for long while a room is told that it will be late.
 - On the tested days, rooms aren't warmed or held much earlier than they need to be. With cool mornings and 33 hours' notice, a heater rests for at most 90 minutes between its first warm-up and the first meeting.
 - Each cold meeting is warned of before it starts. That's at least 25 minutes before, in the days on which sensors and rates are exact and nothing fails.
@@ -149,7 +150,7 @@ A *spell* is a meeting, or a run of them with only short gaps between. A room is
 
 **Only tested,** of bad readings (src/misreadings.tests):
 - After one bad reading, high or low, each room that has over an hour to wait is `idle` at its next request. That holds if the reading was its room's first, or its last.
-- Rooms that are just ahead of their rates carry on.
+- Rooms that are just ahead of their rates carry on, with readings in tenths.
 
 **Only tested,** of temperatures (src/temperatures.tests and src/winter.tests):
 - With notice, a heater to itself and its stated rate, a room is warm for each meeting, whatever the one before asked for.
@@ -160,7 +161,7 @@ A *spell* is a meeting, or a run of them with only short gaps between. A room is
 **Only tested,** of learning (src/learning.tests and src/saving.tests):
 - The measurements match a plain version of the rules, and one wild reading doesn't take the rate outside the room's real hours.
 - With readings in whole or half degrees, the rate of a room that warms steadily is within a fifth of its real one.
-- Staggering, other rooms' `late` and a room's time on its heater go by the learned rates. A warm-up keeps its time, and carries on when its rate rises, even through a change to the calendar.
+- Staggering, other rooms' `late` and a room's time on its heater go by the learned rates. A warm-up keeps its time, and carries on when its rate rises, even through a change to the calendar that moves its meeting.
 - The file can be read after a crash or a power cut in mid-save. A full, failing or hung disk is logged, and the answers go on.
 
 Other tests cover the datagrams, the files, time zones, and noticing and ordering reloads. test/load.py runs the built server with 60 rooms and three years of bookings, and with 600 rooms on one heater, with and without `--rates`, and with temperatures.
