@@ -126,7 +126,7 @@ A *spell* is a meeting, or a run of them with only short gaps between. A room is
 
 **Proved of each heater:**
 - No plan warms more rooms at once than the limit that it was made for.
-- The limit also holds from one plan to the next. A room that's told to aim above its minimum, and more than the tolerance above its reading, holds one of its heater's places until that answer expires. A heater never has more places than `rooms_at_once`. Holding a room's temperature and protecting its minimum are outside this limit (see [NOTES.md](NOTES.md)).
+- The limit also holds from one plan to the next. A room that's told to aim above its minimum, and more than the tolerance above its reading, holds one of its heater's places until that answer expires. A heater never has more places than `rooms_at_once`. Holding a warm room is outside this limit. So is protecting a minimum, which each room is told however many are below theirs.
 - No place is given before the heater opens, or while freezing rooms leave none to spare. That it opens 90 seconds after a restart is only tested.
 - A place is only taken by a room that's told to warm, for 90 seconds at a time.
 
@@ -144,7 +144,7 @@ A *spell* is a meeting, or a run of them with only short gaps between. A room is
 - No place stands free for long while a room is told that it will be late.
 - On the tested days, rooms aren't warmed or held much earlier than they need to be. With cool mornings and 33 hours' notice, a heater rests for at most 90 minutes between its first warm-up and the first meeting.
 - Each cold meeting is warned of before it starts. That's at least 25 minutes before, in the days on which sensors and rates are exact and nothing fails.
-- On crowded days of that kind, from half an hour before a meeting, the room is warm between 7 minutes sooner and 1 minute later than `late` says. Further ahead, it's at most 2 minutes later on those days. If each room has one meeting, `late` is between 10 minutes too high and 1 minute too low all day, once every room has been heard from. [NOTES.md](NOTES.md) says when it can be further off.
+- On crowded days of that kind, from half an hour before a meeting, the room is warm between 7 minutes sooner and 1 minute later than `late` says. Further ahead, it's at most 2 minutes later on those days. If each room has one meeting, `late` is between 10 minutes too high and 1 minute too low all day, once every room has been heard from. It can't foresee ties exactly, so hours ahead on a crowded day it can be much too high, and rarely too low.
 - Rooms at the back of the line take their turns, and give way to the others. One wild reading doesn't bring a room from the back, or renew its time, but two warm ones in a row do.
 - Other days have slow rooms, noisy sensors, five heaters, lost replies, restarts or freezing rooms. The heaters' limits are checked throughout all of them. No real thermostat has been tried.
 

@@ -400,7 +400,7 @@ test "on crowded days with temperatures, cold meetings are warned of, and warm o
   expect errors.size > 100 and errors.all(error => -7m <= error <= 1m)
 }
 
-// NOTES.md says that `late` can't foresee ties, so here no two meetings start together.
+// `late` can't foresee ties, so here no two meetings start together.
 test "on crowded days with temperatures, late isn't much too low even hours ahead" {
   var wing = crowded_wing(each(0..60))
   for at, edit meeting in wing.bookings { meeting.spell.start += at * 1m }
