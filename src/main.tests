@@ -1,15 +1,13 @@
-// These tests run the real main on a simulated network and clock. Each begins just after 09:00 UTC
-// on 2027-03-01.
+// These tests run the whole server, without --rates.
 import tasks
 import server/scenarios {
-  checkpoint, kill, move_clock, reload_config, run_command, send_sigterm, start, udp_connect_to,
-  wait, write_bytes, write_file,
+  checkpoint, kill, move_clock, reload_config, run_command, send_sigterm, wait, write_file,
 }
 import ./fixtures { church_json }
+import ./scenes { flags, send, start_with, with_files, with_running }
 
 with scenarios
 
-const flags = "--listen 127.0.0.1:8090 --building building.json --calendar bookings.csv"
 const header = "room,start,end,status\n"
 
 // A meeting that's an hour away when a test begins.
@@ -17,27 +15,9 @@ fn meeting(room: Str, status: Str = "booked") -> Text {
   "{room},2027-03-01 10:00,2027-03-01 15:00,{status}\n"
 }
 
-fn with_server(rows: Str, scenario: fn()) { with_building(church_json, rows, scenario) }
+fn with_server(rows: Str, scene: fn()) { with_running(church_json, header + rows, scene) }
 
-fn with_building(json: Str, rows: Str, scenario: fn()) { with_files(json, header + rows, scenario) }
-
-fn with_files(json: Str, bookings: Str, scenario: fn()) {
-  scenarios.run(
-    main,
-    settings: flags.words().list() + ["--first-start"],
-    files: [("building.json", json), ("bookings.csv", bookings)],
-    () => {
-      for client in ["hall", "library", "sanctuary", "stranger"] { udp_connect_to(client, 8090) }
-      scenario()
-    },
-  )
-}
-
-fn send(client: Str, datagram: Str) -> Text {
-  write_bytes(client, datagram, 100ms).bytes().utf8_lossy()
-}
-
-fn ask(room: Str, reading: Str) -> Text { send(room, "ask {room} {reading}") }
+fn ask(room: Str, reading: Str) -> Text { send("ask {room} {reading}", client: room) }
 
 test "an empty room is kept at its own minimum" {
   with_server("", () => {
@@ -69,7 +49,9 @@ test "the building file's settings decide when a room is due" {
 
   json = church_json.replace(`"UTC",`, `"UTC", ` + setting + ",")
   rows = "hall,2027-03-01 08:00,2027-03-01 08:30,\nhall,2027-03-01 11:30,2027-03-01 12:00,\n"
-  with_building(json, rows, () => { expect ask("hall", reading).contains("state={state} ") })
+  with_running(json, header + rows, () => {
+    expect ask("hall", reading).contains("state={state} ")
+  })
 }
 
 test "of two rooms that ask at once, only one gets their boiler" {
@@ -86,7 +68,7 @@ test "after a crash, no room is warmed until the last answers have expired" {
   with_server(meeting("hall") + meeting("library"), () => {
     expect ask("hall", "14").contains("state=warming")
     kill()
-    start(flags.words().map(word => copy word))
+    start_with("")
     wait(89s)
     expect ask("library", "14").contains("state=waiting")
     wait(1s)
@@ -162,29 +144,23 @@ test "a broken calendar leaves the last good one in use" {
 
 test "a bad request is refused, and anything else gets no reply" {
   with_server("", () => {
-    expect send("stranger", "ask crypt 15 a7") == "error unknown-room tag=a7\n"
+    expect send("ask crypt 15 a7") == "error unknown-room tag=a7\n"
     expect ask("hall", "-127") == "error bad-temperature\n"
-    expect send("stranger", "error unknown-room\n") == ""
-    expect send("stranger", "ask hall 15".pad_end(513)) == ""
-    expect send("stranger", "ask hall 15".pad_end(512)).starts_with("aim hall")
+    expect send("error unknown-room\n") == ""
+    expect send("ask hall 15".pad_end(513)) == ""
+    expect send("ask hall 15".pad_end(512)).starts_with("aim hall")
   })
 }
 
 test "the server doesn't start with a bad file" {
-  scenarios.run(
-    main,
-    autostart: false,
-    files: [("building.json", "[]"), ("bookings.csv", header + meeting("crypt"))],
-    () => {
-      outcome = run_command(flags)
-      expect outcome.exit_code == 2 and outcome.stderr.contains("--building")
+  with_files("[]", header + meeting("crypt"), () => {
+    outcome = run_command(flags)
+    expect outcome.exit_code == 2 and outcome.stderr.contains("--building")
 
-      write_file("building.json", church_json)
-      second = run_command(flags)
-      expect second.exit_code == 2
-        and second.stderr.contains("line 2: the building has no such room")
-    },
-  )
+    write_file("building.json", church_json)
+    second = run_command(flags)
+    expect second.exit_code == 2 and second.stderr.contains("line 2: the building has no such room")
+  })
 }
 
 test "the server stops cleanly" {
@@ -205,11 +181,10 @@ test "a booking is canceled even if its cells were cleared in the spreadsheet" {
 
 test "a room's rate can be asked for, even if none is being learned" {
   with_server("", () => {
-    expect send("stranger", "rate hall") == "learned hall 5.00 stated=5.00 measurements=0\n"
-    expect send("stranger", "rate sanctuary t1")
-      == "learned sanctuary 0.50 stated=0.50 measurements=0 tag=t1\n"
-    expect send("stranger", "rate attic") == "error unknown-room\n"
-    expect send("stranger", "rate attic t2") == "error unknown-room tag=t2\n"
+    expect send("rate hall") == "learned hall 5.00 stated=5.00 measurements=0\n"
+    expect send("rate sanctuary t1") == "learned sanctuary 0.50 stated=0.50 measurements=0 tag=t1\n"
+    expect send("rate attic") == "error unknown-room\n"
+    expect send("rate attic t2") == "error unknown-room tag=t2\n"
   })
 }
 
@@ -231,14 +206,14 @@ test "a room is warm or late by its booking's temperature" {
     ("18", "again=300 state=holding late=0"),
   )
 
-  with_files(slow_church, hall_at("16"), () => {
+  with_running(slow_church, hall_at("16"), () => {
     expect ask("hall", reading) == "aim hall 16.0 {details} minimum=8.0\n"
   })
 }
 
 test "a changed temperature takes effect at the reload, unless it's a mistake" {
   mistake = each("cool", "16C")
-  with_files(slow_church, hall_at("16.25"), () => {
+  with_running(slow_church, hall_at("16.25"), () => {
     expect ask("hall", "14").starts_with("aim hall 16.3 ")
 
     since = checkpoint()
@@ -253,15 +228,10 @@ test "a changed temperature takes effect at the reload, unless it's a mistake" {
 
 test "the server doesn't start with a bad temperature" {
   bookings = hall_at(each("cool", "16C"))
-  scenarios.run(
-    main,
-    autostart: false,
-    files: [("building.json", church_json), ("bookings.csv", bookings)],
-    () => {
-      outcome = run_command(flags)
-      expect outcome.exit_code == 2 and outcome.stderr.contains("line 2: the temperature must be")
-    },
-  )
+  with_files(church_json, bookings, () => {
+    outcome = run_command(flags)
+    expect outcome.exit_code == 2 and outcome.stderr.contains("line 2: the temperature must be")
+  })
 }
 
 // The example's sanctuary needs 7 hours 20 minutes, and shares two places with rooms b and c.
@@ -278,7 +248,7 @@ const in_69_hours = "2027-03-04 06:00,2027-03-04 07:00"
 
 test "one bad reading doesn't have its room heated for days" {
   (times, bad) = each((in_69_hours, "-40"), (in_23_hours, "0"))
-  with_building(wide_church, "sanctuary,{times},\n", () => {
+  with_running(wide_church, "{header}sanctuary,{times},\n", () => {
     idle = "aim sanctuary 13.0 again=300 state=idle late=0 minimum=13.0\n"
     expect ask("sanctuary", "13") == idle
     _ = ask("sanctuary", bad)
@@ -287,11 +257,11 @@ test "one bad reading doesn't have its room heated for days" {
 }
 
 test "one bad reading doesn't have a neighbor heated for days" {
-  with_building(wide_church, "b,{in_69_hours},\nc,{in_69_hours},\n", () => {
+  with_running(wide_church, "{header}b,{in_69_hours},\nc,{in_69_hours},\n", () => {
     for request in ["b 8", "c 8", "sanctuary -40", "b 8", "b 8", "sanctuary 13"] {
-      expect send("stranger", "ask {request}").starts_with("aim ")
+      expect send("ask {request}").starts_with("aim ")
     }
 
-    expect send("stranger", "ask b 8") == "aim b 8.0 again=300 state=idle late=0 minimum=8.0\n"
+    expect send("ask b 8") == "aim b 8.0 again=300 state=idle late=0 minimum=8.0\n"
   })
 }

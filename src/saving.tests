@@ -1,16 +1,13 @@
-// These tests run the real main with --rates, on a simulated network, clock and disk. Room a has a
-// stated rate of 3, and is booked from 12:00 to 13:00 each day.
+// These tests run the whole server, with --rates. Room a has a stated rate of 3, and is booked from
+// 12:00 to 13:00 each day.
 import time
 import server/scenarios {
   DiskFault, checkpoint, count_writes_containing, kill, power_loss, send_sigterm, set_disk_fault,
-  move_clock, read_file, run_command, start, udp_connect_to, wait, write_bytes, write_file,
+  move_clock, read_file, run_command, start, udp_connect_to, wait, write_file,
 }
-import ./main
+import ./scenes { flags, send, start_with, with_files }
 
 with scenarios
-
-const files = "--building building.json --calendar bookings.csv"
-const flags: Text = "--listen 127.0.0.1:8090 {files} --first-start"
 
 const bookings: Text = "room,start,end,status\n"
   + "a,2027-03-02 12:00,2027-03-02 13:00,\na,2027-03-03 12:00,2027-03-03 13:00,\n"
@@ -23,21 +20,7 @@ fn building_with(room: Str, stated: Str) -> Text {
     + "}}}"
 }
 
-fn start_with(extra: Str) { start("{flags} {extra}".words().map(word => copy word)) }
-
-fn with_files(scenario: fn()) {
-  scenarios.run(
-    main.main,
-    autostart: false,
-    files: [("building.json", building_with("a", "3")), ("bookings.csv", bookings)],
-    () => {
-      udp_connect_to("client", 8090)
-      scenario()
-    },
-  )
-}
-
-fn send(datagram: Str) -> Text { write_bytes("client", datagram, 100ms).bytes().utf8_lossy() }
+fn with_room_a(scene: fn()) { with_files(building_with("a", "3"), bookings, scene) }
 
 // Sets the clock to 07:53 on the first day, when room a is due at its stated rate.
 fn begin_day() -> Moment {
@@ -61,8 +44,8 @@ fn ask_at_10_54(due: Moment) -> Text {
 }
 
 test "a slow room's rate is learned on its first morning" {
-  with_files(() => {
-    start_with("--rates rates.json")
+  with_room_a(() => {
+    start_with("--first-start --rates rates.json")
     due = begin_day()
     warm(due, 0, 127)
     expect send("rate a t1") == "learned a 3.00 stated=3.00 measurements=2 tag=t1\n"
@@ -73,8 +56,8 @@ test "a slow room's rate is learned on its first morning" {
 }
 
 test "without the option, nothing is learned" {
-  with_files(() => {
-    start_with("")
+  with_room_a(() => {
+    start_with("--first-start")
     due = begin_day()
     warm(due, 0, 180)
     expect ask_at_10_54(due).contains(" late=44 ")
@@ -83,8 +66,8 @@ test "without the option, nothing is learned" {
 }
 
 test "asking for a room's rate doesn't keep its answer alive" {
-  with_files(() => {
-    start_with("--rates rates.json")
+  with_room_a(() => {
+    start_with("--first-start --rates rates.json")
     due = begin_day()
     warm(due, 0, 36)
     for count in 37..42 {
@@ -102,20 +85,20 @@ test "asking for a room's rate doesn't keep its answer alive" {
 const learned_two = `{"learned": {"a": {"stated": 3, "measurements": [2, 2, 2, 2, 2]}}}`
 
 test "measurements are read at the start" {
-  with_files(() => {
+  with_room_a(() => {
     write_file("rates.json", learned_two)
-    start_with("--rates rates.json")
+    start_with("--first-start --rates rates.json")
     expect send("rate a") == "learned a 2.00 stated=3.00 measurements=5\n"
   })
 }
 
 test "the server doesn't start with something else for its file of rates, and leaves it alone" {
   name = each("bookings.csv", "building.json", "empty", "folder")
-  with_files(() => {
+  with_room_a(() => {
     write_file("empty", "")
     write_file("folder/rates.json", learned_two)
     before = read_file(name)
-    outcome = run_command("{flags} --rates {name}")
+    outcome = run_command("{flags} --first-start --rates {name}")
     expect outcome.exit_code == 2 and outcome.stderr.contains("--rates")
     expect read_file(name) == before
   })
@@ -125,12 +108,12 @@ test "the server doesn't start with something else for its file of rates, and le
 fn restart_and_ask_rate() -> Text {
   start([])
   udp_connect_to("custodian", 8090)
-  write_bytes("custodian", "rate a", 100ms).bytes().utf8_lossy()
+  send("rate a", client: "custodian")
 }
 
 test "the measurements are saved when the server is told to stop" {
-  with_files(() => {
-    start_with("--rates rates.json")
+  with_room_a(() => {
+    start_with("--first-start --rates rates.json")
     warm(begin_day(), 0, 300)
     since = checkpoint()
     send_sigterm()
@@ -142,7 +125,7 @@ test "the measurements are saved when the server is told to stop" {
 // Leaves room a with five measurements, and about to end its sixth.
 fn before_sixth_measurement() -> Moment {
   write_file("state/rates.json", learned_two)
-  start_with("--rates state/rates.json")
+  start_with("--first-start --rates state/rates.json")
   due = begin_day()
   warm(due, 0, 59)
   wait(due + 59m + 59s - Clock.now())
@@ -153,7 +136,7 @@ const five = "learned a 2.00 stated=3.00 measurements=5\n"
 const six = "learned a 2.00 stated=3.00 measurements=6\n"
 
 test "a measurement is saved within a minute, and the file is otherwise left alone" {
-  with_files(() => {
+  with_room_a(() => {
     due = before_sixth_measurement()
     expect count_writes_containing("measurements") == 1
     warm(due, 60, 60)
@@ -168,11 +151,11 @@ test "a room whose stated rate changed, or that left, starts afresh even if that
     ("a", "2.5", "learned a 2.50 stated=2.50 measurements=0\n"),
     ("b", "3", "error unknown-room\n"),
   )
-  with_files(() => {
+  with_room_a(() => {
     write_file("rates.json", learned_two)
     write_file("building.json", building_with(room, stated))
     write_file("bookings.csv", "room,start,end,status\n")
-    start_with("--rates rates.json")
+    start_with("--first-start --rates rates.json")
     expect send("rate a") == reply
 
     kill()
@@ -183,7 +166,7 @@ test "a room whose stated rate changed, or that left, starts afresh even if that
 
 test "a failed save is logged and tried again, and the answers go on meanwhile" {
   fault = each<DiskFault>(:full, :error, :stalled("state"))
-  with_files(() => {
+  with_room_a(() => {
     due = before_sixth_measurement()
     since = checkpoint()
     set_disk_fault(fault)
@@ -203,7 +186,7 @@ test "a failed save is logged and tried again, and the answers go on meanwhile" 
 
 test "the server still stops if it can't save, and says so" {
   fault = each<DiskFault>(:full, :stalled("state"))
-  with_files(() => {
+  with_room_a(() => {
     warm(before_sixth_measurement(), 60, 60)
     since = checkpoint()
     set_disk_fault(fault)
@@ -217,7 +200,7 @@ test "the server still stops if it can't save, and says so" {
 test "a crash at any moment leaves a file that can be read" {
   set_time_limit(120s)
   is_stopped = each(false, true)
-  with_files(() => {
+  with_room_a(() => {
     _ = before_sixth_measurement()
     wait(2s)
     simulate(() => {
