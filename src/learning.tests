@@ -3,7 +3,7 @@ import random
 import ./building { Degrees, FineDegrees, Rate }
 import ./calendar { Booking }
 import ./fixtures { booked, history_of, minute }
-import ./wing { Thermostat, Wing, lone_room, slow_room }
+import ./wing { Thermostat, Wing, slow_room }
 
 fn Wing.late_minutes(self, room: Int) -> Int {
   heard = @thermostats[room].answers.last() else panic("it has asked")
@@ -187,7 +187,7 @@ test "nor does it outlast a meeting that's over" {
 // Four rooms, which warm at between 0.2 and 5 times their stated rate of 1 or 2.
 fn misjudged_wing(seed: Int) -> Wing {
   var rng = random.new(seed)
-  rates = List.filled_by(4, _ => 1 + rng.below(2))
+  rates = List.filled_by(4, _ => Rate(1 + rng.below(2)))
   bookings = List.filled_by(12, at => {
     start = at / 4 * 720 + 30 * rng.below(16)
     booked("{at % 4}", start, start + 60 + rng.below(240))
@@ -285,7 +285,7 @@ fn three_days(speed: F64, learns: Bool) -> Wing {
     booked("{at % 6}", start, start + 60)
   })
 
-  var wing = Wing(List.filled(6, 2), [3], bookings, minimum: 8)
+  var wing = Wing(List.filled(6, Rate(2)), [3], bookings, minimum: 8)
   for edit own in wing.thermostats { own.real_rate *= speed }
   if learns { wing.start_learning() }
   wing.run_to_end()
@@ -314,7 +314,7 @@ fn coarse_sanctuary(rate: Rate, step: Degrees) -> Wing {
     booked("0", start, start + 120, 19)
   })
 
-  var wing = Wing { ..lone_room(rate, bookings, minimum: 13), step }
+  var wing = Wing { ..Wing([rate], [1], bookings, minimum: 13), step }
   wing.start_learning()
   wing
 }
@@ -330,9 +330,9 @@ test "a slow room whose thermostat reports whole or half degrees is warm every w
 // The room begins anywhere between two of its thermostat's steps.
 test "however coarse its readings, a room's learned rate is always within a fifth of its real one" {
   var rng = random.new(each(0..40))
-  rate = FineDegrees.units(20 + rng.below(180))
+  rate: Rate = FineDegrees.units(20 + rng.below(180))
   step: Degrees = each(0.1, 0.5, 1)
-  var wing = Wing { ..lone_room(rate, [booked("0", 0, 6000)], minimum: 8), step }
+  var wing = Wing { ..Wing([rate], [1], [booked("0", 0, 6000)], minimum: 8), step }
   wing.thermostats[0].temperature += rng.float()
   wing.start_learning()
   while wing.thermostats[0].temperature < 19.0 {

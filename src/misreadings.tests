@@ -1,7 +1,7 @@
 // What one bad reading does to the warm-ups on its heater.
 import random
 import ./answer { State }
-import ./building { Degrees, Temperature }
+import ./building { Degrees, Rate, Temperature }
 import ./controller { Controller }
 import ./fixtures { after, booked }
 import ./wing { Wing }
@@ -9,7 +9,7 @@ import ./wing { Wing }
 // Two to five rooms, most of which are booked within three days, and often at the same time.
 fn quiet_wing(seed: Int) -> Wing {
   var rng = random.new(seed)
-  rates = List.filled_by(2 + rng.below(4), _ => 1 + rng.below(4))
+  rates = List.filled_by(2 + rng.below(4), _ => Rate(1 + rng.below(4)))
   first = 60 * (3 + rng.below([24, 66][rng.below(2)]))
   bookings = List.filled_by(rates.size - rng.below(2), at => {
     start = first + 60 * rng.below(3)
@@ -72,7 +72,7 @@ fn Wing.was_let_go(self, room: Int) -> Bool {
 test "rooms that are ahead of their rates carry on, whatever an unbooked neighbor reads" {
   var rng = random.new(each(0..30))
   bookings = List.filled_by(3, at => booked("{at}", 600 + 30 * rng.below(4), 720))
-  var wing = Wing { ..Wing(List.filled_by(4, _ => 2 + rng.below(4)), [2], bookings), rng }
+  var wing = Wing { ..Wing(List.filled_by(4, _ => Rate(2 + rng.below(4))), [2], bookings), rng }
   wing.noise = each(0.0, 0.2)
   for edit own in wing.thermostats {
     own.real_rate *= 4.0

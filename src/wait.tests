@@ -1,7 +1,7 @@
 // What a room is told while it waits for its heater.
 import random
 import ./answer { Answer }
-import ./building { Degrees, Temperature }
+import ./building { Degrees, Rate, Temperature }
 import ./fixtures { after, booked }
 import ./wing { Wing }
 
@@ -103,7 +103,7 @@ test "a waiting room is told what the plain rule says, however its readings wand
 // Rooms that are cooling from earlier use, so that they have warmth to lose.
 fn busy_wing(seed: Int) -> Wing {
   var rng = random.new(seed)
-  rates = List.filled_by(6, _ => 1 + rng.below(5))
+  rates = List.filled_by(6, _ => Rate(1 + rng.below(5)))
   bookings = List.filled_by(6, at => booked("{at}", 60 + 60 * rng.below(8), 600))
   var wing = Wing { ..Wing(rates, [1 + rng.below(2)], bookings), rng }
   for edit own in wing.thermostats { own.temperature = F64(11 + wing.rng.below(9)) }

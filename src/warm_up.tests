@@ -1,6 +1,7 @@
 // What becomes of rooms that take much longer to warm than their rates say.
 import random
 import ./answer { Answer }
+import ./building { Rate }
 import ./fixtures { booked }
 import ./wing { Thermostat, Wing }
 
@@ -36,7 +37,7 @@ test "a room that can't get warm takes turns with a slow one, until that's warm"
 fn stuck_wing(seed: Int) -> Wing {
   var rng = random.new(seed)
   stuck = 2 + rng.below(4)
-  rates = List.filled_by(1 + stuck, _ => 10 + rng.below(10))
+  rates = List.filled_by(1 + stuck, _ => Rate(10 + rng.below(10)))
   bookings = List.filled_by(1 + stuck, at => booked("{at}", 30 * rng.below(3), 1080))
   var wing = Wing { ..Wing(rates, [1 + rng.below(stuck - 1)], bookings), rng }
   for edit own in wing.thermostats[1..] { own.misreading = 17.0 }

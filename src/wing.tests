@@ -2,7 +2,7 @@
 // the rooms' side, with nothing but the answers and the list of bookings.
 import random
 import ./answer { Answer, warming_lifetime }
-import ./building { Building, Degrees, FineDegrees, Heater, Rate, Room, Temperature }
+import ./building { Building, Degrees, Heater, Rate, Room, Temperature }
 import ./calendar { Booking, Calendar, Spell }
 import ./controller { Controller }
 import ./fixtures { after, booked, minute }
@@ -190,8 +190,20 @@ pub data Wing {
   time_overloaded: Duration = 0s,
 }
 
+fn calendar_of(bookings: [Booking]) -> Calendar { Calendar(bookings, 1h) }
+
+fn new_server(
+  church: Building,
+  bookings: [Booking],
+  opens_at: Duration,
+  learned: Map<Text, History>?,
+) -> Controller {
+  Controller(church, calendar_of(bookings), after(opens_at).steady, learned)
+}
+
+// Each room really warms at its stated rate, and begins at its minimum.
 pub fn Wing.new(
-  rates: [Int],
+  rates: [Rate],
   capacities: [Int],
   bookings: [Booking],
   minimum: Temperature = 10,
@@ -202,10 +214,10 @@ pub fn Wing.new(
       heater: "{at % capacities.size}",
       minimum,
       comfort: 20,
-      degrees_per_hour: FineDegrees.units(rates[at] * 100),
+      degrees_per_hour: rates[at],
     },
     temperature: to_float(minimum),
-    real_rate: F64(rates[at]),
+    real_rate: F64(rates[at].units) / 100.0,
     target: minimum,
   })
 
@@ -217,23 +229,12 @@ pub fn Wing.new(
     rooms: Map.of(thermostats, thermostat => (thermostat.name, thermostat.room)),
   }
 
-  server = Controller(church, Calendar(bookings, 1h), after(0s).steady)
-  Wing { thermostats, church, bookings, server }
+  Wing { thermostats, church, bookings, server: new_server(church, bookings, 0s, none) }
 }
 
 // Replaces the server with one that learns rates. In mid-day, follow this with a restart.
 pub fn Wing.start_learning(edit self, learned: Map<Text, History> = Map()) {
-  @server = Controller(@church, Calendar(@bookings, 1h), after(@time).steady, learned)
-}
-
-// One room with a heater to itself, which really warms at its stated rate.
-pub fn lone_room(rate: Rate, bookings: [Booking], minimum: Temperature) -> Wing {
-  var wing = Wing([1], [1], bookings, minimum)
-  wing.church.rooms["0"].degrees_per_hour = rate
-  wing.thermostats[0].room.degrees_per_hour = rate
-  wing.thermostats[0].real_rate = F64(rate.units) / 100.0
-  wing.server = Controller(wing.church, Calendar(bookings, 1h), after(0s).steady)
-  wing
+  @server = new_server(@church, @bookings, @time, learned)
 }
 
 // Room 0 has a stated rate of 3, but warms by 2 degrees an hour. It's warmed from 07:53.
@@ -307,11 +308,10 @@ fn Wing.check_heaters(edit self) {
 // nothing of it.
 pub fn Wing.restart(edit self) {
   learned = if @server.histories.is_empty() { none } else { some(@server.histories.value) }
-  opens_at = after(@time).steady + warming_lifetime
-  @server = Controller(@church, Calendar(@bookings, 1h), opens_at, learned)
+  @server = new_server(@church, @bookings, @time + warming_lifetime, learned)
 }
 
-pub fn Wing.reload(edit self) { @server.reload(Calendar(@bookings, 1h)) }
+pub fn Wing.reload(edit self) { @server.reload(calendar_of(@bookings)) }
 
 fn Wing.thermostat(self, room: Str) -> read Thermostat {
   @thermostats.first_where(own => own.name == room) else panic("every booked room exists")

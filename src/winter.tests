@@ -1,9 +1,9 @@
 // Runs whole cold days in simulated rooms.
 import random
-import ./building { Degrees, FineDegrees, Temperature }
+import ./building { Degrees, FineDegrees, Rate, Temperature }
 import ./calendar { Booking }
 import ./fixtures { booked, minute }
-import ./wing { Heard, Wing, lone_room }
+import ./wing { Heard, Wing }
 
 test "a room stays warm through a short gap, and rests in a long one" {
   var wing = Wing([5], [1], [booked("0", 300, 360), booked("0", 420, 480), booked("0", 900, 960)])
@@ -26,7 +26,7 @@ test "when the heater can't keep up, just the rooms that end up cold are warned"
 test "sixty rooms are ready for Sunday morning, even if each warms a little off its rate" {
   set_time_limit(120s)
   bookings = List.filled_by(60, at => booked("{at}", 1440 + at % 3 * 60, 1680))
-  var wing = Wing(List.filled_by(60, at => 1 + at % 7), [12], bookings)
+  var wing = Wing(List.filled_by(60, at => Rate(1 + at % 7)), [12], bookings)
   for at, edit thermostat in wing.thermostats {
     thermostat.real_rate *= [0.99, 1.0, 1.1, 1.3][at % 4]
   }
@@ -38,7 +38,7 @@ test "sixty rooms are ready for Sunday morning, even if each warms a little off 
 // Four rooms, with six meetings that start within eight hours from the minute `first`.
 fn random_wing(seed: Int, first: Int) -> Wing {
   var rng = random.new(seed)
-  rates = List.filled_by(4, _ => 5 + rng.below(10))
+  rates = List.filled_by(4, _ => Rate(5 + rng.below(10)))
   bookings = List.filled_by(6, _ => {
     start = first + 30 * rng.below(16)
     booked("{rng.below(4)}", start, start + 30 + rng.below(90))
@@ -56,7 +56,7 @@ test "with a night's notice, every meeting is warm and nobody is warned" {
 // Six rooms with two meetings each, which is usually more than their heater can keep up with.
 fn crowded_wing(seed: Int) -> Wing {
   var rng = random.new(seed)
-  rates = List.filled_by(6, _ => 3 + rng.below(8))
+  rates = List.filled_by(6, _ => Rate(3 + rng.below(8)))
   bookings = List.filled_by(12, at => {
     start = 30 + 15 * rng.below(32)
     booked("{at % 6}", start, start + 30 + rng.below(120))
@@ -147,7 +147,7 @@ test "a room that levels off just short of warm is warned before its meeting" {
 // Sixty rooms on five heaters, each with a meeting in the four hours from the minute `first`.
 fn whole_church(seed: Int, first: Int) -> Wing {
   var rng = random.new(seed)
-  rates = List.filled_by(60, _ => 5 + rng.below(10))
+  rates = List.filled_by(60, _ => Rate(5 + rng.below(10)))
   bookings = List.filled_by(60, at => {
     start = first + 30 * rng.below(8)
     booked("{at}", start, start + 30 + rng.below(90))
@@ -278,13 +278,13 @@ test "a warm room isn't left to cool while its heater is too busy to warm it aga
 // room keeps the warmth that it has, and after four hours each place takes its rooms in turn.
 fn feasible_wing(seed: Int) -> Wing {
   var rng = random.new(seed)
-  rates = List.filled_by(4 + rng.below(12), _ => 2 + rng.below(6))
+  rates = List.filled_by(4 + rng.below(12), _ => Rate(2 + rng.below(6)))
   spread = 1 + rng.below(11)
   shortfalls = rates.map(_ => rng.below(spread))
   var free_at = List.filled(1 + rng.below(3), 240)
   bookings = List.filled_by(rates.size, at => {
     place = at % free_at.size
-    free_at[place] += shortfalls[at] * 60 / rates[at] + 2
+    free_at[place] += shortfalls[at] * 60 / rates[at].to_int(:down) + 2
     start = free_at[place] + 15 + rng.below(60)
     booked("{at}", start, start + 30 + rng.below(90))
   })
@@ -302,7 +302,7 @@ test "whatever warmth the rooms begin with, all are ready if a plain timetable w
 
 test "with a day's notice, rooms that are used twice are ready both times" {
   var rng = random.new(each(0..30))
-  rates = List.filled_by(4 + rng.below(8), _ => 3 + rng.below(6))
+  rates = List.filled_by(4 + rng.below(8), _ => Rate(3 + rng.below(6)))
   bookings = List.filled_by(rates.size * 2, at => {
     start = 1200 + at / rates.size * 480 + 30 * rng.below(4)
     booked("{at % rates.size}", start, start + 30 + rng.below(90))
@@ -383,8 +383,8 @@ test "with notice and a heater to itself, a room is warm for each meeting, whate
     booked("0", start, end)
   })
 
-  rate = FineDegrees.units(75 + rng.below([100, 600][rng.below(2)]))
-  var wing = with_temperatures(Wing { ..lone_room(rate, bookings, minimum: 10), rng })
+  rate: Rate = FineDegrees.units(75 + rng.below([100, 600][rng.below(2)]))
+  var wing = with_temperatures(Wing { ..Wing([rate], [1], bookings, minimum: 10), rng })
   wing.run_to_end()
   expect wing.cold_rooms() == [] and wing.warned_rooms() == []
 }
@@ -435,7 +435,7 @@ fn Wing.rest_before(self, end: Duration) -> Duration {
 // Each room has a meeting on the second afternoon, and some have a cool one that morning too.
 fn cool_mornings(seed: Int) -> Wing {
   var rng = random.new(seed), bookings = List<Booking>()
-  rates = List.filled_by(2 + rng.below(4), _ => 3 + rng.below(4))
+  rates = List.filled_by(2 + rng.below(4), _ => Rate(3 + rng.below(4)))
   for at in 0..rates.size {
     start = 2340 + 30 * rng.below(6)
     bookings.push(booked("{at}", start, start + 60))
