@@ -5,10 +5,7 @@ import ./calendar { Booking }
 import ./fixtures { booked, history_of, minute }
 import ./wing { Thermostat, Wing, slow_room }
 
-fn Wing.late_minutes(self, room: Int) -> Int {
-  heard = @thermostats[room].answers.last() else panic("it has asked")
-  heard.told.late.round_up(1m) / 1m
-}
+fn Wing.late_minutes(self, room: Int) -> Int { @last_answer(room).late.round_up(1m) / 1m }
 
 // Every room has a stated rate of 3, and has learned `rate`.
 fn Wing.start_from(edit self, rate: Rate) {
@@ -35,8 +32,8 @@ test "a slow room is ready on its second day, if rates are learned" {
 
   wing.run_to_end()
   expect wing.thermostats[0].turns()[1].start == 24h + 5h + 58m
-  expect wing.thermostats[0].heard(24h, 37h).all(heard => heard.told.late == 0s)
-  expect wing.thermostats[0].heard(35h + 45m, 37h).all(heard => heard.told.state is :holding)
+  expect wing.told(0, 24h, 37h).lates == [0s]
+  expect wing.told(0, 35h + 45m, 37h).states == [:holding]
   expect wing.cold_meetings() == [wing.bookings[0]]
 }
 
@@ -89,14 +86,10 @@ fn fast_room(bookings: [Booking] = [booked("0", 480, 540)]) -> Wing {
   wing
 }
 
-fn Wing.is_told_comfort(self, room: Int, start: Duration, end: Duration) -> Bool {
-  @thermostats[room].heard(start, end).all(heard => heard.told.target == 20)
-}
-
 test "a room that has begun warming isn't left to cool because its rate rose" {
   var wing = fast_room()
   wing.run_to_end()
-  expect wing.is_told_comfort(0, 0s, 9h)
+  expect wing.told(0, 0s, 9h).targets == [20]
 }
 
 test "nor is it left to cool for that when the calendar changes" {
@@ -109,7 +102,7 @@ test "nor is it left to cool for that when the calendar changes" {
   }
 
   wing.run_through(8h)
-  expect wing.is_told_comfort(0, 0s, 8h)
+  expect wing.told(0, 0s, 8h).targets == [20]
 }
 
 // The fast room's meeting is from 07:00 to 08:00, until it's moved at 03:10.
@@ -129,13 +122,13 @@ test "nor is it left to cool when its meeting is put back five minutes" {
   wing.run_to_end()
   [turn] = wing.thermostats[0].turns() else panic("it had one turn")
   expect turn.start == 0s and 5h + 43m <= turn.end <= 5h + 45m
-  expect wing.is_told_comfort(0, 0s, 8h + 10m)
+  expect wing.told(0, 0s, 8h + 10m).targets == [20]
 }
 
 test "but it's idle at once if its meeting moves to the next day" {
   var wing = moved_to(1440 + 420, 1440 + 480)
   wing.run_for(1m)
-  expect wing.thermostats[0].answers.last()?.told.state == :idle
+  expect wing.last_answer(0).state == :idle
 }
 
 test "wherever its meeting moves, a room whose rate rose carries on just if it would have anyway" {
@@ -162,8 +155,7 @@ test "a room whose rate rose carries on early for another's sake, unless that bo
   wing.bookings.push(booked("0", 9000, 9060))
   wing.reload()
   wing.run_for(1m)
-  expect wing.thermostats[0].answers.last()?.told.state
-    == if is_canceled { :idle } else { :warming }
+  expect wing.last_answer(0).state == if is_canceled { :idle } else { :warming }
 }
 
 // By a rate of 1, the room would be due at once for the meeting that's left. By a rate of 2, it
@@ -173,7 +165,7 @@ test "the rate that a room began with doesn't outlast its canceled booking" {
   wing.bookings[0].is_canceled = true
   wing.reload()
   wing.run_through(4h + 30m)
-  expect wing.thermostats[0].heard(3h + 1m, 4h + 30m).all(heard => heard.told.state is :idle)
+  expect wing.told(0, 3h + 1m, 4h + 30m).states == [:idle]
 }
 
 test "nor does it outlast a meeting that's over" {
@@ -181,7 +173,7 @@ test "nor does it outlast a meeting that's over" {
   wing.bookings.push(booked("0", 500, 560))
   wing.reload()
   wing.run_through(4h + 30m)
-  expect wing.thermostats[0].heard(3h + 1m, 4h + 30m).all(heard => heard.told.state is :idle)
+  expect wing.told(0, 3h + 1m, 4h + 30m).states == [:idle]
 }
 
 // Four rooms, which warm at between 0.2 and 5 times their stated rate of 1 or 2.

@@ -79,7 +79,7 @@ test "a measurement is dropped if any answer isn't warming, the last included" {
   var wing = slow_room()
   wing.run_through(8h + each(20m, 52m))
   wing.misread_once(0, 19.5)
-  expect wing.thermostats[0].answers.last()?.told.state == :holding
+  expect wing.last_answer(0).state == :holding
   wing.run_through(9h + 20m)
   expect wing.measurements(0) == []
 }
@@ -89,7 +89,7 @@ test "a room that gains nothing in ten hours of warming has no measurements" {
   wing.thermostats[0].misreading = 17.0
   wing.start_learning()
   wing.run_through(10h)
-  expect wing.thermostats[0].answers.all(heard => heard.told.state is :warming)
+  expect wing.told(0, 0s, wing.time).states == [:warming]
   expect wing.measurements(0) == []
 }
 

@@ -1,5 +1,5 @@
 // What a booking's temperature does to the answers, in simulated rooms.
-import ./answer { Answer, State }
+import ./answer { Answer }
 import ./building { Temperature }
 import ./calendar { Booking }
 import ./fixtures { after, booked, history_of }
@@ -8,26 +8,16 @@ import ./wing { Wing }
 // Two rooms at their minimum of 8, which warm by 3 degrees an hour and share one place.
 fn pair(bookings: [Booking]) -> Wing { Wing([3, 3], [1], bookings, minimum: 8) }
 
-fn Wing.is_in(self, room: Int, state: State, start: Duration, end: Duration) -> Bool {
-  @thermostats[room].heard(start, end).all(heard => heard.told.state == state)
-}
-
-// True if the room is told `target` from just `start` until just `end`.
-fn Wing.is_told(self, room: Int, target: Temperature, start: Duration, end: Duration) -> Bool {
-  found = @thermostats[room].heard(start, end + 1s)
-  found[0].time == start
-    and found.last()?.time == end
-    and found.all(heard => (heard.told.target == target) == (heard.time < end))
-}
-
 test "a room is warmed just in time for its booking's temperature, and held there" {
   (asked, target, start) =
     each<(Temperature?, Temperature, Duration)>((16, 16, 9h + 13m), (none, 20, 7h + 53m))
   var wing = pair([booked("0", 720, 780, asked)])
   wing.run_for(14h)
-  expect wing.is_in(0, :idle, 0s, start) and wing.thermostats[0].turns()[0].start == start
-  expect wing.is_told(0, target, start, 13h) and wing.warned_rooms() == []
-  expect wing.is_in(0, :holding, 11h + 45m, 13h) and wing.is_in(0, :idle, 13h, 14h)
+  expect wing.told(0, 0s, start).states == [:idle] and wing.thermostats[0].turns()[0].start == start
+  expect wing.told(0, 0s, 14h).targets == [8, target, 8]
+  expect wing.told(0, 0s, 14h).target_changes == [start, 13h] and wing.warned_rooms() == []
+  expect wing.told(0, 11h + 45m, 13h).states == [:holding]
+    and wing.told(0, 13h, 14h).states == [:idle]
 }
 
 test "a room that's far ahead of its rate carries on without a break" {
@@ -36,14 +26,18 @@ test "a room that's far ahead of its rate carries on without a break" {
   wing.run_for(14h)
   [turn] = wing.thermostats[0].turns() else panic("it had one turn")
   expect turn.start == 7h + 53m and turn.end < 9h
-  expect wing.is_told(0, 20, turn.start, 13h) and wing.is_in(0, :holding, turn.end, 13h)
+  told = wing.told(0, 0s, 14h)
+  expect told.targets == [8, 20, 8] and told.target_changes == [turn.start, 13h]
+  expect wing.told(0, turn.end, 13h).states == [:holding]
 }
 
 test "a room is due by its learned rate and its booking's temperature" {
   var wing = pair([booked("0", 720, 780, 16)])
   wing.start_learning(Map.of_pairs([(copy "0", history_of(3, [2, 2, 2]))]))
   wing.run_for(14h)
-  expect wing.thermostats[0].turns()[0].start == 7h + 58m and wing.is_told(0, 16, 7h + 58m, 13h)
+  expect wing.thermostats[0].turns()[0].start == 7h + 58m
+  told = wing.told(0, 0s, 14h)
+  expect told.targets == [8, 16, 8] and told.target_changes == [7h + 58m, 13h]
 }
 
 test "rooms are staggered by their bookings' temperatures" {
@@ -51,7 +45,8 @@ test "rooms are staggered by their bookings' temperatures" {
   wing.run_for(14h)
   first = wing.thermostats[0].turns()[0]
   expect first.start == 7h + 21m and wing.thermostats[1].turns()[0].start >= first.end
-  expect wing.is_in(0, :holding, first.end, 13h) and wing.is_in(1, :holding, 11h + 45m, 13h)
+  expect wing.told(0, first.end, 13h).states == [:holding]
+    and wing.told(1, 11h + 45m, 13h).states == [:holding]
   expect wing.thermostats.map(own => own.heard(12h, 13h)[0].told.target) == [14, 16]
   expect wing.cold_rooms() == [] and wing.warned_rooms() == []
 }
@@ -64,14 +59,18 @@ test "bridged meetings get the higher temperature, from their warm-up to the end
   )
   var wing = pair([booked("0", 720, 780, first), booked("0", 810, 870, second)])
   wing.run_for(15h)
-  expect wing.is_in(0, :idle, 0s, start) and wing.is_told(0, target, start, 14h + 30m)
+  expect wing.told(0, 0s, start).states == [:idle]
+  told = wing.told(0, 0s, 15h)
+  expect told.targets == [8, target, 8] and told.target_changes == [start, 14h + 30m]
 }
 
 test "meetings with a long gap between them each get their own temperature" {
   var wing = pair([booked("0", 720, 780, 16), booked("0", 870, 930, 18)])
   wing.run_for(16h)
-  expect wing.is_in(0, :idle, 0s, 9h + 13m) and wing.is_told(0, 16, 9h + 13m, 13h)
-  expect wing.thermostats[0].heard(14h + 15m, 15h + 30m).all(heard => heard.told.target == 18)
+  expect wing.told(0, 0s, 9h + 13m).states == [:idle]
+  told = wing.told(0, 0s, 13h + 1s)
+  expect told.targets == [8, 16, 8] and told.target_changes == [9h + 13m, 13h]
+  expect wing.told(0, 14h + 15m, 15h + 30m).targets == [18]
   expect wing.cold_rooms() == []
 }
 
@@ -105,7 +104,7 @@ fn saturday_pair(first: Temperature?) -> Wing {
 test "a cool booking doesn't have another room heated days early" {
   (first, start) = each<(Temperature?, Duration)>((16, 0s), (none, 11h + 53m))
   wing = saturday_pair(first)
-  expect wing.is_in(1, :idle, 0s, saturday * 1m + start)
+  expect wing.told(1, 0s, saturday * 1m + start).states == [:idle]
   expect first == 16 or wing.thermostats[1].turns()[0].start == saturday * 1m + start
   expect wing.cold_rooms() == [] and wing.warned_rooms() == []
 }
@@ -122,8 +121,10 @@ test "a cool meeting is kept warm enough for the next one to be warm in time" {
   )
   var wing = cool_then_warm(second)
   wing.run_to_end()
-  expect wing.is_in(0, :idle, 0s, start) and wing.thermostats[0].turns()[0].start == start
-  expect wing.is_told(0, target, start, 12h) and wing.is_in(0, :holding, 8h + 45m, 12h)
+  expect wing.told(0, 0s, start).states == [:idle] and wing.thermostats[0].turns()[0].start == start
+  expect wing.told(0, start, 12h).targets == [target]
+  expect wing.told(0, 0s, 12h + 1s).target_changes == [start, 12h]
+  expect wing.told(0, 8h + 45m, 12h).states == [:holding]
   expect wing.cold_rooms() == [] and wing.warned_rooms() == []
 }
 
@@ -135,7 +136,7 @@ test "a cool meeting gets its own temperature once the next one is canceled" {
   wing.bookings[1].is_canceled = true
   wing.reload()
   wing.run_for(2h)
-  expect wing.thermostats[0].heard(10h, 12h).all(heard => heard.told.target == 12)
+  expect wing.told(0, 10h, 12h).targets == [12]
 }
 
 fn Wing.set_temperature(edit self, booking: Int, temperature: Temperature?) {
@@ -155,7 +156,8 @@ test "a warm-up whose temperature rises keeps its heater until it's warm" {
 
   turn = wing.thermostats[0].turns()[0]
   expect turn.start == 10h + 33m and 14h + 22m <= turn.end <= 14h + 23m
-  expect wing.is_in(0, :holding, turn.end, 18h) and wing.is_in(1, :waiting, 11h + 5m, turn.end)
+  expect wing.told(0, turn.end, 18h).states == [:holding]
+    and wing.told(1, 11h + 5m, turn.end).states == [:waiting]
 }
 
 // Room 0 is stuck at 10, so it's allowed 60 minutes for 12, 180 for 16 and 300 for 20. Room 1 needs
@@ -211,7 +213,7 @@ test "a fall doesn't bring a room from the back of the line, but a rise after it
   wing.run_for(4h)
   wing.set_temperature(0, 12)
   wing.run_for(1h)
-  expect wing.is_in(0, :waiting, 4h, 5h)
+  expect wing.told(0, 4h, 5h).states == [:waiting]
 
   wing.set_temperature(0, 16)
   wing.run_for(4h)

@@ -19,8 +19,8 @@ test "a waiting room that reads low once is told its level again at once" {
   expect wing.thermostats[1].target == 10.5
 
   wing.run_for(4h - wing.time)
-  expect wing.thermostats[1].heard(1h + 1s, 4h)
-    .all(heard => heard.told is Answer { state: :waiting, target: 18, .. })
+  told = wing.told(1, 1h + 1s, 4h)
+  expect told.states == [:waiting] and told.targets == [18]
   expect wing.thermostats[1].temperature == 18.0
 }
 
@@ -31,7 +31,7 @@ test "a degree of noise doesn't walk a waiting room down, or up" {
     wing.misread_once(1, wing.thermostats[1].temperature + wing.rng.float() * 2.0 - 1.0)
   }
 
-  expect wing.thermostats[1].answers.all(heard => heard.told.target <= 18)
+  expect wing.told(1, 0s, wing.time).targets.all(target => target <= 18)
   expect wing.thermostats[1].temperature >= 17.5
 }
 
@@ -43,8 +43,8 @@ test "low readings only stick if they last five minutes" {
   wing.run_for(length)
   wing.thermostats[1].misreading = 18.0
   wing.run_for(1h)
-  expect wing.thermostats[1].heard(1h, 1h + length).all(heard => heard.told.target == 16.5)
-  expect wing.thermostats[1].heard(1h + length, 2h).all(heard => heard.told.target == afterward)
+  expect wing.told(1, 1h, 1h + length).targets == [16.5]
+  expect wing.told(1, 1h + length, 2h).targets == [afterward]
 }
 
 test "a reading below the minimum doesn't cost a waiting room its level" {
@@ -115,12 +115,10 @@ test "whatever a low reading is answered with, a room that waits on is told as m
   while wing.time < 8h {
     wing.run_for(6m)
     room = wing.rng.below(6)
-    if wing.thermostats[room].answers.last()?.told.state != :waiting { continue }
+    if wing.last_answer(room).state != :waiting { continue }
     before = wing.thermostats[room].target
     wing.misread_once(room, wing.thermostats[room].temperature - F64(1 + wing.rng.below(12)))
     wing.misread_once(room, wing.thermostats[room].temperature)
-    if wing.thermostats[room].answers.last()?.told.state == :waiting {
-      expect wing.thermostats[room].target >= before
-    }
+    if wing.last_answer(room).state == :waiting { expect wing.thermostats[room].target >= before }
   }
 }

@@ -29,8 +29,8 @@ test "a room that can't get warm takes turns with a slow one, until that's warm"
     expect slow[at].end - slow[at].start == 30m or at == slow.size - 1
   }
 
-  expect wing.thermostats[1].heard(11h + 30m, 15h).all(heard => heard.told.state is :holding)
-  expect wing.thermostats[0].heard(11h + 30m, 15h).all(heard => heard.told.state is :warming)
+  expect wing.told(1, 11h + 30m, 15h).states == [:holding]
+  expect wing.told(0, 11h + 30m, 15h).states == [:warming]
 }
 
 // Room 0 is sound. The others never get warm, and are more than the heater has places for.
@@ -117,10 +117,10 @@ test "a reading below its minimum doesn't bring a room from the back of the line
   var wing = open_and_slow()
   wing.run_for(2h)
   wing.misread_once(0, -40.0)
-  expect wing.thermostats[0].answers.last()?.told.state == :protecting
+  expect wing.last_answer(0).state == :protecting
 
   wing.run_for(3h)
-  expect wing.thermostats[1].heard(2h + 5m, 4h + 30m).all(heard => heard.told.state is :warming)
+  expect wing.told(1, 2h + 5m, 4h + 30m).states == [:warming]
 }
 
 test "two warm readings in a row renew a room's time" {
@@ -128,8 +128,8 @@ test "two warm readings in a row renew a room's time" {
   wing.run_for(2h)
   for _ in 0..2 { wing.misread_once(0, 20.0) }
   wing.run_for(3h)
-  expect wing.thermostats[0].heard(2h + 15m, 3h + 40m).all(heard => heard.told.state is :warming)
-  expect wing.thermostats[1].heard(2h + 15m, 3h + 40m).all(heard => heard.told.state is :waiting)
+  expect wing.told(0, 2h + 15m, 3h + 40m).states == [:warming]
+  expect wing.told(1, 2h + 15m, 3h + 40m).states == [:waiting]
 }
 
 // Room 0 is allowed 90 minutes, and room 1 needs the heater all day. A reading below the minimum

@@ -1,7 +1,7 @@
 // Simulated rooms, which warm and cool as their thermostats are told. The rules are checked from
 // the rooms' side, with nothing but the answers and the list of bookings.
 import random
-import ./answer { Answer, warming_lifetime }
+import ./answer { Answer, State, warming_lifetime }
 import ./building { Building, Degrees, Heater, Rate, Room, Temperature }
 import ./calendar { Booking, Calendar, Spell }
 import ./controller { Controller }
@@ -243,6 +243,31 @@ pub fn slow_room() -> Wing {
   wing.thermostats[0].real_rate = 2.0
   wing.start_learning()
   wing
+}
+
+// What a room was told over some time. Each list is in order, without repeats in a row, so
+// `states == [:idle]` means that it was idle throughout.
+pub data Told {
+  states: List<State>,
+  targets: List<Temperature>,
+  lates: List<Duration>,
+  target_changes: List<Duration>,  // when each of the targets after the first was heard
+}
+
+// The room must have had an answer from `start` until `end`.
+pub fn Wing.told(self, room: Int, start: Duration, end: Duration) -> Told {
+  answers = @thermostats[room].heard(start, end)
+  by_target = answers.chunks_by(heard => heard.told.target)
+  Told {
+    states: answers.chunks_by(heard => heard.told.state).map(run => run[0].told.state),
+    targets: by_target.map(run => run[0].told.target),
+    lates: answers.chunks_by(heard => heard.told.late).map(run => run[0].told.late),
+    target_changes: by_target[1..].map(run => run[0].time),
+  }
+}
+
+pub fn Wing.last_answer(self, room: Int) -> Answer {
+  @thermostats[room].answers.last()?.told else panic("it has asked")
 }
 
 pub fn Wing.measurements(self, room: Int) -> [Rate] { @server.histories["{room}"].measurements }
