@@ -75,25 +75,26 @@ test "a warm-up under way keeps the time that it was allowed" {
   expect 6h <= wing.thermostats[0].turns()[0].end <= 6h + 1m
 }
 
-// Its rate rises from 1 to 2 at 03:00, when it reads 14. At that rate it wouldn't be due until
-// 04:58.
-fn fast_room(bookings: [Booking] = [booked("0", 480, 540)]) -> Wing {
-  var wing = Wing([1], [1], bookings, minimum: 8)
+// Room 0 has a stated rate of 1, but warms by 2 degrees an hour. This runs until 03:00, when it
+// reads 14, and has just learned that rate if it `learns`.
+fn fast_room(bookings: [Booking], rates: [Rate] = [1], learns: Bool = true) -> Wing {
+  var wing = Wing(rates, [1], bookings, minimum: 8)
   wing.thermostats[0].real_rate = 2.0
-  wing.start_learning()
+  if learns { wing.start_learning() }
   wing.run_through(3h)
-  expect wing.server.histories["0"].rate_in_use == 2
+  expect wing.server.learned("0")?.rate_in_use == if learns { 2 } else { 1 }
   wing
 }
 
+// At its new rate, it wouldn't be due until 04:58.
 test "a room that has begun warming isn't left to cool because its rate rose" {
-  var wing = fast_room()
+  var wing = fast_room([booked("0", 480, 540)])
   wing.run_to_end()
   expect wing.told(0, 0s, 9h).targets == [20]
 }
 
-test "nor is it left to cool for that when the calendar changes" {
-  var wing = fast_room()
+test "a room whose rate rose isn't left to cool when the calendar changes" {
+  var wing = fast_room([booked("0", 480, 540)])
   change = each(booked("0", 9000, 9060), booked("0", 540, 600), booked("0", 470, 480))
   for _ in 0..2 {
     wing.bookings.push(change)
@@ -105,19 +106,16 @@ test "nor is it left to cool for that when the calendar changes" {
   expect wing.told(0, 0s, 8h).targets == [20]
 }
 
-// The fast room's meeting is from 07:00 to 08:00, until it's moved at 03:10.
-fn moved_to(start: Int, end: Int, learns: Bool = true) -> Wing {
-  var wing = Wing([1], [1], [booked("0", 420, 480)], minimum: 8)
-  wing.thermostats[0].real_rate = 2.0
-  if learns { wing.start_learning() }
-  wing.run_through(3h + 10m)
-  wing.bookings[0] = booked("0", start, end)
-  wing.reload()
-  wing
+// The meeting moves at 03:10.
+fn Wing.move_meeting(edit self, start: Int, end: Int) {
+  @run_through(3h + 10m)
+  @bookings[0] = booked("0", start, end)
+  @reload()
 }
 
-test "nor is it left to cool when its meeting is put back five minutes" {
-  var wing = moved_to(425, 490)
+test "a room whose rate rose isn't left to cool when its meeting is put back five minutes" {
+  var wing = fast_room([booked("0", 420, 480)])
+  wing.move_meeting(425, 490)
   expect wing.server.histories["0"].rate_in_use == 2
   wing.run_to_end()
   [turn] = wing.thermostats[0].turns() else panic("it had one turn")
@@ -125,8 +123,9 @@ test "nor is it left to cool when its meeting is put back five minutes" {
   expect wing.told(0, 0s, 8h + 10m).targets == [20]
 }
 
-test "but it's idle at once if its meeting moves to the next day" {
-  var wing = moved_to(1440 + 420, 1440 + 480)
+test "a room whose rate rose is idle at once if its meeting moves to the next day" {
+  var wing = fast_room([booked("0", 420, 480)])
+  wing.move_meeting(1440 + 420, 1440 + 480)
   wing.run_for(1m)
   expect wing.last_answer(0).state == :idle
 }
@@ -134,22 +133,20 @@ test "but it's idle at once if its meeting moves to the next day" {
 test "wherever its meeting moves, a room whose rate rose carries on just if it would have anyway" {
   start = 195 + 15 * each(0..30)
   length = each(15, 120)
-  var learning = moved_to(start, start + length)
-  var plain = moved_to(start, start + length, learns: false)
-  learning.run_for(1m)
-  plain.run_for(1m)
-  expect learning.thermostats[0].target == plain.thermostats[0].target
+  targets = [true, false].map(learns => {
+    var wing = fast_room([booked("0", 420, 480)], learns: learns)
+    wing.move_meeting(start, start + length)
+    wing.run_for(1m)
+    wing.thermostats[0].target
+  })
+
+  expect targets[0] == targets[1]
 }
 
 // By a rate of 1, room 0 would be due from 04:45 by itself, but it has to make way for room 1. By a
 // rate of 2 it isn't due until 03:48 even so.
 test "a room whose rate rose carries on early for another's sake, unless that booking is canceled" {
-  var wing = Wing([1, 3], [1], [booked("0", 630, 700), booked("1", 640, 700)], minimum: 8)
-  wing.thermostats[0].real_rate = 2.0
-  wing.start_learning()
-  wing.run_through(3h)
-  expect wing.server.histories["0"].rate_in_use == 2
-
+  var wing = fast_room([booked("0", 630, 700), booked("1", 640, 700)], rates: [1, 3])
   is_canceled = each(false, true)
   wing.bookings[1].is_canceled = is_canceled
   wing.bookings.push(booked("0", 9000, 9060))
@@ -168,7 +165,7 @@ test "the rate that a room began with doesn't outlast its canceled booking" {
   expect wing.told(0, 3h + 1m, 4h + 30m).states == [:idle]
 }
 
-test "nor does it outlast a meeting that's over" {
+test "the rate that a room began with doesn't outlast a meeting that's over" {
   var wing = fast_room([booked("0", 0, 181)])
   wing.bookings.push(booked("0", 500, 560))
   wing.reload()
