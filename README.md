@@ -152,7 +152,7 @@ A *spell* is a meeting, or a run of them with only short gaps between. A room is
 - After one bad reading, high or low, each room that has over an hour to wait is `idle` at its next request. That holds if the reading was its room's first, or its last.
 - Rooms that are just ahead of their rates carry on, with readings in tenths.
 
-**Only tested,** of temperatures (src/temperatures.tests and src/winter.tests):
+**Only tested,** of temperatures (src/temperatures.tests):
 - With notice, a heater to itself and its stated rate, a room is warm for each meeting, whatever the one before asked for.
 - Staggering, other rooms' `late` and a room's time on its heater go by the meetings' temperatures, later meetings' included. A rise renews that time, and a fall cuts it.
 - On crowded days with mixed temperatures, cold meetings get the same 25 minutes' warning, and `late` is as close from half an hour before. Further ahead, the room is at most 2 minutes later than it says, on days when no two meetings start together. When they do, it has been 47 minutes later.

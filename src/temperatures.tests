@@ -1,9 +1,11 @@
 // What a booking's temperature does to the answers, in simulated rooms.
+import random
 import ./answer { Answer }
-import ./building { Temperature }
+import ./building { Degrees, FineDegrees, Rate, Temperature }
 import ./calendar { Booking }
-import ./fixtures { after, booked, history_of }
-import ./wing { Wing }
+import ./days { crowded_wing, random_wing }
+import ./fixtures { after, booked, history_of, minute }
+import ./wing { Heard, Wing }
 
 // Two rooms at their minimum of 8, which warm by 3 degrees an hour and share one place.
 fn pair(bookings: [Booking]) -> Wing { Wing([3, 3], [1], bookings, minimum: 8) }
@@ -226,4 +228,124 @@ test "a rise beyond comfort isn't a rise" {
   wing.set_temperature(0, 25)
   wing.run_for(5h)
   expect wing.has_turn(0, 0s, 300m)
+}
+
+// Runs a crowded day whose bookings come and go, and returns each room's answers. Every other
+// booking has the temperature `asked`, and the rest are blank.
+fn changing_day(seed: Int, asked: Temperature?) -> List<List<Heard>> {
+  var wing = Wing { ..crowded_wing(seed), loss_percent: seed % 2 * 10, noise: 0.2 }
+  for edit own in wing.thermostats { own.real_rate *= [0.2, 0.6, 1.0, 1.5][wing.rng.below(4)] }
+  if seed % 3 == 0 { wing.start_learning() }
+  for hour in 0..10 {
+    for at in 0..wing.bookings.size by 2 { wing.bookings[at].spell.temperature = asked }
+    wing.reload()
+    wing.run_for(1h)
+    wing.bookings[wing.rng.below(12)].is_canceled = true
+    start = hour * 60 + wing.rng.below(600)
+    wing.bookings.push(booked("{wing.rng.below(6)}", start, start + 60))
+  }
+
+  wing.thermostats.map(own => own.answers)
+}
+
+test "a blank temperature and the room's comfort temperature get the same answers" {
+  seed = each(0..12)
+  expect changing_day(seed, 20) == changing_day(seed, none)
+}
+
+// A quarter of the bookings are left at comfort, and the rest ask for 10 to 21.
+fn with_temperatures(take wing: Wing) -> Wing {
+  for edit meeting in wing.bookings {
+    degrees = 10 + wing.rng.below(16)
+    meeting.spell.temperature = if degrees < 22 { Degrees.units(degrees * 10) } else { none }
+  }
+
+  wing.reload()
+  wing
+}
+
+test "with a night's notice, every meeting is warm by its own temperature" {
+  var wing = with_temperatures(random_wing(each(0..60), 600))
+  wing.run_for(20h)
+  expect wing.cold_rooms() == [] and wing.warned_rooms() == []
+}
+
+test "with notice and a heater to itself, a room is warm for each meeting, whatever came before" {
+  var rng = random.new(each(0..60)), end = 900
+  bookings = List.filled_by(2 + rng.below(4), _ => {
+    start = end + 30 + rng.below(150)
+    end = start + 1 + rng.below([10, 120][rng.below(2)])
+    booked("0", start, end)
+  })
+
+  rate: Rate = FineDegrees.units(75 + rng.below([100, 600][rng.below(2)]))
+  var wing = with_temperatures(Wing { ..Wing([rate], [1], bookings, minimum: 10), rng })
+  wing.run_to_end()
+  expect wing.cold_rooms() == [] and wing.warned_rooms() == []
+}
+
+test "on crowded days with temperatures, cold meetings are warned of, and warm ones stay warm" {
+  var wing = with_temperatures(crowded_wing(each(0..60)))
+  wing.run_for(12h)
+  expect wing.chilled_meetings() == []
+  for meeting in wing.cold_meetings() { expect wing.notice(meeting) >= 25m }
+  for own in wing.thermostats { expect own.longest_passed_over <= 10m }
+
+  errors = wing.errors(30m)
+  expect errors.size > 100 and errors.all(error => -7m <= error <= 1m)
+}
+
+// `late` can't foresee ties, so here no two meetings start together.
+test "on crowded days with temperatures, late isn't much too low even hours ahead" {
+  var wing = crowded_wing(each(0..60))
+  for at, edit meeting in wing.bookings { meeting.spell.start += at * 1m }
+  wing = with_temperatures(wing)
+  wing.run_for(12h)
+  errors = wing.errors(12h)
+  expect errors.size > 100 and (errors.max() else 0s) <= 2m
+}
+
+// The wing checks the limit at every tick, and each target as it's heard.
+test "the heater's limit holds while temperatures change, replies are lost and the server restarts" {
+  var wing = Wing { ..crowded_wing(each(0..30)), loss_percent: 30, noise: 0.2 }
+  while wing.time < 10h {
+    wing = with_temperatures(wing)
+    wing.run_for((1 + wing.rng.below(240)) * 10s)
+    if wing.rng.below(5) == 0 { wing.restart() }
+  }
+}
+
+// Returns how long no room was warmed at all, from the first that was until `end`.
+fn Wing.rest_before(self, end: Duration) -> Duration {
+  turns = @thermostats.flat_map(own => own.turns()).sorted_by(turn => turn.start)
+  var rest = 0s, busy_until = turns.first()?.start else end
+  for turn in turns {
+    rest += max(min(turn.start, end) - busy_until, 0s)
+    busy_until = max(busy_until, turn.end)
+  }
+
+  rest + max(end - busy_until, 0s)
+}
+
+// Each room has a meeting on the second afternoon, and some have a cool one that morning too.
+fn cool_mornings(seed: Int) -> Wing {
+  var rng = random.new(seed), bookings = List<Booking>()
+  rates = List.filled_by(2 + rng.below(4), _ => Rate(3 + rng.below(4)))
+  for at in 0..rates.size {
+    start = 2340 + 30 * rng.below(6)
+    bookings.push(booked("{at}", start, start + 60))
+    if rng.below(2) == 0 {
+      bookings.push(booked("{at}", 1980, 2160, Degrees.units(100 + rng.below(90))))
+    }
+  }
+
+  Wing(rates, [1 + rates.size / 4], bookings)
+}
+
+// If the heater rests for hours before anyone comes, its first room could have waited that long.
+test "with any notice, no room is heated while that could wait for hours" {
+  var wing = cool_mornings(each(0..40))
+  first = wing.bookings.map(meeting => meeting.spell.start).min() else panic("something is booked")
+  wing.run_through(first - minute(0))
+  expect wing.rest_before(first - minute(0)) <= 90m
 }
