@@ -106,16 +106,17 @@ test "a room whose rate rose isn't left to cool when the calendar changes" {
   expect wing.told(0, 0s, 8h).targets == [20]
 }
 
-// The meeting moves at 03:10.
-fn Wing.move_meeting(edit self, start: Int, end: Int) {
+// The meeting moves at 03:10. Its row is changed, or else canceled and followed by a new one.
+fn Wing.move_meeting(edit self, start: Int, end: Int, rebooks: Bool = false) {
   @run_through(3h + 10m)
-  @bookings[0] = booked("0", start, end)
+  if rebooks { @bookings[0].is_canceled = true } else { @bookings.clear() }
+  @bookings.push(booked("0", start, end))
   @reload()
 }
 
 test "a room whose rate rose isn't left to cool when its meeting is put back five minutes" {
   var wing = fast_room([booked("0", 420, 480)])
-  wing.move_meeting(425, 490)
+  wing.move_meeting(425, 490, rebooks: each(false, true))
   expect wing.server.histories["0"].rate_in_use == 2
   wing.run_to_end()
   [turn] = wing.thermostats[0].turns() else panic("it had one turn")

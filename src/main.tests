@@ -4,7 +4,7 @@ import server/scenarios {
   checkpoint, kill, move_clock, reload_config, run_command, send_sigterm, wait, write_file,
 }
 import ./fixtures { church_json }
-import ./scenes { flags, send, start_with, with_files, with_running }
+import ./scenes { flags, send, set_clock, start_with, with_files, with_running }
 
 with scenarios
 
@@ -263,5 +263,85 @@ test "one bad reading doesn't have a neighbor heated for days" {
     }
 
     expect send("ask b 8") == "aim b 8.0 again=300 state=idle late=0 minimum=8.0\n"
+  })
+}
+
+test "two bad readings in a row are believed" {
+  with_running(wide_church, "{header}sanctuary,{in_69_hours},\n", () => {
+    for reading in ["13", "-40", "-40"] {
+      _ = ask("sanctuary", reading)
+      wait(1s)
+    }
+
+    expect ask("sanctuary", "13")
+      == "aim sanctuary 19.0 again=60 state=warming late=0 minimum=13.0\n"
+  })
+}
+
+// The second meeting is on Friday, and the hall asks on Monday.
+test "a cool meeting is raised for all of its length, even for one beyond lookahead_hours" {
+  (second, target) = each(("hall,2027-03-12 01:15,2027-03-12 02:00,,\n", "17.0"), ("", "10.0"))
+  first = "room,start,end,status,temperature\nhall,2027-03-08 00:00,2027-03-12 00:00,,10\n"
+  with_running(slow_church, first + second, () => {
+    _ = set_clock("2027-03-08T01:00:00Z")
+    expect ask("hall", "17") == "aim hall {target} again=300 state=holding late=0 minimum=8.0\n"
+  })
+}
+
+const fahrenheit_church: Text = [
+  `{"time_zone": "UTC", "tolerance": 1, "heaters": {"boiler": {"rooms_at_once": 1}}, "rooms": {`,
+  `"hall": {"heater": "boiler", "minimum": 46, "comfort": 68, "degrees_per_hour": 5.5}`,
+  `}}`,
+].join("\n")
+
+test "a building can use Fahrenheit" {
+  with_running(fahrenheit_church, header + meeting("hall"), () => {
+    _ = set_clock("2027-03-01T11:00:00Z")
+    expect ask("hall", "56") == "aim hall 68.0 again=60 state=warming late=122 minimum=46.0\n"
+    expect ask("hall", "67") == "aim hall 68.0 again=300 state=holding late=0 minimum=46.0\n"
+    wait(4h)
+    expect ask("hall", "44.9") == "aim hall 46.0 again=60 state=protecting late=0 minimum=46.0\n"
+  })
+}
+
+test "a date with no time means the start of that day" {
+  with_running(slow_church, "{header}hall,2027-01-12,2027-01-13,booked\n", () => {
+    for (time, state) in [
+      ("11T23:44", "idle"),
+      ("11T23:45", "holding"),
+      ("12T23:59", "holding"),
+      ("13T00:00", "idle"),
+    ] {
+      _ = set_clock("2027-01-{time}:00Z")
+      expect ask("hall", "20").contains("state={state} ")
+    }
+  })
+}
+
+test "the server doesn't start if two of the calendar's columns have the same name" {
+  with_files(church_json, "room,start,end,status,title,Title\n", () => {
+    outcome = run_command(flags)
+    expect outcome.exit_code == 2 and outcome.stderr.contains("the same name")
+  })
+}
+
+const example_building: Str = embed "../example/building.json"
+const example_bookings: Str = embed "../example/bookings.csv"
+
+test "the example answers as README.md shows" {
+  with_running(example_building, example_bookings, () => {
+    expect ask("hall", "15 a1")
+      == "aim hall 20.0 again=60 state=warming late=92 minimum=8.0 tag=a1\n"
+  })
+}
+
+test "a room's name must match in case, a bad temperature is refused first, and a tag is limited" {
+  with_running(example_building, example_bookings, () => {
+    expect send("ask Hall 15") == "error unknown-room\n"
+    expect send("ask attic cool t1") == "error bad-temperature tag=t1\n"
+    tag = "x".repeat(64)
+    expect send("ask hall 15 {tag}")
+      == "aim hall 20.0 again=60 state=warming late=92 minimum=8.0 tag={tag}\n"
+    expect send("ask hall 15 {tag}x") == ""
   })
 }

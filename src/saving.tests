@@ -1,11 +1,10 @@
 // These tests run the whole server, with --rates. Room a has a stated rate of 3, and is booked from
 // 12:00 to 13:00 each day.
-import time
 import server/scenarios {
   DiskFault, checkpoint, count_writes_containing, kill, power_loss, send_sigterm, set_disk_fault,
-  move_clock, read_file, run_command, start, udp_connect_to, wait, write_file,
+  read_file, run_command, start, udp_connect_to, wait, write_file,
 }
-import ./scenes { flags, send, start_with, with_files }
+import ./scenes { flags, send, set_clock, start_with, with_files }
 
 with scenarios
 
@@ -23,11 +22,7 @@ fn building_with(room: Str, stated: Str) -> Text {
 fn with_room_a(scene: fn()) { with_files(building_with("a", "3"), bookings, scene) }
 
 // Sets the clock to 07:53 on the first day, when room a is due at its stated rate.
-fn begin_day() -> Moment {
-  due = time.parse("2027-03-02T07:53:00Z") else panic("that's a time")
-  move_clock(due - Clock.now())
-  due
-}
+fn begin_day() -> Moment { set_clock("2027-03-02T07:53:00Z") }
 
 // Has room a ask at each of these minutes after `due`, as it warms from 8 by 2 degrees an hour.
 fn warm(due: Moment, first: Int, last: Int) {
@@ -89,6 +84,18 @@ test "measurements are read at the start" {
     write_file("rates.json", learned_two)
     start_with("--first-start --rates rates.json")
     expect send("rate a") == "learned a 2.00 stated=3.00 measurements=5\n"
+  })
+}
+
+test "a cool meeting is raised by the stated rate, even if another is learned" {
+  rows = "room,start,end,status,temperature\n"
+    + "a,2027-03-02 09:00,2027-03-02 12:00,,12\na,2027-03-02 13:15,2027-03-02 14:00,,\n"
+  with_files(building_with("a", "3"), rows, () => {
+    write_file("rates.json", learned_two)
+    start_with("--first-start --rates rates.json")
+    _ = set_clock("2027-03-02T10:00:00Z")
+    expect send("rate a").starts_with("learned a 2.00 ")
+    expect send("ask a 17") == "aim a 17.0 again=300 state=holding late=0 minimum=8.0\n"
   })
 }
 

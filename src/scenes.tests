@@ -1,6 +1,7 @@
 // Runs the real main on a simulated network, clock and disk. Each scene begins just after 09:00 UTC
 // on 2027-03-01.
-import server/scenarios { start, udp_connect_to, write_bytes }
+import time
+import server/scenarios { move_clock, start, udp_connect_to, write_bytes }
 import ./main
 
 pub const flags = "--listen 127.0.0.1:8090 --building building.json --calendar bookings.csv"
@@ -34,4 +35,11 @@ pub fn start_with(options: Str) { start("{flags} {options}".words().map(word => 
 // Returns the reply, which is empty if there's none.
 pub fn send(datagram: Str, client: Str = "stranger") -> Text {
   write_bytes(client, datagram, 100ms).bytes().utf8_lossy()
+}
+
+// Sets the wall clock to a time such as "2027-03-01T09:00:00Z", and returns that time.
+pub fn set_clock(text: Str) -> Moment {
+  moment = time.parse(text) else panic("that's a time")
+  move_clock(moment - Clock.now())
+  moment
 }
