@@ -8,7 +8,8 @@ import ./history { History, is_plausible }
 import ./measurement { Measurement }
 import ./places { Places }
 import ./plan { Demand, LaterNeed, Outlook, Plan, are_current, are_for_different_rooms }
-import ./wait { Sample, Wait }
+import ./sample { Sample }
+import ./wait { Wait }
 import ./warm_up { Standing, WarmUp }
 
 // Bookings go by the wall clock. Answers expire by the steady one, which can't jump.
@@ -32,11 +33,10 @@ const nearly_due = 1h
 
 // A room's latest reading, and the answer that it got.
 type Exchange {
-  reading: Temperature,
+  sample: Sample,
   confirmed_reading: Temperature?,
   state: State,
   target: Temperature,
-  asked_at: MonotonicTime,
   expiry: MonotonicTime,
   warm_up: WarmUp?,
   wait: Wait?,
@@ -44,9 +44,7 @@ type Exchange {
   pace: Pace?,
 }
   claim if @state is :waiting {
-    @wait is some(wait)
-      and wait.remembers(Sample { reading: @reading, time: @asked_at })
-      and @expiry <= @asked_at + 1m
+    @wait is some(wait) and wait.remembers(@sample) and @expiry <= @sample.time + 1m
   }
 
 pub type Controller {
@@ -165,13 +163,13 @@ spec fn Controller.neighbors(self, name: Str, room: Room) -> [Text] {
 spec fn Controller.is_freezing(self, name: Str, now: Now) -> Bool {
   @church.rooms.get(name) is some(room)
     and @live_exchange(name, now) is some(last)
-    and last.reading + @church.tolerance < room.minimum
+    and last.sample.reading + @church.tolerance < room.minimum
 }
 
 spec fn Controller.is_cold_and_booked(self, name: Str, now: Now) -> Bool {
   @church.rooms.get(name) is some(room)
     and @live_exchange(name, now) is some(last)
-    and last.reading + @church.tolerance < @goal(name, room, now)
+    and last.sample.reading + @church.tolerance < @goal(name, room, now)
     and not @upcoming(name, now).is_empty()
 }
 
@@ -196,6 +194,8 @@ data Question {
   now: Now,
   carries_on: Bool = false,  // whether it stays due, having begun earlier
 }
+
+fn Question.sample(self) -> Sample { Sample { reading: @reading, time: @now.steady } }
 
 fn later_needs(
   church: Building,
@@ -311,7 +311,12 @@ fn Controller.demands(self, question: Question) -> List<Demand> {
 
     if room.heater != question.room.heater { continue }
     exchange = @live_exchange(name, question.now)
-    reading = if name == question.name { question.reading } else { exchange?.reading else continue }
+    reading = if name == question.name {
+      question.reading
+    } else {
+      exchange?.sample.reading else continue
+    }
+
     demands.push(@demand(question, name, room, reading))
   }
 
@@ -322,7 +327,7 @@ fn Controller.demands(self, question: Question) -> List<Demand> {
 // isn't. Close means within half an hour's warming, so that it can't move a plan by much.
 fn Controller.confirmed_reading(self, question: Question) -> Temperature? {
   last = try @exchanges.get(question.name)
-  is_close = (question.reading - last.reading).abs().units * 10 <= question.rate.units / 2
+  is_close = (question.reading - last.sample.reading).abs().units * 10 <= question.rate.units / 2
   if is_close { question.reading } else { last.confirmed_reading }
 }
 
@@ -411,7 +416,7 @@ fn Controller.warm_up(self, question: Question, state: State, keeps_warmth: Bool
 
 // Returns the room's wait with this reading in it, which begins one if there's none yet.
 fn Controller.wait(self, question: Question) -> Wait {
-  sample = Sample { reading: question.reading, time: question.now.steady }
+  sample = question.sample()
   earlier = @live_exchange(question.name, question.now)?.wait else return Wait(sample)
   earlier.after(sample, @church.tolerance)
 }
@@ -430,7 +435,7 @@ fn Controller.is_in_wait(self, question: Question, state: State) -> Bool {
 // Returns the measurement that's under way after this request, and records one that it ends.
 fn Controller.measure(edit self, question: Question, state: State) -> Measurement? {
   if state is not :warming or not @histories.has(question.name) { return none }
-  sample = Sample { reading: question.reading, time: question.now.steady }
+  sample = question.sample()
   if @live_exchange(question.name, question.now)?.measurement is some(earlier) {
     current = earlier.after(sample)
     if not current.is_over(sample.time) { return current }
@@ -606,13 +611,13 @@ pub fn Controller.answer(edit self, name: Str, reading: Temperature, now: Now) -
       and (told.state is :waiting or reading + @church.tolerance < last.target) {
     last.wait?.level is some(earlier)
       and @exchanges.get(name)?.wait?.level is some(level)
-      and level >= min(earlier, last.reading + @church.tolerance)
+      and level >= min(earlier, last.sample.reading + @church.tolerance)
   }
 
   // The other rooms' plans go by this reading and answer, until the answer expires.
   claim if result is some(told) {
     @exchanges.get(name) is some(last)
-      and last.reading == reading
+      and last.sample.reading == reading
       and last.state == told.state
       and last.target == told.target
       and last.expiry == now.steady + told.again + 30s
@@ -676,11 +681,10 @@ pub fn Controller.answer(edit self, name: Str, reading: Temperature, now: Now) -
   // This comes last, since a new rate only applies from the next request on.
   measurement = @measure(question, state)
   @exchanges[name] = Exchange {
-    reading,
+    sample: question.sample(),
     confirmed_reading: @confirmed_reading(question),
     state,
     target,
-    asked_at: now.steady,
     expiry: now.steady + again + grace,
     warm_up,
     wait: if @is_in_wait(question, state) { wait } else { none },

@@ -1,6 +1,6 @@
 // Times at least an hour of a room's warming.
 import ./building { FineDegrees, Rate }
-import ./wait { Sample }
+import ./sample { Sample }
 
 const min_length = 60m
 

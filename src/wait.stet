@@ -4,10 +4,9 @@
 // kept, and the room would creep up to comfort without a place on its heater. It's slow to fall,
 // or each low one would be kept instead.
 import ./building { Temperature, Tolerance }
+import ./sample { Sample }
 
 const window = 5m
-
-pub data Sample { reading: Temperature, time: MonotonicTime }
 
 pub type Wait {
   pub readonly level: Temperature,
