@@ -13,6 +13,17 @@ pub fn parse_temperature(text: Str) -> Temperature? {
 pub type FineDegrees = Decimal(2)
 pub type Rate = FineDegrees where 0 < it <= 1000
 
+// A temperature's `units` are tenths of a degree, and a rate's are hundredths of a degree an hour.
+const hundredths_per_tenth = 10
+const seconds_per_hour = 3600
+
+pub fn hundredths(degrees: Degrees) -> Int { degrees.units * hundredths_per_tenth }
+
+// Returns how much a room gains in `time` at this rate, rounded down to a tenth.
+pub fn gain_in(time: Duration, rate: Rate) -> Degrees {
+  Degrees.units(time.seconds() * rate.units / (seconds_per_hour * hundredths_per_tenth))
+}
+
 const name_characters =
   ascii_set_where(c => c is 'a'..='z' | 'A'..='Z' | '0'..='9' | '-' | '_' | '.')
 
@@ -68,24 +79,25 @@ pub fn Building.warming_time(
   claim (result > 0s) == (reading + @tolerance < goal)
   claim result >= 0s
 
-  // At that rate, that's long enough, and a second less wouldn't be.
+  // At that rate, that's long enough, and a second less wouldn't be. Seconds times a rate's units
+  // are 3600ths of a hundredth of a degree, so the shortfall is put in those too.
   spec shortfall = (goal - @tolerance - reading).units * 10 * 3600
   claim if result > 0s {
     (result.seconds() - 1) * rate.units < shortfall <= result.seconds() * rate.units
   }
 
-  hundredths = max((goal - @tolerance - reading).units * 10, 0)
-  (hundredths * 3600).ceil_div(rate.units) * 1s
+  to_gain = max(hundredths(goal - @tolerance - reading), 0)
+  (to_gain * seconds_per_hour).ceil_div(rate.units) * 1s
 }
 
 // Returns the least that a meeting may be held at, if one that needs `goal` comes `gap` after it.
 pub fn Building.least_before(self, room: Room, goal: Temperature, gap: Duration) -> Degrees {
-  // That's `goal`, less what the room gains at its stated rate, rounded up to a tenth.
+  // That's `goal`, less what the room gains at its stated rate, rounded up to a tenth. The gain is
+  // in 3600ths of a hundredth of a degree, so 10 * 3600 of them make a tenth.
   spec gain = max(gap - @ready_minutes * 60s, 0s).seconds() * room.degrees_per_hour.units
   claim (goal - result).units * 10 * 3600 <= gain < ((goal - result).units + 1) * 10 * 3600
 
-  time = max(gap - @ready_minutes * 1m, 0s)
-  goal - Degrees.units(time.seconds() * room.degrees_per_hour.units / (10 * 3600))
+  goal - gain_in(max(gap - @ready_minutes * 1m, 0s), room.degrees_per_hour)
 }
 
 pub Building is Json

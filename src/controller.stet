@@ -2,7 +2,7 @@
 part proofs/controller
 
 import ./answer { Answer, State, grace, warming_lifetime }
-import ./building { Building, Rate, Room, Temperature }
+import ./building { Building, Rate, Room, Temperature, gain_in }
 import ./calendar { Calendar, Spell }
 import ./history { History, is_plausible }
 import ./measurement { Measurement }
@@ -327,7 +327,7 @@ fn Controller.demands(self, question: Question) -> List<Demand> {
 // isn't. Close means within half an hour's warming, so that it can't move a plan by much.
 fn Controller.confirmed_reading(self, question: Question) -> Temperature? {
   last = try @exchanges.get(question.name)
-  is_close = (question.reading - last.sample.reading).abs().units * 10 <= question.rate.units / 2
+  is_close = (question.reading - last.sample.reading).abs() <= gain_in(30m, question.rate)
   if is_close { question.reading } else { last.confirmed_reading }
 }
 

@@ -1,5 +1,5 @@
 // Times at least an hour of a room's warming.
-import ./building { FineDegrees, Rate }
+import ./building { FineDegrees, Rate, hundredths }
 import ./sample { Sample }
 
 const min_length = 60m
@@ -32,6 +32,8 @@ pub fn Measurement.is_over(self, now: MonotonicTime) -> Bool {
 pub fn Measurement.value(self, last: Sample) -> Rate? {
   require @is_over(last.time)
 
+  // The gain is in hundredths of a degree times the microseconds in an hour, which is what a rate's
+  // units times the microseconds that have elapsed come to.
   spec gain = (last.reading - @first.reading).units * 10 * 3_600_000_000
   spec elapsed = (last.time - @first.time).micros()
   claim if result is some(rate) {
@@ -40,6 +42,6 @@ pub fn Measurement.value(self, last: Sample) -> Rate? {
     gain < elapsed
   }
 
-  hundredths = (last.reading - @first.reading).units * 10
-  Rate.of(FineDegrees.units(hundredths * 1h / (last.time - @first.time)))
+  gained = hundredths(last.reading - @first.reading)
+  Rate.of(FineDegrees.units(gained * 1h / (last.time - @first.time)))
 }
