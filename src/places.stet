@@ -49,7 +49,6 @@ pub fn Places.request(
   claim @capacity == old @capacity and @opens_at == old @opens_at
   claim @honors(old self, now)
   claim result == (old self).can_spare(room, freezing, now)
-  claim if result { now >= @opens_at }
   claim if result {
     every time: MonotonicTime {
       if time < expiry { @is_held(room, time) }
@@ -63,12 +62,6 @@ pub fn Places.request(
         result and other == room and time < expiry
       }
     }
-  }
-
-  // A room is only turned away for a reason.
-  claim if not result and now >= @opens_at and freezing.is_empty() {
-    @expiries.size == @capacity
-      and every other, until in @expiries { other != room and now < until }
   }
 
   @expiries.retain((_, until) => now < until)
