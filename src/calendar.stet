@@ -1,75 +1,83 @@
-// When each room is in use, once canceled bookings are dropped and short gaps are bridged.
+// When each room is in use and what temperature was asked for, once canceled bookings are dropped
+// and short gaps are bridged. src/schedule.stet works out the temperatures that the rooms get.
 part proofs/calendar
 
-import ./building { Building, Room, Temperature }
+import ./building { Temperature }
 
-// One meeting, or a run of them with only short gaps between. It doesn't include its end. With no
-// `temperature`, it asks for its room's comfort temperature, which is the most that any can get.
-pub data Spell { start: Moment, end: Moment, temperature: Temperature? = none } where start < end
+// Meetings that overlap, or have only short gaps between, are joined into one. A meeting doesn't
+// include its end. With no `temperature`, it asks for its room's comfort temperature, which is the
+// most that any can get.
+pub data Meeting { start: Moment, end: Moment, temperature: Temperature? = none } where start < end
 
-pub data Booking { room: Text, spell: Spell, is_canceled: Bool }
+pub data Booking { room: Text, meeting: Meeting, is_canceled: Bool }
 
-spec fn Spell.has(self, time: Moment) -> Bool { @start <= time < @end }
+pub spec fn Meeting.has(self, time: Moment) -> Bool { @start <= time < @end }
 
-spec fn includes(spells: [Spell], time: Moment) -> Bool {
-  any spell in spells { spell.has(time) }
+pub spec fn includes(meetings: [Meeting], time: Moment) -> Bool {
+  any meeting in meetings { meeting.has(time) }
 }
 
-// True if the spells are in order, with more than `gap` between any two.
-spec fn are_apart(spells: [Spell], gap: Duration) -> Bool {
-  every j in 0..spells.size {
-    every i in 0..j { spells[j].start - spells[i].end > gap }
+// True if the meetings are in order, with more than `gap` between any two.
+spec fn are_apart(meetings: [Meeting], gap: Duration) -> Bool {
+  every j in 0..meetings.size {
+    every i in 0..j { meetings[j].start - meetings[i].end > gap }
   }
 }
 
 // True if `time` is in either meeting, or between them in a gap of at most `max_gap`. They may be
 // the same meeting.
-spec fn spans(first: Spell, second: Spell, max_gap: Duration, time: Moment) -> Bool {
+spec fn spans(first: Meeting, second: Meeting, max_gap: Duration, time: Moment) -> Bool {
   first.start <= time < second.end and second.start - first.end <= max_gap
 }
 
-spec fn is_spanned(meetings: [Spell], max_gap: Duration, time: Moment) -> Bool {
+spec fn is_spanned(meetings: [Meeting], max_gap: Duration, time: Moment) -> Bool {
   any first in meetings {
     any second in meetings { spans(first, second, max_gap, time) }
   }
 }
 
-spec fn Booking.is_for(self, room: Str) -> Bool { @room == room and not @is_canceled }
+pub spec fn Booking.is_for(self, room: Str) -> Bool { @room == room and not @is_canceled }
 
 // True during the room's meetings, and in the short gaps between them.
 spec fn is_in_use(bookings: [Booking], max_gap: Duration, room: Str, time: Moment) -> Bool {
   any first in bookings {
     any second in bookings {
-      first.is_for(room) and second.is_for(room) and spans(first.spell, second.spell, max_gap, time)
+      first.is_for(room)
+        and second.is_for(room)
+        and spans(first.meeting, second.meeting, max_gap, time)
     }
   }
 }
 
-pub type Calendar { spells: Map<Text, List<Spell>> }
-  claim every _, own in @spells { are_apart(own, 0s) }
+pub type Calendar { joined: Map<Text, List<Meeting>> }
+  claim every _, own in @joined { are_apart(own, 0s) }
 
-spec fn Calendar.spells_of(self, room: Str) -> [Spell] { @spells.get(room) else [] }
+pub spec fn Calendar.meetings_of(self, room: Str) -> [Meeting] { @joined.get(room) else [] }
+
+// Returns the room's joined meetings, in order.
+pub fn Calendar.meetings(self, room: Str) -> [Meeting] { @joined.get(room) else [] }
 
 pub fn Calendar.new(bookings: [Booking], max_gap: Duration) -> Calendar {
   require max_gap >= 0s
 
-  // A room's spells are exactly the times at which it's in use.
+  // A room's joined meetings cover exactly the times at which it's in use.
   claim every room: Text {
     every time: Moment {
-      includes(result.spells_of(room), time) == is_in_use(bookings, max_gap, room, time)
+      includes(result.meetings_of(room), time) == is_in_use(bookings, max_gap, room, time)
     }
   } by {
     meetings_are_the_bookings(bookings, max_gap)
   }
 
-  // Each meeting is all in one spell, which has the highest of its own meetings' temperatures.
+  // Each booking is all in one of them, which has the highest of its own bookings' temperatures.
   claim every booking in bookings {
-    booking.is_canceled or result.spells_of(booking.room).any(spell => covers(spell, booking.spell))
+    booking.is_canceled
+      or result.meetings_of(booking.room).any(whole => covers(whole, booking.meeting))
   }
 
   claim every room: Text {
-    every spell in result.spells_of(room) {
-      any booking in bookings { booking.is_for(room) and goes_by(spell, booking.spell) }
+    every whole in result.meetings_of(room) {
+      any booking in bookings { booking.is_for(room) and goes_by(whole, booking.meeting) }
     }
   }
 
@@ -81,50 +89,50 @@ fn from_active(bookings: [Booking], max_gap: Duration) -> Calendar {
 
   claim every room: Text {
     every time: Moment {
-      includes(result.spells_of(room), time)
+      includes(result.meetings_of(room), time)
         == is_spanned(meetings_in(bookings, room), max_gap, time)
     }
   }
 
   claim every booking in bookings {
-    result.spells_of(booking.room).any(spell => covers(spell, booking.spell))
+    result.meetings_of(booking.room).any(whole => covers(whole, booking.meeting))
   }
 
   claim every room: Text {
-    every spell in result.spells_of(room) {
-      any booking in bookings { booking.room == room and goes_by(spell, booking.spell) }
+    every whole in result.meetings_of(room) {
+      any booking in bookings { booking.room == room and goes_by(whole, booking.meeting) }
     }
   }
 
-  var spells = Map<Text, List<Spell>>()
+  var joined = Map<Text, List<Meeting>>()
   for room, own in bookings.group_by(booking => booking.room) {
-    invariant every _, bridged in spells { are_apart(bridged, 0s) }
-    invariant every done, bridged in spells {
+    invariant every _, bridged in joined { are_apart(bridged, 0s) }
+    invariant every done, bridged in joined {
       every time: Moment {
         includes(bridged, time) == is_spanned(meetings_in(bookings, done), max_gap, time)
       }
     }
 
     invariant every booking in bookings {
-      if spells.get(booking.room) is some(bridged) {
-        bridged.any(spell => covers(spell, booking.spell))
+      if joined.get(booking.room) is some(bridged) {
+        bridged.any(whole => covers(whole, booking.meeting))
       }
     }
 
-    invariant every done, bridged in spells {
-      every spell in bridged {
-        any booking in bookings { booking.room == done and goes_by(spell, booking.spell) }
+    invariant every done, bridged in joined {
+      every whole in bridged {
+        any booking in bookings { booking.room == done and goes_by(whole, booking.meeting) }
       }
     }
 
     prove every booking in bookings {
-      if booking.room == room { own.map(each => each.spell).has(booking.spell) }
+      if booking.room == room { own.map(each => each.meeting).has(booking.meeting) }
     }
 
-    spells[room] = bridge(own.map(booking => booking.spell), max_gap)
+    joined[room] = bridge(own.map(booking => booking.meeting), max_gap)
   }
 
-  Calendar { spells }
+  Calendar { joined }
 }
 
 // Wherever a canceled booking is listed, the calendar is the one that there would be without it.
@@ -142,33 +150,33 @@ pub proof fn canceled_booking_is_ignored(
   )
 }
 
-// True if the meeting is all within the spell, and asks for no more than it does.
-spec fn covers(spell: Spell, meeting: Spell) -> Bool {
-  spell.start <= meeting.start
-    and meeting.end <= spell.end
-    and (spell.temperature is not some(given)
+// True if the meeting is all within the joined one, and asks for no more than it does.
+pub spec fn covers(whole: Meeting, meeting: Meeting) -> Bool {
+  whole.start <= meeting.start
+    and meeting.end <= whole.end
+    and (whole.temperature is not some(given)
       or (meeting.temperature is some(asked) and asked <= given))
 }
 
-// True if the spell has its temperature from this meeting.
-spec fn goes_by(spell: Spell, meeting: Spell) -> Bool {
-  covers(spell, meeting) and meeting.temperature == spell.temperature
+// True if the joined meeting has its temperature from this one.
+spec fn goes_by(whole: Meeting, meeting: Meeting) -> Bool {
+  covers(whole, meeting) and meeting.temperature == whole.temperature
 }
 
 fn warmer(first: Temperature?, second: Temperature?) -> Temperature? { max(try first, try second) }
 
 // Joins the meetings that overlap, or that are at most `max_gap` apart.
-fn bridge(meetings: [Spell], max_gap: Duration) -> List<Spell> {
+fn bridge(meetings: [Meeting], max_gap: Duration) -> List<Meeting> {
   require max_gap >= 0s
 
   // No meeting is lost, cut short or made cooler.
   claim every meeting in meetings {
-    any spell in result { covers(spell, meeting) }
+    any whole in result { covers(whole, meeting) }
   }
 
-  // No spell is warmer than all of its meetings.
-  claim every spell in result {
-    any meeting in meetings { goes_by(spell, meeting) }
+  // None is warmer than all of the meetings that it joins.
+  claim every whole in result {
+    any meeting in meetings { goes_by(whole, meeting) }
   }
 
   // No short gap is left.
@@ -179,185 +187,31 @@ fn bridge(meetings: [Spell], max_gap: Duration) -> List<Spell> {
     includes(result, time) == is_spanned(meetings, max_gap, time)
   }
 
-  var spells = List<Spell>()
+  var joined = List<Meeting>()
   in_order = meetings.sorted_by(meeting => meeting.start)
   for at, meeting in in_order {
-    invariant every spell in spells {
-      every next in in_order[at..] { spell.start <= next.start }
+    invariant every whole in joined {
+      every next in in_order[at..] { whole.start <= next.start }
     }
 
-    invariant every spell in spells {
-      any done in meetings { done.end == spell.end and done.start >= spell.start }
+    invariant every whole in joined {
+      any done in meetings { done.end == whole.end and done.start >= whole.start }
     }
 
-    invariant every spell in spells {
+    invariant every whole in joined {
       every time: Moment {
-        if spell.has(time) { is_spanned(meetings, max_gap, time) }
+        if whole.has(time) { is_spanned(meetings, max_gap, time) }
       }
     }
 
-    last = spells.size - 1
-    if last >= 0 and meeting.start - spells[last].end <= max_gap {
-      spells[last].end = max(spells[last].end, meeting.end)
-      spells[last].temperature = warmer(spells[last].temperature, meeting.temperature)
+    last = joined.size - 1
+    if last >= 0 and meeting.start - joined[last].end <= max_gap {
+      joined[last].end = max(joined[last].end, meeting.end)
+      joined[last].temperature = warmer(joined[last].temperature, meeting.temperature)
     } else {
-      spells.push(meeting)
+      joined.push(meeting)
     }
   }
 
-  spells
-}
-
-// Returns the calendar with the temperature that each spell is really to have in this building.
-pub fn Calendar.for_building(self, church: Building) -> Calendar {
-  claim every name, room in church.rooms {
-    are_goals_for(result.spells_of(name), @spells_of(name), church, room)
-  }
-
-  claim every name, room in church.rooms { result.leaves_time_to_warm(church, name, room) }
-
-  var spells = Map<Text, List<Spell>>()
-  for name, room in church.rooms {
-    spells[name] = with_goals(@spells.get(name) else [], church, room)
-  }
-
-  Calendar { spells }
-}
-
-// True if the spells have the times that were `asked` for, and each has its own temperature, or the
-// least that the next one needs it to have if that's higher.
-spec fn are_goals_for(spells: [Spell], asked: [Spell], church: Building, room: Room) -> Bool {
-  spells.size == asked.size
-    and every at in 0..spells.size { has_goal(spells, asked, at, church, room) }
-}
-
-spec fn has_goal(spells: [Spell], asked: [Spell], at: Int, church: Building, room: Room) -> Bool {
-  own = room.goal(asked[at].temperature)
-  spells[at].start == asked[at].start
-    and spells[at].end == asked[at].end
-    and spells[at].temperature is some(given)
-    and given
-      == if spells.get(at + 1) is some(next) {
-        max(own, church.least_before(room, room.goal(next.temperature), next.start - asked[at].end))
-      } else {
-        own
-      }
-}
-
-// Works back from the last spell. A blank temperature is filled in, so that changing it to the
-// room's comfort temperature isn't a change to the calendar.
-fn with_goals(asked: [Spell], church: Building, room: Room) -> List<Spell> {
-  claim are_goals_for(result, asked, church, room)
-
-  var spells = copy asked
-  for at in reverse 0..spells.size {
-    var goal = room.goal(asked[at].temperature)
-    if spells.get(at + 1) is some(next) {
-      gap = next.start - asked[at].end
-      goal = max(goal, church.least_before(room, room.goal(next.temperature), gap))
-    }
-
-    spells[at].temperature = goal
-  }
-
-  spells
-}
-
-// True if a room that's left at one spell's temperature can be ready for the next, at its stated
-// rate, or else is warm enough for it already.
-pub spec fn Calendar.leaves_time_to_warm(self, church: Building, name: Str, room: Room) -> Bool {
-  spells = @spells_of(name)
-  every at in 1..spells.size {
-    left_at = room.goal(spells[at - 1].temperature)
-    needed = church.warming_time(room.degrees_per_hour, left_at, room.goal(spells[at].temperature))
-    needed == 0s or spells[at - 1].end + needed <= spells[at].start - church.ready_minutes * 1m
-  }
-}
-
-// Returns the room's spells that aren't over at `now`, and that start by `horizon`.
-pub fn Calendar.upcoming(self, room: Str, now: Moment, horizon: Moment) -> [Spell] {
-  claim every spell in @spells_of(room) {
-    if now < spell.end and spell.start <= horizon { result.has(spell) }
-  }
-
-  claim every spell in result {
-    @spells_of(room).has(spell) and now < spell.end and spell.start <= horizon
-  }
-
-  claim are_apart(result, 0s)
-
-  spells = @spells.get(room) else return []
-  remaining = spells[spells.partition_point(spell => spell.end <= now)..]
-  remaining[..remaining.partition_point(spell => spell.start <= horizon)]
-}
-
-// A booking that isn't over is found, and a later one never comes first.
-pub proof fn booking_is_found(
-  bookings: [Booking],
-  max_gap: Duration,
-  booking: Booking,
-  now: Moment,
-  horizon: Moment,
-) {
-  require max_gap >= 0s, bookings.has(booking), not booking.is_canceled
-  require now < booking.spell.end, booking.spell.start <= horizon
-
-  claim if Calendar(bookings, max_gap) returns calendar {
-    calendar.upcoming(booking.room, now, horizon).first() is some(next)
-      and next.start <= booking.spell.start
-  }
-
-  if Calendar(bookings, max_gap) returns calendar {
-    spec spells = calendar.spells_of(booking.room)
-    prove any spell in spells { covers(spell, booking.spell) }
-  }
-}
-
-// From when a meeting's spell is its room's next, the room's goal is at least that meeting's own,
-// whatever else is booked.
-pub proof fn meeting_is_never_cooler(
-  bookings: [Booking],
-  max_gap: Duration,
-  booking: Booking,
-  room: Room,
-  now: Moment,
-  horizon: Moment,
-) {
-  require max_gap >= 0s, bookings.has(booking), not booking.is_canceled, now < booking.spell.end
-
-  claim if Calendar(bookings, max_gap) returns calendar
-      and calendar.upcoming(booking.room, now, horizon).first() is some(next)
-      and booking.spell.start < next.end {
-    room.goal(next.temperature) >= room.goal(booking.spell.temperature)
-  }
-
-  if Calendar(bookings, max_gap) returns calendar {
-    spec spells = calendar.spells_of(booking.room)
-    prove any spell in spells { covers(spell, booking.spell) }
-  }
-}
-
-// Nothing is found for a room whose own bookings are all over or canceled.
-pub proof fn past_bookings_are_not_found(
-  bookings: [Booking],
-  max_gap: Duration,
-  room: Str,
-  now: Moment,
-  horizon: Moment,
-) {
-  require max_gap >= 0s
-  require every booking in bookings {
-    if booking.is_for(room) { booking.spell.end <= now }
-  }
-
-  claim if Calendar(bookings, max_gap) returns calendar {
-    calendar.upcoming(room, now, horizon).is_empty()
-  }
-
-  if Calendar(bookings, max_gap) returns calendar {
-    prove every spell in calendar.spells_of(room) { spell.end <= now } by {
-      prove if now < spell.end { spell.has(max(now, spell.start)) }
-      prove not includes(calendar.spells_of(room), max(now, spell.start))
-    }
-  }
+  joined
 }

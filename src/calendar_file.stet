@@ -3,7 +3,7 @@ import csv
 import tzdata
 import zone
 import ./building { Building, Temperature, parse_temperature }
-import ./calendar { Booking, Calendar, Spell }
+import ./calendar { Booking, Calendar, Meeting }
 
 data Row is csv.Csv { room: Text, start: zone.LocalTime, end: zone.LocalTime }
 
@@ -58,8 +58,8 @@ fn read_booking(reader: csv.Reader, church: Building, time_zone: zone.Zone) -> B
   (start, _) = meanings(time_zone, row.start)
   (_, end) = meanings(time_zone, row.end)
   if end <= start { fail BadLine { line, problem: :backward } }
-  spell = Spell { start, end, temperature: read_temperature(reader) }
-  Booking { room: row.room, spell, is_canceled: is_canceled_row(reader) }
+  meeting = Meeting { start, end, temperature: read_temperature(reader) }
+  Booking { room: row.room, meeting, is_canceled: is_canceled_row(reader) }
 }
 
 pub fn parse(source: [u8], church: Building) -> Calendar {

@@ -6,8 +6,8 @@ const header = "room,start,end,status\n"
 fn hall_times(source: [u8]) -> List<Text> {
   church = Building { ..sample_church(), time_zone: "America/Chicago" }
   parse(source, church)
-    .upcoming("hall", Moment.epoch(), Moment.from_ms(time.max_millis))
-    .map(spell => "{time.Timestamp.of(spell.start)} to {time.Timestamp.of(spell.end)}")
+    .meetings("hall")
+    .map(meeting => "{time.Timestamp.of(meeting.start)} to {time.Timestamp.of(meeting.end)}")
 }
 
 test "times are the building's local ones" {
@@ -79,9 +79,7 @@ test "a row is only skipped as blank if all its cells are" {
 const wide_header = "room,start,end,status, Temperature\n"
 
 fn hall_temperatures(source: [u8]) -> List<Temperature?> {
-  parse(source, sample_church())
-    .upcoming("hall", Moment.epoch(), Moment.from_ms(time.max_millis))
-    .map(spell => spell.temperature)
+  parse(source, sample_church()).meetings("hall").map(meeting => meeting.temperature)
 }
 
 fn hall_row(status: Str, temperature: Str) -> Text {

@@ -3,12 +3,13 @@ part proofs/controller
 
 import ./answer { Answer, State, grace, warming_lifetime }
 import ./building { Building, Rate, Room, Temperature, gain_in }
-import ./calendar { Calendar, Spell }
+import ./calendar { Calendar }
 import ./history { History, is_plausible }
 import ./measurement { Measurement }
 import ./places { Places }
 import ./plan { Demand, LaterNeed, Outlook, Plan, are_current, are_for_different_rooms }
 import ./sample { Sample }
+import ./schedule { Schedule, Spell }
 import ./wait { Wait }
 import ./warm_up { Standing, WarmUp }
 
@@ -49,7 +50,7 @@ type Exchange {
 
 pub type Controller {
   church: Frozen<Building>,
-  calendar: Frozen<Calendar>,
+  schedule: Frozen<Schedule>,
   places: Map<Text, Places>,  // by heater
   exchanges: Map<Text, Exchange> = Map(),
   begun: Map<Text, Begun> = Map(),  // These rooms aren't let go cold for getting ahead.
@@ -59,7 +60,8 @@ pub type Controller {
   claim every heater, own in @places { @church.heaters.get(heater)?.rooms_at_once == own.capacity }
   claim every heater, _ in @church.heaters { @places.has(heater) }
   claim every name, own in @histories { @church.rooms.get(name)?.degrees_per_hour == own.stated }
-  claim every name, room in @church.rooms { @calendar.leaves_time_to_warm(@church, name, room) }
+  claim every name, room in @church.rooms { @schedule.is_within_limits(name, room) }
+  claim every name, room in @church.rooms { @schedule.leaves_time_to_warm(@church, name, room) }
 
 // No room is warmed for a booking before `opens_at`. `learned` is what earlier runs have learned,
 // or none if rates aren't to be learned.
@@ -69,7 +71,7 @@ pub fn Controller.new(
   opens_at: MonotonicTime,
   learned: Map<Text, History>? = none,
 ) -> Controller {
-  claim result.church.value == church and result.calendar.value == calendar.for_building(church)
+  claim result.church.value == church and result.schedule.value == Schedule(calendar, church)
   claim every _, own in result.places { identical(own, Places(own.capacity, opens_at)) }
   claim every name, _ in church.rooms { result.histories.has(name) == (learned is not none) }
   claim if learned is some(earlier) {
@@ -82,7 +84,7 @@ pub fn Controller.new(
   histories = if learned is some(earlier) { history.carry_over(earlier, church) } else { Map() }
   Controller {
     church: Frozen.of(church),
-    calendar: Frozen.of(calendar.for_building(church)),
+    schedule: Frozen.of(Schedule(calendar, church)),
     places,
     histories: Frozen.of(histories),
   }
@@ -90,30 +92,30 @@ pub fn Controller.new(
 
 pub fn Controller.reload(edit self, calendar: Calendar) {
   // Nothing of a replaced calendar is kept, apart from the answers that thermostats already have.
-  claim @calendar.value == calendar.for_building(@church)
-  claim (old @calendar).value == @calendar.value or @begun.is_empty()
-  claim identical(self, Controller { ..old self, calendar: @calendar, begun: @begun })
+  claim @schedule.value == Schedule(calendar, @church)
+  claim (old @schedule).value == @schedule.value or @begun.is_empty()
+  claim identical(self, Controller { ..old self, schedule: @schedule, begun: @begun })
 
-  latest = calendar.for_building(@church)
+  latest = Schedule(calendar, @church)
 
   // A room may have begun early only to make way for a booking that's now canceled.
-  if @calendar.value != latest { @begun.clear() }
-  @calendar = Frozen.of(latest)
+  if @schedule.value != latest { @begun.clear() }
+  @schedule = Frozen.of(latest)
 }
 
 fn Controller.upcoming(self, name: Str, now: Now) -> [Spell] {
   // The claims on `answer` go by this, so it has one of its own.
-  claim result == @calendar.upcoming(name, now.wall, now.wall + @church.lookahead_hours * 3600s)
+  claim result == @schedule.upcoming(name, now.wall, now.wall + @church.lookahead_hours * 3600s)
 
-  @calendar.upcoming(name, now.wall, now.wall + @church.lookahead_hours * 1h)
+  @schedule.upcoming(name, now.wall, now.wall + @church.lookahead_hours * 1h)
 }
 
-// Returns the temperature of the room's current or next meeting, or comfort if it has none.
+// Returns the goal of the room's current or next spell, or comfort if it has none.
 fn Controller.goal(self, name: Str, room: Room, now: Now) -> Temperature {
   // The claims on `answer` go by this, so it says which temperature it is.
-  claim result == room.goal(@upcoming(name, now).first()?.temperature)
+  claim result == (@upcoming(name, now).first()?.goal else room.comfort)
 
-  room.goal(@upcoming(name, now).first()?.temperature)
+  @upcoming(name, now).first()?.goal else room.comfort
 }
 
 // Returns none if the building has no such room.
@@ -204,14 +206,13 @@ fn later_needs(
   reading: Temperature,
   spells: [Spell],
 ) -> List<LaterNeed> {
-  // Each spell after the first is planned by its own temperature.
+  // Each spell after the first is planned by its own goal.
   claim result.size == max(spells.size - 1, 0)
   claim every at, need in result {
-    wanted = room.goal(need.spell.temperature)
     need.spell == spells[at + 1]
       and need.previous_end == spells[at].end
-      and need.warming_time == church.warming_time(rate, reading, wanted)
-      and need.rewarming_time == church.warming_time(rate, room.minimum, wanted)
+      and need.warming_time == church.warming_time(rate, reading, need.spell.goal)
+      and need.rewarming_time == church.warming_time(rate, room.minimum, need.spell.goal)
   }
 
   var needs = List<LaterNeed>()
@@ -220,17 +221,16 @@ fn later_needs(
     previous_end = spells.get(at - 1)?.end else continue
 
     // This runs for each room at each request, and most of a room's spells are alike.
-    if needs.last() is some(last) and last.spell.temperature == spell.temperature {
+    if needs.last() is some(last) and last.spell.goal == spell.goal {
       needs.push(LaterNeed { ..last, spell, previous_end })
       continue
     }
 
-    goal = room.goal(spell.temperature)
     needs.push(LaterNeed {
       spell,
       previous_end,
-      warming_time: church.warming_time(rate, reading, goal),
-      rewarming_time: church.warming_time(rate, room.minimum, goal),
+      warming_time: church.warming_time(rate, reading, spell.goal),
+      rewarming_time: church.warming_time(rate, room.minimum, spell.goal),
     })
   }
 
@@ -254,7 +254,7 @@ fn Controller.demand(
   exchange = @live_exchange(name, question.now)
   spells = @upcoming(name, question.now)
   rate = if name == question.name { question.rate } else { @rate_in_use(name, room) }
-  goal = room.goal(spells.first()?.temperature)
+  goal = spells.first()?.goal else room.comfort
   begun = @begun.get(name)
   turn_is_over = begun is some(own) and own.spell.end <= question.now.wall
   has_begun = begun is some(own) and own.is_confirmed and spells.first() == own.spell
@@ -458,7 +458,7 @@ table choose_state(keeps_warmth: Bool, is_warm: Bool, has_place: Bool, is_freezi
 // Returns none if the building has no such room.
 pub fn Controller.answer(edit self, name: Str, reading: Temperature, now: Now) -> Answer? {
   claim (result is not none) == @church.rooms.has(name)
-  claim identical(@church, old @church) and identical(@calendar, old @calendar)
+  claim identical(@church, old @church) and identical(@schedule, old @schedule)
 
   // No target is below the room's protective minimum, or above its comfort temperature.
   claim if result is some(told) and @church.rooms.get(name) is some(room) {
@@ -472,13 +472,10 @@ pub fn Controller.answer(edit self, name: Str, reading: Temperature, now: Now) -
 
   // No target is above the temperature of the room's current or next spell. A room that's warmed or
   // held is told just that, and it's only held if it's warm by that temperature.
-  claim if result is some(told)
-      and @church.rooms.get(name) is some(room)
-      and @upcoming(name, now).first() is some(next) {
-    wanted = room.goal(next.temperature)
-    told.target <= wanted
-      and (told.state is not :warming | :holding or told.target == wanted)
-      and (told.state is not :holding or reading + @church.tolerance >= wanted)
+  claim if result is some(told) and @upcoming(name, now).first() is some(next) {
+    told.target <= next.goal
+      and (told.state is not :warming | :holding or told.target == next.goal)
+      and (told.state is not :holding or reading + @church.tolerance >= next.goal)
   }
 
   // A room is due by the time it has to start warming, and stays due until its spell ends. While
@@ -486,10 +483,9 @@ pub fn Controller.answer(edit self, name: Str, reading: Temperature, now: Now) -
   claim if result is some(told)
       and @church.rooms.get(name) is some(room)
       and @upcoming(name, now).first() is some(next) {
-    wanted = room.goal(next.temperature)
-    needed = @church.warming_time((old self).rate_in_use(name, room), reading, wanted)
+    needed = @church.warming_time((old self).rate_in_use(name, room), reading, next.goal)
     if next.start - @church.ready_minutes * 1m - needed <= now.wall {
-      told.state != :idle and (needed > 0s or told.target == wanted)
+      told.state != :idle and (needed > 0s or told.target == next.goal)
     }
   }
 
@@ -497,13 +493,12 @@ pub fn Controller.answer(edit self, name: Str, reading: Temperature, now: Now) -
   claim if result is some(told)
       and @church.rooms.get(name) is some(room)
       and @upcoming(name, now).first() is some(next) {
-    wanted = room.goal(next.temperature)
-    needed = @church.warming_time((old self).rate_in_use(name, room), reading, wanted)
+    needed = @church.warming_time((old self).rate_in_use(name, room), reading, next.goal)
     if needed > 0s
         and next.start - @church.ready_minutes * 1m - needed <= now.wall
         and (old self).has_spare_place(name, room, now)
         and not (old self).has_rivals(name, room, now) {
-      told.state == :warming and told.target == wanted
+      told.state == :warming and told.target == next.goal
     }
   }
 
@@ -520,8 +515,7 @@ pub fn Controller.answer(edit self, name: Str, reading: Temperature, now: Now) -
   claim if result is some(told)
       and @church.rooms.get(name) is some(room)
       and @upcoming(name, now).first() is some(next) {
-    wanted = room.goal(next.temperature)
-    needed = @church.warming_time((old self).rate_in_use(name, room), reading, wanted)
+    needed = @church.warming_time((old self).rate_in_use(name, room), reading, next.goal)
     if needed > 0s {
       told.late >= now.wall + needed - max(next.start, now.wall)
     } else {
@@ -532,11 +526,9 @@ pub fn Controller.answer(edit self, name: Str, reading: Temperature, now: Now) -
   // Nobody walks into a cold room unwarned, whatever its real rate. Each answer that's in force
   // during a spell either keeps a warm room at its temperature, or says that a cold one is late.
   claim if result is some(told)
-      and @church.rooms.get(name) is some(room)
       and @upcoming(name, now).first() is some(next)
       and next.start < now.wall + told.again + grace {
-    wanted = room.goal(next.temperature)
-    if reading + @church.tolerance >= wanted { told.target == wanted } else { told.late > 0s }
+    if reading + @church.tolerance >= next.goal { told.target == next.goal } else { told.late > 0s }
   }
 
   claim if result is some(told) { 1s <= told.again <= 5m and told.late >= 0s }
@@ -567,10 +559,9 @@ pub fn Controller.answer(edit self, name: Str, reading: Temperature, now: Now) -
 
   // A room in use is never told to give up warmth, beyond what it has gained while it waited.
   claim if result is some(told)
-      and @church.rooms.get(name) is some(room)
       and @upcoming(name, now).first() is some(next)
       and next.start <= now.wall
-      and told.target < min(reading, room.goal(next.temperature)) {
+      and told.target < min(reading, next.goal) {
     (old self).live_exchange(name, now)?.wait?.level is some(level) and told.target >= level
   }
 

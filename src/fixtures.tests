@@ -1,5 +1,5 @@
 import ./building { Building, Rate, Temperature }
-import ./calendar { Booking, Spell }
+import ./calendar { Booking, Meeting }
 import ./controller { Now }
 import ./history { History }
 
@@ -23,12 +23,12 @@ pub fn after(elapsed: Duration) -> Now {
   Now { wall: minute(0) + elapsed, steady: MonotonicTime.distant_past() + elapsed }
 }
 
-pub fn spell(start: Int, end: Int, temperature: Temperature? = none) -> Spell {
-  Spell { start: minute(start), end: minute(end), temperature }
+pub fn meeting(start: Int, end: Int, temperature: Temperature? = none) -> Meeting {
+  Meeting { start: minute(start), end: minute(end), temperature }
 }
 
 pub fn booked(room: Str, start: Int, end: Int, temperature: Temperature? = none) -> Booking {
-  Booking { room, spell: spell(start, end, temperature), is_canceled: false }
+  Booking { room, meeting: meeting(start, end, temperature), is_canceled: false }
 }
 
 pub fn history_of(stated: Rate, values: [Rate]) -> History {

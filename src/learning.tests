@@ -286,7 +286,7 @@ test "rooms a tenth slower than stated are cold each day, unless their rates are
   expect three_days(0.9, learns: false).cold_meetings().size >= 9
   expect three_days(0.9, learns: true)
     .cold_meetings()
-    .all(meeting => meeting.spell.start < minute(2880))
+    .all(booking => booking.meeting.start < minute(2880))
 }
 
 test "rooms twice as fast as stated are heated for less time, once their rates are learned" {

@@ -65,7 +65,7 @@ test "after one bad reading, high or low, no room is heated that has over an hou
 // True if the room was told `idle` between its first warming and the end of its only meeting.
 fn Wing.was_let_go(self, room: Int) -> Bool {
   first = @thermostats[room].turns().first() else return false
-  @told(room, first.start, @bookings[room].spell.end - after(0s).wall).states.has(:idle)
+  @told(room, first.start, @bookings[room].meeting.end - after(0s).wall).states.has(:idle)
 }
 
 test "rooms that are ahead of their rates carry on, whatever an unbooked neighbor reads" {

@@ -2,7 +2,7 @@
 // at once, and a lane takes one room at a time.
 part proofs/plan
 
-import ./calendar { Spell }
+import ./schedule { Spell }
 import ./warm_up { Standing }
 
 // Allows for one thermostat to hear that its turn is over, and the next that its turn has come.

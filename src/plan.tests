@@ -1,4 +1,9 @@
-import ./fixtures { minute, spell }
+import ./fixtures { minute }
+
+// A plan only goes by a spell's times.
+fn spell(start: Int, end: Int) -> Spell {
+  Spell { start: minute(start), end: minute(end), goal: 20 }
+}
 
 // A room at its minimum, whose turn takes this many minutes with its handover.
 fn cold(room: Str, minutes: Int, spells: [Spell]) -> Demand {

@@ -142,7 +142,7 @@ test "a cool meeting gets its own temperature once the next one is canceled" {
 }
 
 fn Wing.set_temperature(edit self, booking: Int, temperature: Temperature?) {
-  @bookings[booking].spell.temperature = temperature
+  @bookings[booking].meeting.temperature = temperature
   @reload()
 }
 
@@ -237,7 +237,7 @@ fn changing_day(seed: Int, asked: Temperature?) -> List<List<Heard>> {
   for edit own in wing.thermostats { own.real_rate *= [0.2, 0.6, 1.0, 1.5][wing.rng.below(4)] }
   if seed % 3 == 0 { wing.start_learning() }
   for hour in 0..10 {
-    for at in 0..wing.bookings.size by 2 { wing.bookings[at].spell.temperature = asked }
+    for at in 0..wing.bookings.size by 2 { wing.bookings[at].meeting.temperature = asked }
     wing.reload()
     wing.run_for(1h)
     wing.bookings[wing.rng.below(12)].is_canceled = true
@@ -255,9 +255,9 @@ test "a blank temperature and the room's comfort temperature get the same answer
 
 // A quarter of the bookings are left at comfort, and the rest ask for 10 to 21.
 fn with_temperatures(take wing: Wing) -> Wing {
-  for edit meeting in wing.bookings {
+  for edit booking in wing.bookings {
     degrees = 10 + wing.rng.below(16)
-    meeting.spell.temperature = if degrees < 22 { Degrees.units(degrees * 10) } else { none }
+    booking.meeting.temperature = if degrees < 22 { Degrees.units(degrees * 10) } else { none }
   }
 
   wing.reload()
@@ -288,7 +288,7 @@ test "on crowded days with temperatures, cold meetings are warned of, and warm o
   var wing = with_temperatures(crowded_wing(each(0..60)))
   wing.run_for(12h)
   expect wing.chilled_meetings() == []
-  for meeting in wing.cold_meetings() { expect wing.notice(meeting) >= 25m }
+  for booking in wing.cold_meetings() { expect wing.notice(booking) >= 25m }
   for own in wing.thermostats { expect own.longest_passed_over <= 10m }
 
   errors = wing.errors(30m)
@@ -298,7 +298,7 @@ test "on crowded days with temperatures, cold meetings are warned of, and warm o
 // `late` can't foresee ties, so here no two meetings start together.
 test "on crowded days with temperatures, late isn't much too low even hours ahead" {
   var wing = crowded_wing(each(0..60))
-  for at, edit meeting in wing.bookings { meeting.spell.start += at * 1m }
+  for at, edit booking in wing.bookings { booking.meeting.start += at * 1m }
   wing = with_temperatures(wing)
   wing.run_for(12h)
   errors = wing.errors(12h)
@@ -345,7 +345,8 @@ fn cool_mornings(seed: Int) -> Wing {
 // If the heater rests for hours before anyone comes, its first room could have waited that long.
 test "with any notice, no room is heated while that could wait for hours" {
   var wing = cool_mornings(each(0..40))
-  first = wing.bookings.map(meeting => meeting.spell.start).min() else panic("something is booked")
+  first =
+    wing.bookings.map(booking => booking.meeting.start).min() else panic("something is booked")
   wing.run_through(first - minute(0))
   expect wing.rest_before(first - minute(0)) <= 90m
 }

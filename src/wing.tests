@@ -3,19 +3,20 @@
 import random
 import ./answer { Answer, State, warming_lifetime }
 import ./building { Building, Degrees, Heater, Rate, Room, Temperature }
-import ./calendar { Booking, Calendar, Spell }
+import ./calendar { Booking, Calendar, Meeting }
 import ./controller { Controller }
 import ./fixtures { after, booked, minute }
 import ./history { History }
+import ./schedule { Spell }
 
 const tick = 10s
 
 // Comfort is 20. No test books a wing's room for less than its minimum.
-fn wanted(meeting: Spell) -> Temperature { min(meeting.temperature else 20, 20) }
+fn wanted(meeting: Meeting) -> Temperature { min(meeting.temperature else 20, 20) }
 
 // The tolerance is 0.5. A thermostat rounds its reading to a tenth.
-fn warm_from(meeting: Spell) -> F64 { to_float(wanted(meeting)) - 0.55 }
-fn cold_below(meeting: Spell) -> F64 { to_float(wanted(meeting)) - 0.6 }
+fn warm_from(goal: Temperature) -> F64 { to_float(goal) - 0.55 }
+fn cold_below(goal: Temperature) -> F64 { to_float(goal) - 0.6 }
 
 // What one answer said of `spell`, which was the room's current or next run of meetings.
 pub data Forecast { heard_at: Moment, spell: Spell, late: Duration }
@@ -24,18 +25,18 @@ fn Forecast.needed_at(self) -> Moment { max(@spell.start, @heard_at) }
 
 fn Forecast.warm_at(self) -> Moment { @needed_at() + @late }
 
-fn Forecast.warns_of(self, meeting: Spell) -> Bool {
+fn Forecast.warns_of(self, meeting: Meeting) -> Bool {
   @spell.start <= meeting.start < min(@warm_at(), @spell.end)
 }
 
-// A plain version of the calendar, which shares no code with the real one.
+// A plain version of the calendar and the schedule, which shares no code with the real ones.
 fn next_spell(bookings: [Booking], room: Str, rate: Rate, now: Moment) -> Spell? {
-  var runs = List<Spell>()
+  var runs = List<Meeting>()
   own = bookings.filter(booking => booking.room == room and not booking.is_canceled)
-  for meeting in own.map(booking => booking.spell).sorted_by(meeting => meeting.start) {
+  for meeting in own.map(booking => booking.meeting).sorted_by(meeting => meeting.start) {
     if edit runs.last() is some(run) and meeting.start <= run.end + 1h {
       temperature = max(wanted(run), wanted(meeting))
-      run = Spell { start: run.start, end: max(run.end, meeting.end), temperature }
+      run = Meeting { start: run.start, end: max(run.end, meeting.end), temperature }
     } else {
       runs.push(meeting)
     }
@@ -48,12 +49,12 @@ fn next_spell(bookings: [Booking], room: Str, rate: Rate, now: Moment) -> Spell?
     var temperature = wanted(run)
     if found is some(next) {
       minutes = (next.start - run.end) / 1m - 15
-      while temperature.units * 600 + rate.units * minutes < wanted(next).units * 600 {
+      while temperature.units * 600 + rate.units * minutes < next.goal.units * 600 {
         temperature += 0.1
       }
     }
 
-    found = Spell { ..run, temperature }
+    found = Spell { start: run.start, end: run.end, goal: temperature }
   }
 
   found
@@ -99,9 +100,9 @@ fn Thermostat.hear(edit self, told: Answer, reading: Temperature, time: Duration
   @expiry = @next_ask + 30s
   if next is some(spell) {
     expect if told.state is :warming | :holding {
-      told.target == wanted(spell)
+      told.target == spell.goal
     } else {
-      told.target <= wanted(spell)
+      told.target <= spell.goal
     }
 
     @forecasts.push(Forecast { heard_at: minute(0) + time, spell, late: told.late })
@@ -168,8 +169,8 @@ fn Thermostat.temperatures(self, start: Moment, end: Moment) -> [F64] {
 // Nothing shows when it would have been warm after the spell, so only the time within it counts.
 fn Thermostat.error_of(self, forecast: Forecast) -> Duration {
   temperatures = @temperatures(forecast.needed_at(), forecast.spell.end)
-  cold_ticks =
-    temperatures.find_where(degrees => degrees >= warm_from(forecast.spell)) else temperatures.size
+  cold_ticks = temperatures.find_where(degrees => degrees >= warm_from(forecast.spell.goal))
+    else temperatures.size
   forecast.needed_at() + cold_ticks * tick - min(forecast.warm_at(), forecast.spell.end)
 }
 
@@ -307,7 +308,7 @@ pub fn Wing.misread_once(edit self, room: Int, reading: F64) {
 }
 
 pub fn Wing.run_to_end(edit self) {
-  end = @bookings.map(meeting => meeting.spell.end).max() else panic("something is booked")
+  end = @bookings.map(booking => booking.meeting.end).max() else panic("something is booked")
   @run_for(end - minute(0) - @time)
 }
 
@@ -342,33 +343,34 @@ fn Wing.thermostat(self, room: Str) -> read Thermostat {
   @thermostats.first_where(own => own.name == room) else panic("every booked room exists")
 }
 
-fn Wing.temperatures(self, meeting: Booking) -> [F64] {
-  @thermostat(meeting.room).temperatures(meeting.spell.start, meeting.spell.end)
+fn Wing.temperatures(self, booking: Booking) -> [F64] {
+  @thermostat(booking.room).temperatures(booking.meeting.start, booking.meeting.end)
 }
 
 // Returns the meetings that were cold at any time.
 pub fn Wing.cold_meetings(self) -> List<Booking> {
   @bookings.filter(
-    meeting => @temperatures(meeting).any(degrees => degrees < cold_below(meeting.spell) - @noise)
+    booking => @temperatures(booking)
+      .any(degrees => degrees < cold_below(wanted(booking.meeting)) - @noise)
   )
 }
 
-pub fn Wing.cold_rooms(self) -> List<Text> { @cold_meetings().map(meeting => meeting.room) }
+pub fn Wing.cold_rooms(self) -> List<Text> { @cold_meetings().map(booking => booking.room) }
 
 pub fn Wing.warned_rooms(self) -> List<Text> {
   @thermostats.filter(own => own.forecasts.any(told => told.late > 0s)).map(own => own.name)
 }
 
 // Returns how long before its start the meeting was warned of, in every answer from then on.
-pub fn Wing.notice(self, meeting: Booking) -> Duration {
-  var since = meeting.spell.start
-  for forecast in reverse @thermostat(meeting.room).forecasts {
-    if forecast.heard_at >= meeting.spell.start { continue }
-    if not forecast.warns_of(meeting.spell) { break }
+pub fn Wing.notice(self, booking: Booking) -> Duration {
+  var since = booking.meeting.start
+  for forecast in reverse @thermostat(booking.room).forecasts {
+    if forecast.heard_at >= booking.meeting.start { continue }
+    if not forecast.warns_of(booking.meeting) { break }
     since = forecast.heard_at
   }
 
-  meeting.spell.start - since
+  booking.meeting.start - since
 }
 
 // Returns the errors of the forecasts that were heard in a meeting, or at most `ahead` before it.
@@ -383,10 +385,11 @@ pub fn Wing.errors(self, ahead: Duration) -> List<Duration> {
 
 // Returns the meetings in which the room was warm, and then went cold.
 pub fn Wing.chilled_meetings(self) -> List<Booking> {
-  @cold_meetings().filter(meeting => {
-    temperatures = @temperatures(meeting)
-    warm_at = temperatures.find_where(degrees => degrees >= warm_from(meeting.spell) + @noise)
-      else return false
-    temperatures[warm_at..].any(degrees => degrees < cold_below(meeting.spell) - @noise)
+  @cold_meetings().filter(booking => {
+    temperatures = @temperatures(booking)
+    warm_at = temperatures.find_where(
+      degrees => degrees >= warm_from(wanted(booking.meeting)) + @noise
+    ) else return false
+    temperatures[warm_at..].any(degrees => degrees < cold_below(wanted(booking.meeting)) - @noise)
   })
 }

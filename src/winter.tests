@@ -46,7 +46,7 @@ test "at short notice, each cold meeting was warned of well before it started" {
   seed = each(0..60)
   var wing = if each(false, true) { crowded_wing(seed) } else { random_wing(seed, 30) }
   wing.run_for(12h)
-  for meeting in wing.cold_meetings() { expect wing.notice(meeting) >= 25m }
+  for booking in wing.cold_meetings() { expect wing.notice(booking) >= 25m }
 }
 
 // A plan allows two minutes for each handover, which often takes less, so it errs on the late side.
@@ -70,7 +70,7 @@ test "a warning about one meeting doesn't count for the next" {
   var wing = Wing([5], [1], [booked("0", 30, 60), booked("0", 600, 660)])
   wing.run_for(11h)
   expect wing.cold_meetings() == [wing.bookings[0]]
-  expect wing.bookings.map(meeting => wing.notice(meeting)) == [30m, 0s]
+  expect wing.bookings.map(booking => wing.notice(booking)) == [30m, 0s]
 }
 
 test "constant edits to next year's bookings leave nobody cold today" {
@@ -110,7 +110,7 @@ test "rooms that warm well below their stated rate are still warned before each 
 
   wing.run_for(12h)
   expect not wing.cold_meetings().is_empty()
-  for meeting in wing.cold_meetings() { expect wing.notice(meeting) >= 30s }
+  for booking in wing.cold_meetings() { expect wing.notice(booking) >= 30s }
 }
 
 test "a room that levels off just short of warm is warned before its meeting" {
@@ -142,7 +142,7 @@ test "with noisy sensors and short notice, cold meetings are warned of, and warm
   var wing = whole_church(each(0..6), 30)
   wing.run_for(7h)
   expect not wing.cold_meetings().is_empty() and wing.chilled_meetings() == []
-  for meeting in wing.cold_meetings() { expect wing.notice(meeting) >= 15m }
+  for booking in wing.cold_meetings() { expect wing.notice(booking) >= 15m }
 }
 
 test "a crowd on one heater doesn't hold up a room on another" {
@@ -182,7 +182,7 @@ test "on a crowded day with restarts, cold meetings are warned of, and warm ones
   }
 
   expect wing.chilled_meetings() == []
-  for meeting in wing.cold_meetings() { expect wing.notice(meeting) >= 30s }
+  for booking in wing.cold_meetings() { expect wing.notice(booking) >= 30s }
 }
 
 test "the heaters' limits hold through restarts, lost replies and noise together" {
@@ -222,8 +222,8 @@ test "freezing rooms recover at their full rate, and bookings make way and are w
   // An idle room takes up to five minutes to report it, and a warming one a minute to hear.
   wing.run_for(12h - wing.time)
   expect wing.time_overloaded <= 6m
-  for meeting in wing.cold_meetings() {
-    if meeting.spell.start > reported_by { expect wing.notice(meeting) >= 30s }
+  for booking in wing.cold_meetings() {
+    if booking.meeting.start > reported_by { expect wing.notice(booking) >= 30s }
   }
 }
 

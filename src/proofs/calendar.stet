@@ -1,7 +1,7 @@
 part of calendar
 
-spec fn meetings_in(bookings: [Booking], room: Str) -> [Spell] {
-  bookings.filter(booking => booking.room == room).map(booking => booking.spell)
+spec fn meetings_in(bookings: [Booking], room: Str) -> [Meeting] {
+  bookings.filter(booking => booking.room == room).map(booking => booking.meeting)
 }
 
 // A room's meetings span the same times as its bookings that aren't canceled.
@@ -19,7 +19,7 @@ proof fn meetings_are_the_bookings(bookings: [Booking], max_gap: Duration) {
   spec active = bookings.filter(booking => not booking.is_canceled)
   prove every room: Text {
     every booking in bookings {
-      if booking.is_for(room) { meetings_in(active, room).has(booking.spell) }
+      if booking.is_for(room) { meetings_in(active, room).has(booking.meeting) }
     }
   }
 }
