@@ -11,7 +11,7 @@ import ./plan { Demand, LaterNeed, Outlook, Plan, are_current, are_for_different
 import ./sample { Sample }
 import ./schedule { Schedule, Spell }
 import ./wait { Wait }
-import ./warm_up { Standing, WarmUp }
+import ./heater_time { Standing, HeaterTime }
 
 // Bookings go by the wall clock. Answers expire by the steady one, which can't jump.
 pub data Now { wall: Moment, steady: MonotonicTime }
@@ -39,7 +39,7 @@ type Exchange {
   state: State,
   target: Temperature,
   expiry: MonotonicTime,
-  warm_up: WarmUp?,
+  heater_time: HeaterTime?,
   wait: Wait?,
   measurement: Measurement?,
   pace: Pace?,
@@ -266,7 +266,7 @@ fn Controller.demand(
     recovery_time: @church.warming_time(rate, reading, room.minimum),
     is_warming: exchange?.state == :warming and not turn_is_over,
     has_begun: if name == question.name { question.carries_on } else { has_begun },
-    standing: exchange?.warm_up?.toward(@church, goal)?.standing(question.now.steady)
+    standing: exchange?.heater_time?.toward(@church, goal)?.standing(question.now.steady)
       else Standing {},
   }
 }
@@ -398,19 +398,24 @@ fn Controller.request_place(edit self, question: Question, demands: [Demand]) ->
   own.request(question.name, freezing, now, now + warming_lifetime)
 }
 
-// A warm-up begins with a cold reading, and lasts until the room has read warm twice in a row,
-// has nothing to keep warm for, or has a higher goal. One wild reading mustn't renew its allowance.
-fn Controller.warm_up(self, question: Question, state: State, keeps_warmth: Bool) -> WarmUp? {
+// A room's time on its heater runs from a cold reading until the room has read warm twice in a row,
+// has nothing to keep warm for, or has a higher goal. One wild reading mustn't renew it.
+fn Controller.heater_time(
+  self,
+  question: Question,
+  state: State,
+  keeps_warmth: Bool,
+) -> HeaterTime? {
   last = @live_exchange(question.name, question.now)
   if not keeps_warmth or (state is :holding and last?.state == :holding) { return none }
 
   goal = @goal(question.name, question.room, question.now)
-  if last?.warm_up?.toward(@church, goal) is some(earlier) {
+  if last?.heater_time?.toward(@church, goal) is some(earlier) {
     return earlier.after(state is :warming, question.now.steady)
   }
 
   if state is not :waiting | :warming { return none }
-  WarmUp(@church, question.rate, question.reading, goal)
+  HeaterTime(@church, question.rate, question.reading, goal)
     .after(state is :warming, question.now.steady)
 }
 
@@ -667,7 +672,7 @@ pub fn Controller.answer(edit self, name: Str, reading: Temperature, now: Now) -
   wait = @wait(question)
   target = state.target(room, goal, min(wait.level, reading + @church.tolerance))
   again = min(state.interval, outlook?.time_to_change(now.wall) else state.interval)
-  warm_up = @warm_up(question, state, keeps_warmth)
+  heater_time = @heater_time(question, state, keeps_warmth)
 
   // This comes last, since a new rate only applies from the next request on.
   measurement = @measure(question, state)
@@ -677,7 +682,7 @@ pub fn Controller.answer(edit self, name: Str, reading: Temperature, now: Now) -
     state,
     target,
     expiry: now.steady + again + grace,
-    warm_up,
+    heater_time,
     wait: if @is_in_wait(question, state) { wait } else { none },
     measurement,
     pace,

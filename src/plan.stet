@@ -3,7 +3,7 @@
 part proofs/plan
 
 import ./schedule { Spell }
-import ./warm_up { Standing }
+import ./heater_time { Standing }
 
 // Allows for one thermostat to hear that its turn is over, and the next that its turn has come.
 const handover = 2m

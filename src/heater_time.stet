@@ -1,4 +1,4 @@
-// Tracks the warming that a cold room has had, and so where it stands in its heater's line.
+// Tracks the time that a cold room has had on its heater, and so where it stands in the line.
 //
 // A room with an open window may never get warm, and mustn't keep the heater from the others. So
 // once it has used up its allowance, it's stalled: it goes to the back of the line, and takes turns
@@ -19,7 +19,7 @@ pub data Standing is Ordered {
 }
 
 // This is all as of the room's latest request.
-pub type WarmUp {
+pub type HeaterTime {
   first_reading: Temperature,
   first_rate: Rate,
   goal: Temperature,
@@ -34,30 +34,35 @@ fn time_allowed(church: Building, rate: Rate, reading: Temperature, goal: Temper
   church.warming_time(rate, reading, goal) * 3 / 2 + 15m
 }
 
-pub fn WarmUp.new(church: Building, rate: Rate, reading: Temperature, goal: Temperature) -> WarmUp {
+pub fn HeaterTime.new(
+  church: Building,
+  rate: Rate,
+  reading: Temperature,
+  goal: Temperature,
+) -> HeaterTime {
   allowance = time_allowed(church, rate, reading, goal)
-  WarmUp { first_reading: reading, first_rate: rate, goal, allowance }
+  HeaterTime { first_reading: reading, first_rate: rate, goal, allowance }
 }
 
-// Returns none if the goal has risen, which begins a fresh warm-up. If it has fallen, the time that
+// Returns none if the goal has risen, which gives it a fresh time. If it has fallen, the time that
 // the higher one earned is taken back, since that may have been for a booking that's now canceled.
-pub fn WarmUp.toward(self, church: Building, goal: Temperature) -> WarmUp? {
+pub fn HeaterTime.toward(self, church: Building, goal: Temperature) -> HeaterTime? {
   if goal > @goal { return none }
   if goal == @goal { return self }
   excess = time_allowed(church, @first_rate, @first_reading, @goal)
     - time_allowed(church, @first_rate, @first_reading, goal)
-  WarmUp { ..self, goal, allowance: @allowance - excess }
+  HeaterTime { ..self, goal, allowance: @allowance - excess }
 }
 
-fn WarmUp.warming_since_request(self, now: MonotonicTime) -> Duration {
+fn HeaterTime.warming_since_request(self, now: MonotonicTime) -> Duration {
   if @is_warming { now - @last_warmed } else { 0s }
 }
 
-// Returns the warm-up after a request, whose answer does or doesn't warm the room.
-pub fn WarmUp.after(self, is_warming: Bool, now: MonotonicTime) -> WarmUp {
+// Returns the room's time after a request, whose answer does or doesn't warm the room.
+pub fn HeaterTime.after(self, is_warming: Bool, now: MonotonicTime) -> HeaterTime {
   used = @warming_since_request(now)
   begins_turn = is_warming and not @is_warming and @allowance <= 0s and @turn_left <= 0s
-  WarmUp {
+  HeaterTime {
     ..self,
     allowance: @allowance - used,
     turn_left: if begins_turn { full_turn } else { @turn_left - used },
@@ -66,7 +71,7 @@ pub fn WarmUp.after(self, is_warming: Bool, now: MonotonicTime) -> WarmUp {
   }
 }
 
-pub fn WarmUp.standing(self, now: MonotonicTime) -> Standing {
+pub fn HeaterTime.standing(self, now: MonotonicTime) -> Standing {
   if @allowance > 0s { return Standing {} }
   turn_left = @turn_left - @warming_since_request(now)
   Standing {
