@@ -27,7 +27,7 @@
 - **Early starts.** If waiting for its turn would make a room late, it starts early, and so may the rooms on its heater whose meetings start at the same time. Each is due once another hour's wait would have it finish later than its turn was meant to, and so are the tied rooms that are ahead of it. Until then, its `late` is 0.
 - **Carrying on.** A room that has begun warming stays due until its meeting, even if it gets ahead of its rate, its rate rises, or it was warmed early to make way for another.
   - That takes a confirmed warm-up. Until then, the warm-up ends at any request at which the room isn't due within the hour.
-  - A reading is *confirmed* if it's within half an hour's warming of its room's last one, at the rate in use. A warm-up is confirmed once its room would be due within the hour by the latest confirmed readings on its heater, leaving out rooms that have none.
+  - A reading is *confirmed* if it's within half an hour's warming of its room's last one, at the rate in use. A warm-up is confirmed once its room would be due within the hour by the latest confirmed readings on its heater, leaving out rooms that have none. Its slowest rate (see below) counts for that too, and its own new reading is then judged by that rate.
   - Any change to the calendar's times, or to the temperatures that meetings get, has it decided afresh. The room then carries on if it's due by the slowest rate that it has had since it began.
   - That rate counts wherever its meeting moves, short of the start of the room's following one. Canceling and rebooking in one reload is the same as a move.
 - **Keeping warmth.** A booked room is only left to cool while at least a fifth of its heater's time is free before its turn. A warm one is held from two minutes before its meeting, even if `ready_minutes` is less.

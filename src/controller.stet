@@ -2,8 +2,9 @@
 part proofs/controller
 
 import ./answer { Answer, State, grace, warming_lifetime }
-import ./building { Building, Rate, Room, Temperature, gain_in }
+import ./building { Building, Rate, Room, Temperature }
 import ./calendar { Calendar }
+import ./commitment { Basis, Commitment, Readings, Situation }
 import ./history { History, is_plausible }
 import ./measurement { Measurement }
 import ./places { Places }
@@ -16,33 +17,16 @@ import ./heater_time { Standing, HeaterTime }
 // Bookings go by the wall clock. Answers expire by the steady one, which can't jump.
 pub data Now { wall: Moment, steady: MonotonicTime }
 
-// The slowest rate that a room has had while it's been due for a spell, with when that spell ends
-// and when the room's following one starts.
-data Pace { rate: Rate, end: Moment, following_start: Moment? }
-
-// Bookings have no ids, so any spell that comes before the following one is the same one, moved.
-fn Pace.applies_to(self, next: Spell, now: Moment) -> Bool {
-  now < @end and (@following_start is not some(start) or next.start < start)
-}
-
-// A room has been warmed or held for this spell. Until that's confirmed, one bad reading may be the
-// only reason.
-data Begun { spell: Spell, is_confirmed: Bool }
-
-// A room that has begun isn't stopped for a bad reading if it would be due this soon anyway.
-const nearly_due = 1h
-
 // A room's latest reading, and the answer that it got.
 type Exchange {
   sample: Sample,
-  confirmed_reading: Temperature?,
   state: State,
   target: Temperature,
   expiry: MonotonicTime,
   heater_time: HeaterTime?,
   wait: Wait?,
   measurement: Measurement?,
-  pace: Pace?,
+  commitment: Commitment,
 }
   claim if @state is :waiting {
     @wait is some(wait) and wait.remembers(@sample) and @expiry <= @sample.time + 1m
@@ -53,7 +37,6 @@ pub type Controller {
   schedule: Frozen<Schedule>,
   places: Map<Text, Places>,  // by heater
   exchanges: Map<Text, Exchange> = Map(),
-  begun: Map<Text, Begun> = Map(),  // These rooms aren't let go cold for getting ahead.
   // Each room has one if rates are being learned, and otherwise none does.
   pub readonly histories: Frozen<Map<Text, History>>,
 }
@@ -91,15 +74,24 @@ pub fn Controller.new(
 }
 
 pub fn Controller.reload(edit self, calendar: Calendar) {
-  // Nothing of a replaced calendar is kept, apart from the answers that thermostats already have.
+  // The whole schedule is replaced, and a change to it has each room's commitment decided afresh.
+  // The places and the rest of each exchange stay, since the thermostats still have their answers.
   claim @schedule.value == Schedule(calendar, @church)
-  claim (old @schedule).value == @schedule.value or @begun.is_empty()
-  claim identical(self, Controller { ..old self, schedule: @schedule, begun: @begun })
+  claim identical(self, Controller { ..old self, schedule: @schedule, exchanges: @exchanges })
+  claim every name: Text {
+    if (old @schedule).value != @schedule.value and (old @exchanges).get(name) is some(last) {
+      @exchanges.get(name)
+        == Exchange { ..last, commitment: last.commitment.after_schedule_change() }
+    } else {
+      @exchanges.get(name) == (old @exchanges).get(name)
+    }
+  }
 
   latest = Schedule(calendar, @church)
+  if @schedule.value != latest {
+    for _, edit last in @exchanges { last.commitment = last.commitment.after_schedule_change() }
+  }
 
-  // A room may have begun early only to make way for a booking that's now canceled.
-  if @schedule.value != latest { @begun.clear() }
   @schedule = Frozen.of(latest)
 }
 
@@ -144,7 +136,9 @@ fn Controller.rate_in_use(self, name: Str, room: Room) -> Rate {
 }
 
 // Returns none if the room's thermostat has gone silent, and so has fallen back to its minimum.
-fn Controller.live_exchange(self, name: Str, now: Now) -> Exchange? {
+fn Controller.live_exchange(self, name: Str, now: Now) -> read Exchange? {
+  from self
+
   claim result
     == if @exchanges.get(name) is some(last) and last.expiry > now.steady {
       some(last)
@@ -188,14 +182,7 @@ spec fn Controller.has_rivals(self, name: Str, room: Room, now: Now) -> Bool {
 }
 
 // A room's question, with what the building file says about that room, and the rate to plan it by.
-data Question {
-  name: Str,
-  room: Room,
-  rate: Rate,
-  reading: Temperature,
-  now: Now,
-  carries_on: Bool = false,  // whether it stays due, having begun earlier
-}
+data Question { name: Str, room: Room, rate: Rate, reading: Temperature, now: Now }
 
 fn Question.sample(self) -> Sample { Sample { reading: @reading, time: @now.steady } }
 
@@ -237,68 +224,62 @@ fn later_needs(
   needs
 }
 
-// Returns none unless the room has begun for its current or next spell.
-fn Controller.begun_for_next(self, name: Str, now: Now) -> Begun? {
-  begun = try @begun.get(name)
-  if @upcoming(name, now).first() == begun.spell { begun } else { none }
-}
-
-// Returns what the asking room, or one of its neighbors, needs if it's at `reading`.
-fn Controller.demand(
-  self,
-  question: Question,
-  name: Str,
-  room: Room,
-  reading: Temperature,
-) -> Demand {
-  exchange = @live_exchange(name, question.now)
-  spells = @upcoming(name, question.now)
-  rate = if name == question.name { question.rate } else { @rate_in_use(name, room) }
+fn Controller.demand(self, name: Str, room: Room, basis: Basis, now: Now) -> Demand {
+  last = @live_exchange(name, now)
+  spells = @upcoming(name, now)
   goal = spells.first()?.goal else room.comfort
-  begun = @begun.get(name)
-  turn_is_over = begun is some(own) and own.spell.end <= question.now.wall
-  has_begun = begun is some(own) and own.is_confirmed and spells.first() == own.spell
   Demand {
     room: name,
     first_spell: spells.first(),
-    warming_time: @church.warming_time(rate, reading, goal),
-    later: later_needs(@church, room, rate, reading, spells),
-    recovery_time: @church.warming_time(rate, reading, room.minimum),
-    is_warming: exchange?.state == :warming and not turn_is_over,
-    has_begun: if name == question.name { question.carries_on } else { has_begun },
-    standing: exchange?.heater_time?.toward(@church, goal)?.standing(question.now.steady)
-      else Standing {},
+    warming_time: @church.warming_time(basis.rate, basis.reading, goal),
+    later: later_needs(@church, room, basis.rate, basis.reading, spells),
+    recovery_time: @church.warming_time(basis.rate, basis.reading, room.minimum),
+    is_warming: last is some(own)
+      and own.state is :warming
+      and not own.commitment.is_over(now.wall),
+    stays_due: basis.stays_due_for is some(spell) and spells.first() == spell,
+    standing: last?.heater_time?.toward(@church, goal)?.standing(now.steady) else Standing {},
   }
 }
 
-// Returns the needs of the rooms on the asking room's heater. A silent room couldn't take its turn,
-// so it's left out.
-fn Controller.demands(self, question: Question) -> List<Demand> {
+// Returns none for a silent room, which couldn't take its turn, or for one with no such reading.
+fn Controller.neighbor_basis(self, name: Str, room: Room, readings: Readings, now: Now) -> Basis? {
+  last = try @live_exchange(name, now)
+  last.commitment.neighbor_basis(@rate_in_use(name, room), last.sample.reading, readings)
+}
+
+// Returns the needs of the rooms on the asking room's heater, by its `own` basis and the others'
+// `readings`.
+fn Controller.demands(self, question: Question, own: Basis, readings: Readings) -> List<Demand> {
   claim are_for_different_rooms(result) and are_current(result, question.now.wall)
-  claim every demand in result {
-    demand.room == question.name or @describes_neighbor(demand, question)
+  claim if readings is :latest {
+    every demand in result {
+      demand.room == question.name or @describes_neighbor(demand, question)
+    }
   }
 
   claim every other in @neighbors(question.name, question.room) {
-    if @is_freezing(other, question.now) {
+    if readings is :latest and @is_freezing(other, question.now) {
       any demand in result { demand.room == other }
     }
   }
 
   claim if @church.rooms.get(question.name) == question.room {
-    any demand in result { @describes(demand, question) }
+    any demand in result { @describes(demand, question, own) }
   }
 
   var demands = List<Demand>()
   for name, room in @church.rooms {
     invariant are_for_different_rooms(demands)
     invariant are_current(demands, question.now.wall)
-    invariant every demand in demands {
-      demand.room == question.name or @describes_neighbor(demand, question)
+    invariant if readings is :latest {
+      every demand in demands {
+        demand.room == question.name or @describes_neighbor(demand, question)
+      }
     }
 
     invariant every other in @neighbors(question.name, question.room) {
-      if @is_freezing(other, question.now) and not _rest.has(other) {
+      if readings is :latest and @is_freezing(other, question.now) and not _rest.has(other) {
         any demand in demands { demand.room == other }
       }
     }
@@ -306,43 +287,20 @@ fn Controller.demands(self, question: Question) -> List<Demand> {
     invariant every demand in demands { not _rest.has(demand.room) }
     invariant if @church.rooms.get(question.name) == question.room
         and not _rest.has(question.name) {
-      any demand in demands { @describes(demand, question) }
+      any demand in demands { @describes(demand, question, own) }
     }
 
     if room.heater != question.room.heater { continue }
-    exchange = @live_exchange(name, question.now)
-    reading = if name == question.name {
-      question.reading
+    basis = if name == question.name {
+      own
     } else {
-      exchange?.sample.reading else continue
+      @neighbor_basis(name, room, readings, question.now) else continue
     }
 
-    demands.push(@demand(question, name, room, reading))
+    demands.push(@demand(name, room, basis, question.now))
   }
 
   demands
-}
-
-// Returns the room's latest reading that was close to the one before it, which a lone bad reading
-// isn't. Close means within half an hour's warming, so that it can't move a plan by much.
-fn Controller.confirmed_reading(self, question: Question) -> Temperature? {
-  last = try @exchanges.get(question.name)
-  is_close = (question.reading - last.sample.reading).abs() <= gain_in(30m, question.rate)
-  if is_close { question.reading } else { last.confirmed_reading }
-}
-
-// Returns the same needs by the rooms' confirmed readings, and leaves out any room that has none.
-fn Controller.confirmed_demands(self, question: Question) -> List<Demand> {
-  @church.rooms.filter_map((name, room) => {
-    if room.heater != question.room.heater { return none }
-    reading = if name == question.name {
-      @confirmed_reading(question)
-    } else {
-      @live_exchange(name, question.now)?.confirmed_reading
-    }
-
-    @demand(question, name, room, try reading)
-  })
 }
 
 fn Controller.outlook(self, question: Question, demands: [Demand]) -> Outlook? {
@@ -352,43 +310,31 @@ fn Controller.outlook(self, question: Question, demands: [Demand]) -> Outlook? {
   Plan(demands, capacity, @church.ready_minutes * 1m, question.now.wall).outlook(question.name)
 }
 
-// Returns the slowest rate that the room has had since it became due for its next meeting.
-fn Controller.slowest_rate(self, question: Question) -> Rate {
-  pace = @exchanges.get(question.name)?.pace else return question.rate
-  next = @upcoming(question.name, question.now).first() else return question.rate
-  if not pace.applies_to(next, question.now.wall) { return question.rate }
-  min(pace.rate, question.rate)
+// Returns when the asking room would be due, in a plan that went by these.
+fn Controller.due_by(self, question: Question, own: Basis, readings: Readings) -> Moment? {
+  @outlook(question, @demands(question, own, readings))?.due
 }
 
-// True if the room would be due within `time`, had it not begun. Its slowest rate counts too, or it
-// could be left to cool just because its rate rose.
-fn Controller.is_due_within(
-  self,
-  question: Question,
-  time: Duration,
-  demands_for: fn(Question) -> List<Demand>,
-) -> Bool {
-  Set.of([question.rate, @slowest_rate(question)]).any(rate => {
-    afresh = Question { ..question, rate, carries_on: false }
-    @outlook(afresh, demands_for(afresh)) is some(planned)
-      and planned.due <= question.now.wall + time
-  })
+// Unlike the rest of an exchange, a room's commitment and last reading outlast its answer's expiry.
+fn Controller.commitment(self, name: Str) -> Commitment {
+  @exchanges.get(name)?.commitment else Commitment()
 }
 
-// A warm-up that isn't confirmed is decided afresh, and so is one after a change to the calendar.
-fn Controller.carries_on(self, question: Question) -> Bool {
-  if @begun_for_next(question.name, question.now) is some(begun) {
-    return begun.is_confirmed or @is_due_within(question, nearly_due, asked => @demands(asked))
+fn Controller.situation(self, question: Question) -> Situation {
+  spells = @upcoming(question.name, question.now)
+  Situation {
+    rate: question.rate,
+    reading: question.reading,
+    previous_reading: @exchanges.get(question.name)?.sample.reading,
+    next: spells.first(),
+    following_start: spells.get(1)?.start,
+    now: question.now.wall,
   }
-
-  @slowest_rate(question) < question.rate and @is_due_within(question, 0s, asked => @demands(asked))
 }
 
-// Remembers that the room is being warmed or held for its next spell.
-fn Controller.begin(edit self, question: Question, spell: Spell) {
-  is_confirmed = @begun_for_next(question.name, question.now)?.is_confirmed == true
-    or @is_due_within(question, nearly_due, asked => @confirmed_demands(asked))
-  @begun[question.name] = Begun { spell, is_confirmed }
+fn Controller.own_basis(self, question: Question) -> Basis {
+  @commitment(question.name)
+    .own_basis(@situation(question), (own, readings) => @due_by(question, own, readings))
 }
 
 fn Controller.request_place(edit self, question: Question, demands: [Demand]) -> Bool {
@@ -450,6 +396,41 @@ fn Controller.measure(edit self, question: Question, state: State) -> Measuremen
   }
 
   Measurement(sample)
+}
+
+// Keeps all that later plans and answers need from this request.
+fn Controller.remember(
+  edit self,
+  question: Question,
+  told: Answer,
+  is_due: Bool,
+  keeps_warmth: Bool,
+  take wait: Wait,
+) {
+  proved require if told.state is :waiting {
+    wait.remembers(question.sample()) and told.again <= 30s
+  }
+
+  commitment = @commitment(question.name).after(
+    @situation(question),
+    is_due,
+    told.state,
+    (own, readings) => @due_by(question, own, readings),
+  )
+  heater_time = @heater_time(question, told.state, keeps_warmth)
+
+  // This comes last, since a new rate only applies from the next request on.
+  measurement = @measure(question, told.state)
+  @exchanges[question.name] = Exchange {
+    sample: question.sample(),
+    state: told.state,
+    target: told.target,
+    expiry: question.now.steady + told.again + grace,
+    heater_time,
+    wait: if @is_in_wait(question, told.state) { wait } else { none },
+    measurement,
+    commitment,
+  }
 }
 
 table choose_state(keeps_warmth: Bool, is_warm: Bool, has_place: Bool, is_freezing: Bool) -> State {
@@ -645,54 +626,31 @@ pub fn Controller.answer(edit self, name: Str, reading: Temperature, now: Now) -
   }
 
   room = copy try @church.rooms.get(name)
-  asked = Question { name, room, rate: @rate_in_use(name, room), reading, now }
-  question = Question { ..asked, carries_on: @carries_on(asked) }
-  demands = @demands(question)
+  question = Question { name, room, rate: @rate_in_use(name, room), reading, now }
+  demands = @demands(question, @own_basis(question), :latest)
   proof @demands_show_neighbors(question, demands)
   outlook = @outlook(question, demands)
-
-  goal = @goal(name, room, now)
-  is_warm = reading + @church.tolerance >= goal
-  var is_due = false, has_place = false, pace: Pace? = none
-  if outlook is some(planned) and planned.due <= now.wall {
-    is_due = true
-    following_start = @upcoming(name, now).get(1)?.start
-    pace = Pace { rate: @slowest_rate(question), end: planned.spell.end, following_start }
-    has_place = planned.has_turn and @request_place(question, demands)
-    if has_place or is_warm { @begin(question, planned.spell) }
-  } else {
-    _ = @begun.swap_remove(name)
-  }
+  is_due = outlook is some(planned) and planned.due <= now.wall
+  has_place = is_due and outlook?.has_turn == true and @request_place(question, demands)
 
   // The plan goes by each room's latest reading, so a room may only cool while there's time to make
   // that up. Otherwise the rooms ahead of it would turn out to have started too late.
   keeps_warmth = is_due or outlook?.is_queued == true
+  goal = @goal(name, room, now)
+  is_warm = reading + @church.tolerance >= goal
   is_freezing = reading + @church.tolerance < room.minimum
   state = choose_state(keeps_warmth, is_warm, has_place, is_freezing)
+
   wait = @wait(question)
-  target = state.target(room, goal, min(wait.level, reading + @church.tolerance))
   again = min(state.interval, outlook?.time_to_change(now.wall) else state.interval)
-  heater_time = @heater_time(question, state, keeps_warmth)
-
-  // This comes last, since a new rate only applies from the next request on.
-  measurement = @measure(question, state)
-  @exchanges[name] = Exchange {
-    sample: question.sample(),
-    confirmed_reading: @confirmed_reading(question),
+  told = Answer {
     state,
-    target,
-    expiry: now.steady + again + grace,
-    heater_time,
-    wait: if @is_in_wait(question, state) { wait } else { none },
-    measurement,
-    pace,
-  }
-
-  Answer {
-    state,
-    target,
+    target: state.target(room, goal, min(wait.level, reading + @church.tolerance)),
     minimum: room.minimum,
     again,
     late: outlook?.lateness(now.wall, now.wall + again + grace) else 0s,
   }
+
+  @remember(question, told, is_due, keeps_warmth, wait)
+  told
 }

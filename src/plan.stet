@@ -27,7 +27,7 @@ pub data Demand {
   later: List<LaterNeed> = [],   // in order
   recovery_time: Duration = 0s,  // from its latest reading to its minimum
   is_warming: Bool = false,
-  has_begun: Bool = false,  // whether it has been warmed or held for its first spell
+  stays_due: Bool = false,  // whether it's due now for its first spell, having begun earlier
   standing: Standing = Standing {},
 }
 
@@ -293,7 +293,7 @@ fn waiting_line(
     latest_start = starts[demand.room]
 
     // Even with no margin, a warm room has to hear in time that it's to stay warm.
-    due = if demand.has_begun or early.get(demand.room) == :at_once {
+    due = if demand.stays_due or early.get(demand.room) == :at_once {
       now
     } else {
       max(min(latest_start, spell.start - handover), now)

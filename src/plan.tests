@@ -59,7 +59,7 @@ fn running(room: Str, minutes: Int, spells: [Spell]) -> Demand {
     ..cold(room, minutes, spells),
     warming_time: minutes * 1m,
     is_warming: true,
-    has_begun: true,
+    stays_due: true,
   }
 }
 
@@ -128,7 +128,7 @@ test "a room that can't wait for its turn starts an hour before it must, without
 
 test "a tied room that's already being held doesn't hurry one that can wait" {
   service = [spell(1215, 1300)]
-  held = Demand { ..cold("b", 30, service), warming_time: 0s, has_begun: true }
+  held = Demand { ..cold("b", 30, service), warming_time: 0s, stays_due: true }
   demands = [cold("a", 600, service), held, cool_morning("c"), cool_morning("d")]
   expect Plan(demands, 2, 15m, minute(0)).outlook("a")?.due == minute(600)
 }

@@ -1,12 +1,12 @@
 part of controller
 
 // True if this is the asking room's own demand.
-spec fn Controller.describes(self, demand: Demand, question: Question) -> Bool {
+spec fn Controller.describes(self, demand: Demand, question: Question, own: Basis) -> Bool {
   demand.room == question.name
     and demand.first_spell == @upcoming(question.name, question.now).first()
     and demand.warming_time == @church.warming_time(
-      question.rate,
-      question.reading,
+      own.rate,
+      own.reading,
       @goal(question.name, question.room, question.now),
     )
 }
