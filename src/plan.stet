@@ -132,29 +132,50 @@ fn latest_starts(demands: [Demand], capacity: Int, margin: Duration) -> Map<Text
   starts
 }
 
-// One reason for a room to want a lane: to get back to its minimum, or to be warm for a spell. Only
-// the entry for its first spell has a `spell` or a `warm_at`. That begins as the soonest that the
-// room could be warm, and moves later if it has to wait. It's none if the room is warm already.
-data Entry {
-  room: Str,
-  due: Moment,
-  until: Moment? = none,
-  left: Duration,  // how much more warming it needs
-  spell: Spell? = none,
-  warm_at: Moment? = none,
-  is_assured: Bool = false,  // whether it will start early enough to be in time, but needn't yet
+// A room's current or next spell, and when the room will be warm for it.
+data FirstSpell {
+  spell: Spell,
+  soonest: Moment?,      // with the heater to itself, or none if it's warm already
+  delay: Duration = 0s,  // how much later it will be for having to wait
+} where delay >= 0s
+
+// Why a room wants a lane. A recovery gets it back to its minimum.
+type Purpose = recovery | first_spell(FirstSpell) | later_spell(end: Moment)
+
+// One place in the line for a lane. `left` is how much more warming it needs.
+data Entry { room: Str, purpose: Purpose, due: Moment, left: Duration }
+
+fn Entry.first_spell(self) -> FirstSpell? {
+  if @purpose is :first_spell(first) { first } else { none }
 }
 
 // A room gives up its lane when its spell ends, even if it never got warm.
-fn Entry.is_finished(self, time: Moment) -> Bool {
-  @left <= 0s or (@until is some(end) and end <= time)
+fn Entry.until(self) -> Moment? {
+  match @purpose {
+    :recovery => none
+    :first_spell(first) => first.spell.end
+    :later_spell(end) => end
+  }
 }
 
-// If its spell ends first, a room is as late as if it went on being warmed after that.
+fn Entry.is_finished(self, time: Moment) -> Bool {
+  @left <= 0s or (@until() is some(end) and end <= time)
+}
+
+// Counts a stretch of warming that lasts until `end`.
+fn Entry.warm(edit self, elapsed: Duration, end: Moment) {
+  @left -= elapsed
+  if edit @purpose is :first_spell(first) and first.soonest is some(soonest) {
+    first.delay = max(first.delay, end + @left - soonest)
+  }
+}
+
+// Returns when a cold room will be warm for its first spell, once the line has been played out. If
+// the spell ends first, the room is as late as if it went on being warmed after that.
 fn Entry.expected_warm_at(self) -> Moment? {
-  time = try @warm_at
-  if @is_assured { return time }
-  if @left > 0s and @spell is some(spell) { max(time, spell.end + @left) } else { time }
+  first = try @first_spell()
+  time = (try first.soonest) + first.delay
+  if @left > 0s { max(time, first.spell.end + @left) } else { time }
 }
 
 spec fn Entry.wants_lane(self, time: Moment) -> Bool { @due <= time and not @is_finished(time) }
@@ -179,11 +200,30 @@ data Rank is Ordered {
   latest_start: Moment,
 }
 
+fn first_entry(demand: Demand, spell: Spell, latest_start: Moment, now: Moment) -> (Rank, Entry) {
+  rank = Rank {
+    standing: demand.standing,
+    spell_start: spell.start,
+    needs_handover: not demand.is_warming,
+    is_first_spell: true,
+    latest_start,
+  }
+
+  // Even with no margin, a warm room has to hear in time that it's to stay warm.
+  due = if demand.stays_due { now } else { max(min(latest_start, spell.start - handover), now) }
+  left = demand.turn_length(demand.warming_time)
+  soonest = if demand.warming_time > 0s { some(now + left) } else { none }
+  (
+    rank,
+    Entry { room: demand.room, purpose: :first_spell(FirstSpell { spell, soonest }), due, left },
+  )
+}
+
 // Whatever warming a room still lacks when one spell ends, it needs for the next. This leaves out
 // the spells that start after `horizon`.
 fn later_entries(demand: Demand, horizon: Moment) -> List<(Rank, Entry)> {
   claim every pair in result {
-    pair.1.room == demand.room and pair.1.spell is none and pair.1.warm_at is none
+    pair.1.room == demand.room and pair.1.purpose is :later_spell(_)
   }
 
   claim every pair in result {
@@ -207,111 +247,64 @@ fn later_entries(demand: Demand, horizon: Moment) -> List<(Rank, Entry)> {
       latest_start: spell.start,
     }
 
-    ranked.push((rank, Entry { room: demand.room, due: need.previous_end, until: spell.end, left }))
+    purpose = Purpose.later_spell(spell.end)
+    ranked.push((rank, Entry { room: demand.room, purpose, due: need.previous_end, left }))
   }
 
   ranked
 }
 
-// When a room that can't wait for its turn is to start. `later` is still before that turn.
-type EarlyStart = at_once | later
-
 // Returns the entries in the order that they get a lane, if too many are due at once. Rooms below
 // their minimum go first, and the rest go by rank.
-fn waiting_line(
-  demands: [Demand],
-  starts: Map<Text, Moment>,
-  now: Moment,
-  early: Map<Text, EarlyStart>,
-) -> List<Entry> {
+fn waiting_line(demands: [Demand], starts: Map<Text, Moment>, now: Moment) -> List<Entry> {
   from demands
 
   claim every entry in result {
-    entry.spell is none or any demand in demands { entry.is_for(demand, starts, now) }
+    entry.first_spell() is none or any demand in demands { entry.is_for(demand, starts, now) }
   }
 
   claim every demand in demands {
-    demand.first_spell is none
-      or any entry in result { entry.room == demand.room and entry.spell is not none }
+    demand.first_spell is none or any entry in result {
+      entry.room == demand.room and entry.first_spell() is not none
+    }
   }
 
   // Only a room that needs heat wants a lane now, and a cold one wants it as soon as it's due.
   claim if are_current(demands, now) {
-    every entry in result {
-      not entry.wants_lane(now)
-        or any demand in demands { demand.room == entry.room and demand.needs_heat() }
-    }
-  }
-
-  claim if are_current(demands, now) {
-    every entry in result {
-      if entry.warm_at is not none and entry.due <= now {
-        any own in result { own.room == entry.room and own.wants_lane(now) }
-      }
-    }
+    every entry in result { entry.shows_need(demands, now) }
   }
 
   // A spell that starts after all the first ones ranks behind them, and so can't make them late.
   horizon = demands.filter_map(demand => demand.first_spell?.start).max() else now
   var freezing = List<Entry>(), ranked = List<(Rank, Entry)>()
   for at, demand in demands {
-    invariant every entry in freezing { entry.spell is none }
+    invariant every entry in freezing { entry.purpose is :recovery }
     invariant every pair in ranked {
-      pair.1.spell is none or any done in demands { pair.1.is_for(done, starts, now) }
+      pair.1.first_spell() is none or any done in demands { pair.1.is_for(done, starts, now) }
     }
 
     invariant every done in demands[..at] {
-      done.first_spell is none
-        or any pair in ranked { pair.1.room == done.room and pair.1.spell is not none }
-    }
-
-    invariant every entry in freezing {
-      any done in demands { done.room == entry.room and done.needs_heat() }
-    }
-
-    invariant every entry in freezing { entry.wants_lane(now) and entry.warm_at is none }
-    invariant if are_current(demands, now) {
-      every pair in ranked {
-        not pair.1.wants_lane(now)
-          or any done in demands { done.room == pair.1.room and done.needs_heat() }
+      done.first_spell is none or any pair in ranked {
+        pair.1.room == done.room and pair.1.first_spell() is not none
       }
     }
 
+    invariant every entry in freezing { entry.shows_need(demands, now) }
     invariant if are_current(demands, now) {
-      every pair in ranked {
-        pair.1.warm_at is none
-          or not pair.1.is_finished(now)
-          or any own in freezing { own.room == pair.1.room }
-      }
+      every pair in ranked { pair.1.shows_need(demands, now) }
     }
 
     if demand.recovery_time > 0s {
-      freezing.push(Entry { room: demand.room, due: now, left: demand.recovery_time })
+      freezing.push(Entry {
+        room: demand.room,
+        purpose: :recovery,
+        due: now,
+        left: demand.recovery_time,
+      })
     }
 
     spell = demand.first_spell else continue
-    latest_start = starts[demand.room]
-
-    // Even with no margin, a warm room has to hear in time that it's to stay warm.
-    due = if demand.stays_due or early.get(demand.room) == :at_once {
-      now
-    } else {
-      max(min(latest_start, spell.start - handover), now)
-    }
-
-    rank = Rank {
-      standing: demand.standing,
-      spell_start: spell.start,
-      needs_handover: not demand.is_warming,
-      is_first_spell: true,
-      latest_start,
-    }
-
-    left = demand.turn_length(demand.warming_time)
-    warm_at = if demand.warming_time > 0s { some(now + left) } else { none }
-    is_assured = early.get(demand.room) == :later
-    entry = Entry { room: demand.room, due, until: spell.end, left, spell, warm_at, is_assured }
-    ranked.push((rank, entry))
+    ranked.push(first_entry(demand, spell, starts[demand.room], now))
     ranked.append(later_entries(demand, horizon))
   }
 
@@ -363,17 +356,14 @@ fn next_stage(edit line: List<Entry>, capacity: Int, start: Moment) -> Stage? {
     } else if not rooms.has(entry.room) {
       rooms.push(entry.room)
       length = shorter(length, entry.left)
-      if entry.until is some(until) { length = shorter(length, until - start) }
+      if entry.until() is some(until) { length = shorter(length, until - start) }
     }
   }
 
   elapsed = try length
   end = start + elapsed
   for edit entry in line {
-    if entry.is_finished(start) or not rooms.has(entry.room) { continue }
-    entry.left -= elapsed
-    if entry.is_assured { continue }
-    entry.warm_at = entry.warm_at.map(time => max(time, end + entry.left))
+    if not entry.is_finished(start) and rooms.has(entry.room) { entry.warm(elapsed, end) }
   }
 
   Stage { start, end, rooms }
@@ -390,56 +380,104 @@ fn played_out(take line: List<Entry>, capacity: Int, now: Moment) -> List<Entry>
   line
 }
 
+// Working backward counts on lanes that other rooms may still be using. If that would make a room
+// late, it starts before its turn. So do the rooms whose spells start at the same time, or it would
+// only pass its lateness to one of them. But each is only started once it can't wait any longer.
+type EarlyStart = at_once | not_yet
+
 // Returns the start of each spell for which a room waits and is then late.
 fn missed_starts(line: [Entry], capacity: Int, now: Moment) -> Set<Moment> {
   require capacity >= 1
 
   var missed = Set<Moment>()
-  for at, entry in played_out(line, capacity, now) {
-    spell = entry.spell else continue
+  for entry in played_out(line, capacity, now) {
+    first = entry.first_spell() else continue
     warm_at = entry.expected_warm_at() else continue
-    if warm_at > spell.start and line[at].warm_at != warm_at { missed.add(spell.start) }
+    if warm_at > first.spell.start and first.soonest != warm_at { missed.add(first.spell.start) }
   }
 
   missed
 }
 
-// Working backward counts on lanes that other rooms may still be using. If that would make a room
-// late, it starts before its turn. So do the rooms that it's tied with, or it would only pass its
-// lateness to one of them. Each can wait for as long as it would still finish when it was meant to,
-// which the later turns count on, unless a tied room that's behind it can't.
+// Returns when the entry's first spell starts, if that's one of the `missed` starts.
+fn Entry.missed_start(self, missed: Set<Moment>) -> Moment? {
+  start = try @first_spell()?.spell.start
+  if missed.has(start) { start } else { none }
+}
+
+// Plays the line out as a trial, in which the rooms with `missed` starts are due by `due_by`.
+fn trial(
+  line: [Entry],
+  missed: Set<Moment>,
+  due_by: Moment,
+  capacity: Int,
+  now: Moment,
+) -> List<Entry> {
+  require capacity >= 1
+
+  var moved = copy line
+  for edit entry in moved {
+    if entry.missed_start(missed) is not none { entry.due = min(entry.due, due_by) }
+  }
+
+  played_out(moved, capacity, now)
+}
+
+// True if the room is warm by the end of its own turn, which the later turns count on. `tried` is
+// this entry after the trial.
+fn Entry.is_done_in_time(self, tried: Entry) -> Bool {
+  tried.expected_warm_at() is not some(warm_at) or warm_at <= @due + @left
+}
+
+// Returns the rooms that have to start before their turns.
 fn early_starts(line: [Entry], capacity: Int, now: Moment) -> Map<Text, EarlyStart> {
   require capacity >= 1
 
   missed = missed_starts(line, capacity, now)
-  var trial = copy line, has_moved = false
-  for edit entry in trial {
-    if entry.spell is some(spell) and missed.has(spell.start) and entry.due > now + patience {
-      entry.due = now + patience
-      has_moved = true
-    }
-  }
+  waited_until = now + patience
 
-  if has_moved { trial = played_out(trial, capacity, now) }
+  // The trial is costly, and only a room whose turn comes after the wait needs it.
+  needs_trial =
+    line.any(entry => entry.missed_start(missed) is not none and entry.due > waited_until)
+  tried = if needs_trial { trial(line, missed, waited_until, capacity, now) } else { [] }
 
-  var early = Map<Text, EarlyStart>(), urgent = Set<Moment>()
+  // This goes from the back, since a room that can't wait also hurries the tied ones ahead of it.
+  var early = Map<Text, EarlyStart>(), hurried = Set<Moment>()
   for at, entry in reverse line {
-    spell = entry.spell else continue
-    if not missed.has(spell.start) { continue }
-    if trial[at].expected_warm_at() is some(warm_at)
-        and (entry.due <= now + patience or warm_at > entry.due + entry.left) {
-      urgent.add(spell.start)
+    start = entry.missed_start(missed) else continue
+    is_cold = entry.left > 0s
+    if is_cold and (entry.due <= waited_until or not entry.is_done_in_time(tried[at])) {
+      hurried.add(start)
     }
 
-    early[entry.room] = if urgent.has(spell.start) { :at_once } else { :later }
+    early[entry.room] = if hurried.has(start) { :at_once } else { :not_yet }
   }
 
   early
 }
 
+// Makes the rooms that are to start `at_once` due now. They keep their positions in the line.
+fn start_early(edit line: List<Entry>, early: Map<Text, EarlyStart>, now: Moment) {
+  claim line.size == (old line).size
+  claim every at in 0..line.size {
+    before = (old line)[at]
+    line[at] == before
+      or (before.first_spell() is not none and line[at] == Entry { ..before, due: now })
+  }
+
+  for edit entry in line {
+    if entry.purpose is :first_spell(_) and early.get(entry.room) == :at_once { entry.due = now }
+  }
+}
+
 // What the heater is expected to do from now on, until each room is warm for its first spell or
 // that spell is over.
-pub type Plan { capacity: Int, line: List<Entry>, stages: List<Stage> }
+pub type Plan {
+  capacity: Int,
+  line: List<Entry>,
+  stages: List<Stage>,
+  early: Map<Text, EarlyStart>,
+}
 
 // `margin` is how long before its meeting a room should be ready.
 pub fn Plan.new(demands: [Demand], capacity: Int, margin: Duration, now: Moment) -> Plan {
@@ -469,8 +507,9 @@ pub fn Plan.new(demands: [Demand], capacity: Int, margin: Duration, now: Moment)
   }
 
   starts = latest_starts(demands, capacity, margin)
-  early = early_starts(waiting_line(demands, starts, now, Map()), capacity, now)
-  var line = waiting_line(demands, starts, now, early)
+  var line = waiting_line(demands, starts, now)
+  early = early_starts(line, capacity, now)
+  start_early(edit line, early, now)
   spec first_line = line
   var stages = List<Stage>(), time = now
   while next_stage(edit line, capacity, time) is some(stage) {
@@ -486,7 +525,7 @@ pub fn Plan.new(demands: [Demand], capacity: Int, margin: Duration, now: Moment)
     stages.push(stage)
   }
 
-  plan = Plan { capacity, line, stages }
+  plan = Plan { capacity, line, stages, early }
   prove every demand in demands {
     if are_current(demands, now)
         and plan.outlook(demand.room) is some(outlook)
@@ -544,12 +583,13 @@ pub fn Plan.outlook(self, room: Str) -> Outlook? {
   claim if result is some(outlook) {
     any entry in @line {
       entry.room == room
-        and entry.spell == outlook.spell
+        and entry.first_spell() is some(first)
+        and first.spell == outlook.spell
         and entry.due == outlook.due
-        and Entry { ..entry, warm_at: outlook.warm_at }.follows(entry)
+        and first.allows(outlook.warm_at)
     }
   } else {
-    every entry in @line { entry.room != room or entry.spell is none }
+    every entry in @line { entry.room != room or entry.first_spell() is none }
   }
 
   claim if result is some(outlook) {
@@ -557,11 +597,14 @@ pub fn Plan.outlook(self, room: Str) -> Outlook? {
   }
 
   for entry in @line {
-    if entry.room == room and entry.spell is some(spell) {
+    if entry.room == room and entry.first_spell() is some(first) {
       has_turn = @stages.first() is some(stage) and stage.rooms.has(room)
-      warm_at = entry.expected_warm_at()
       is_queued = @is_busy_until(entry.due)
-      return Outlook { spell, due: entry.due, has_turn, is_queued, warm_at }
+
+      // The line has such a room waiting for its turn, but it will start early enough to be in
+      // time.
+      warm_at = if @early.get(room) == :not_yet { first.soonest } else { entry.expected_warm_at() }
+      return Outlook { spell: first.spell, due: entry.due, has_turn, is_queued, warm_at }
     }
   }
 
