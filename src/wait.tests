@@ -69,7 +69,7 @@ test "a low reading that sends a waiting room idle doesn't cost it its level" {
   expect server.answer("0", 17.7, after(2s)) is some(Answer { state: :waiting, target: 18, .. })
 }
 
-// README.md's rule, worked out from all of a wait's readings.
+// NOTES.md's rule, worked out from all of a wait's readings.
 fn plain_target(readings: [(Duration, Temperature)]) -> Degrees {
   (began, first) = readings[0]
   var level: Degrees = first
