@@ -346,8 +346,6 @@ fn next_stage(edit line: List<Entry>, capacity: Int, start: Moment) -> Stage? {
 
   var rooms = List<Str>(), length: Duration? = none
   for entry in line {
-    invariant rooms.is_empty() or length is not none
-
     // Nothing further back can take one of these lanes, even once it's due.
     if rooms.size == capacity { break }
     if entry.is_finished(start) { continue }
@@ -533,9 +531,10 @@ pub fn Plan.new(demands: [Demand], capacity: Int, margin: Duration, now: Moment)
       demands.count(other => other.room != demand.room and other.needs_heat()) >= capacity
     }
   } by {
-    // The room wants a lane now, so the first stage must be full of other rooms.
+    // The room wants a lane now.
     prove any entry in first_line { entry.room == demand.room and entry.wants_lane(now) }
-    prove not plan.stages.is_empty()
+
+    // It has no turn, so the first stage must be full of other rooms.
     prove plan.stages[0].rooms.size == capacity and not plan.stages[0].rooms.has(demand.room)
     others_need_heat(plan.stages[0].rooms, demands, demand.room)
   }

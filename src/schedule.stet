@@ -67,7 +67,6 @@ fn with_goals(meetings: [Meeting], church: Building, room: Room) -> List<Spell> 
 
   var spells = meetings.map(meeting => own_spell(meeting, room))
   for at in reverse 0..spells.size {
-    invariant spells.size == meetings.size
     invariant every earlier in 0..at { spells[earlier] == own_spell(meetings[earlier], room) }
     invariant every done in at..spells.size { has_goal(spells, meetings, done, church, room) }
 
